@@ -1,0 +1,3 @@
+# Household Routine Rehearsals
+
+A TCP server that replays a home's sensor history under draft automation rules.

@@ -1,0 +1,59 @@
+// What a home's sensors read over a period of time.
+import server/store
+import ./words { format_time, invalid, Value }
+
+const max_readings = 1_000_000
+
+pub data Reading { at: Moment, sensor: Text, value: Value }
+
+// The period includes `start`, but not `end`.
+pub type History {
+  pub readonly start: Moment,
+  pub readonly end: Moment,
+  pub readonly readings: List<Reading>,
+}
+  claim @start < @end
+  claim every reading in @readings { @start <= reading.at < @end }
+  claim @readings.sorted((a, b) => a.at < b.at)
+
+pub History is store.Row
+
+// Puts the readings in order of time and then of sensor, so that the order they came in can't
+// affect a replay.
+pub fn History.new(start: Moment, end: Moment, take readings: List<Reading>) -> History {
+  if start >= end { fail invalid("a history has to start before it ends") }
+
+  readings.sort_by(reading => (reading.at, reading.sensor[..]))
+  readings.dedup()
+  for index, reading in readings {
+    Reading { at, sensor, .. } = reading
+    if not start <= at < end {
+      fail invalid("the reading of {sensor} at {format_time(at)} is outside the history's period")
+    }
+
+    if index > 0 and readings[index - 1].at == at and readings[index - 1].sensor == sensor {
+      fail invalid("{sensor} has two different readings at {format_time(at)}")
+    }
+  }
+
+  History { start, end, readings }
+}
+
+// Reads lines such as `2026-12-01T18:30:00Z hall.motion on`.
+pub fn parse(start: Moment, end: Moment, text: Str) -> History {
+  var readings = List<Reading>()
+  words.for_each_line(text, line => {
+    [at, sensor, value] = line else fail invalid("a reading is TIME SENSOR VALUE")
+    if readings.size == max_readings {
+      fail invalid("a history has at most {max_readings} readings")
+    }
+
+    readings.push(Reading {
+      at: words.parse_time(at),
+      sensor: words.parse_name(sensor),
+      value: words.parse_value(value),
+    })
+  })
+
+  History(start, end, readings)
+}

@@ -1,0 +1,51 @@
+// The lines that go over a connection. Each request begins with a tag of the client's choosing, and
+// so does every line of its reply.
+import ./history { History }
+import ./words { format_time, invalid, parse_name, parse_time }
+
+// A verb with `max_body_size` is followed by that many bytes of lines at most, and then by END.
+pub table Verb | usage: Str               | max_body_size: Int? {
+  history      | "HISTORY name start end" | 56 << 20
+  list         | "LIST"                   | none
+}
+
+pub data Request { tag: Text, verb: Verb, arguments: List<Text> }
+
+pub type Command = put_history(name: Text, start: Moment, end: Moment) | list
+
+pub type ErrorCode = invalid | full | down
+
+// Why a request wasn't carried out.
+pub data Refusal { code: ErrorCode, reason: Text }
+
+pub fn Refusal.new(code: ErrorCode, reason: Str) -> Refusal { Refusal { code, reason } }
+
+pub fn Refusal.line(self) -> Text { "ERR {@code.name} {@reason}" }
+
+// Returns none if the line isn't a tag and a verb. The arguments are checked later, so that the
+// body of a mistyped upload is still read as a body.
+pub fn parse_request(line: Str) -> Request? {
+  parts = line.words().list()
+  [tag, verb, ..] = parts else return none
+  if not words.is_name(tag) { return none }
+  Request {
+    tag,
+    verb: try Verb.from_name(verb.lower_ascii()),
+    arguments: parts[2..].map(part => "{part}"),
+  }
+}
+
+pub fn Request.command(self) -> Command {
+  match (@verb, @arguments) {
+    (:history, [name, start, end]) =>
+      :put_history(parse_name(name), parse_time(start), parse_time(end))
+    (:list, []) => :list
+    else => fail invalid("expected {@verb.usage}")
+  }
+}
+
+pub fn tagged(tag: Str, lines: [Text]) -> Text { lines.map(line => "{tag} {line}\n").join("") }
+
+pub fn history_line(name: Str, saved: History) -> Text {
+  "HISTORY {name} {format_time(saved.start)} {format_time(saved.end)} readings={saved.readings.size}"
+}

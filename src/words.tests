@@ -1,0 +1,20 @@
+test "a number is the same however it's written" {
+  expect parse_value(each("21", "21.0", "+21", "2.1e1")) == :number(21)
+  expect "{parse_value("-0.50")}" == "-0.5"
+  expect "{parse_value("100")}" == "100"
+}
+
+test "a bad number is neither rounded nor taken for a word" {
+  expect parse_value(each("21.0000001", "21C", "1e99", "-", "", "o\u{1b}n")) fails Invalid { .. }
+}
+
+test "a number reads back as it's printed" (number: Number) {
+  expect parse_value("{Value.number(number)}") == :number(number)
+}
+
+test "times are exact to the microsecond, and are printed in UTC" {
+  expect format_time(parse_time("2026-12-01T19:30:00+01:00")) == "2026-12-01T18:30:00Z"
+  expect format_time(parse_time("2026-12-01T18:30:00.000001000Z")) == "2026-12-01T18:30:00.000001Z"
+  expect parse_time("2026-12-01T18:30:00.0000001Z") fails Invalid { .. }
+  expect parse_time("2026-12-01T18:30:00") fails Invalid { .. }
+}
