@@ -4,6 +4,7 @@ import error
 import server/rules as store_rules
 import ./history
 import ./protocol { Refusal, Request }
+import ./rule_parser
 import ./state { database, State }
 import ./words { Invalid }
 
@@ -24,6 +25,19 @@ fn run(request: Request, body: Str) -> List<Text> {
         else fail Refusal(:down, "nothing was saved")
       save(state => state.put_history(name, uploaded))
       ["OK readings={uploaded.readings.size}"]
+    }
+    :put_rules(name) => {
+      parsed = rule_parser.parse(body)
+      save(state => state.put_rules(name, body))
+      ["OK devices={parsed.devices.size} rules={parsed.rules.size}"]
+    }
+    :delete_history(name) => {
+      save(state => state.delete_history(name))
+      ["OK"]
+    }
+    :delete_rules(name) => {
+      save(state => state.delete_rules(name))
+      ["OK"]
     }
     :list => database.state().listing() + ["OK"]
   }

@@ -65,6 +65,22 @@ test "when there's no room for another history, one can still be replaced" {
   })
 }
 
+test "rule sets are checked and saved, and uploads can be deleted" {
+  with_server(() => {
+    expect send("before", "a RULES day\ndevice lamp off\nEND") == "a OK devices=1 rules=0"
+    expect send("before", "b RULES bad\nset lamp on\nEND")
+      == "b ERR invalid line 1: only a declared device can be set"
+    expect send("before", "c HISTORY day {period}\nEND") == "c OK readings=0"
+    expect send("before", "d DELETE HISTORY day") == "d OK"
+    power_loss()
+    start([])
+    expect send("after", "e LIST") == "e RULES day\ne OK"
+    expect send("after", "f DELETE HISTORY day") == "f ERR missing there's no history called day"
+    expect send("after", "g DELETE RULES day") == "g OK"
+    expect send("after", "h DELETE RULES day") == "h ERR missing there's no rule set called day"
+  })
+}
+
 // ## Connections
 
 test "a line that isn't a request closes the connection, and the lines after it aren't run" {

@@ -4,16 +4,23 @@ import ./history { History }
 import ./words { format_time, invalid, parse_name, parse_time }
 
 // A verb with `max_body_size` is followed by that many bytes of lines at most, and then by END.
-pub table Verb | usage: Str               | max_body_size: Int? {
-  history      | "HISTORY name start end" | 56 << 20
-  list         | "LIST"                   | none
+pub table Verb | usage: Str                                 | max_body_size: Int? {
+  history      | "HISTORY name start end"                   | 56 << 20
+  rules        | "RULES name"                               | 1 << 20
+  delete       | "DELETE HISTORY name or DELETE RULES name" | none
+  list         | "LIST"                                     | none
 }
 
 pub data Request { tag: Text, verb: Verb, arguments: List<Text> }
 
-pub type Command = put_history(name: Text, start: Moment, end: Moment) | list
+pub type Command =
+  | put_history(name: Text, start: Moment, end: Moment)
+  | put_rules(name: Text)
+  | delete_history(name: Text)
+  | delete_rules(name: Text)
+  | list
 
-pub type ErrorCode = invalid | full | down
+pub type ErrorCode = invalid | missing | full | down
 
 // Why a request wasn't carried out.
 pub data Refusal { code: ErrorCode, reason: Text }
@@ -39,6 +46,10 @@ pub fn Request.command(self) -> Command {
   match (@verb, @arguments) {
     (:history, [name, start, end]) =>
       :put_history(parse_name(name), parse_time(start), parse_time(end))
+    (:rules, [name]) => :put_rules(parse_name(name))
+    (:delete, [kind, name]) if kind.equals_no_case_ascii("HISTORY") =>
+      :delete_history(parse_name(name))
+    (:delete, [kind, name]) if kind.equals_no_case_ascii("RULES") => :delete_rules(parse_name(name))
     (:list, []) => :list
     else => fail invalid("expected {@verb.usage}")
   }

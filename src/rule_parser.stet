@@ -1,0 +1,105 @@
+// Reads the rule language, which README.md describes.
+import time
+import ./rules { Action, max_rules, Rule, RuleId, RuleSet, Step, Test, Trigger }
+import ./words { invalid, Number, parse_name, parse_value }
+
+// With `max_rules`, this limits the work that one moment of a replay can take.
+const max_lines = 2_000
+
+// `has_trigger` is about the last rule of `parsed`.
+type Parser { parsed: RuleSet = RuleSet {}, has_trigger: Bool = false, line_count: Int = 0 }
+
+pub fn parse(text: Str) -> RuleSet {
+  var parser = Parser {}
+  words.for_each_line(text, line => parser.add_line(line))
+  parser.check_last_rule()
+  parser.parsed
+}
+
+fn Parser.add_line(edit self, line: [Str]) {
+  if @line_count == max_lines { fail invalid("a rule set has at most {max_lines} lines") }
+  @line_count += 1
+
+  match line {
+    ["device", name, value] => @add_device(name, value)
+    ["rule", name] => @begin_rule(name)
+    ["when", name, "changes"] => @add_trigger(line, name, none)
+    ["when", name, ..] => @add_trigger(line, name, parse_test(line[2..]))
+    ["if", name, ..] => @add_step(line, :check(parse_name(name), parse_test(line[2..])))
+    ["wait", length] => @add_step(line, :wait(parse_delay(length)))
+    ["set", device, value] => {
+      if not @parsed.devices.has(device) { fail invalid("only a declared device can be set") }
+      @add_step(line, :set(device, parse_value(value)))
+    }
+    else => fail invalid(
+      "expected device NAME VALUE, rule NAME, when ..., if ..., wait DELAY or set DEVICE VALUE"
+    )
+  }
+}
+
+fn Parser.add_device(edit self, name: Str, value: Str) {
+  if @parsed.devices.has(name) { fail invalid("there's already a device called {name}") }
+  @parsed.devices[parse_name(name)] = parse_value(value)
+}
+
+fn Parser.begin_rule(edit self, name: Str) {
+  @check_last_rule()
+  if @parsed.rules.size == max_rules { fail invalid("a rule set has at most {max_rules} rules") }
+  if @parsed.rules.any(rule => rule.name == name) {
+    fail invalid("there's already a rule called {name}")
+  }
+
+  @parsed.rules.push(Rule { name: parse_name(name) })
+  @has_trigger = false
+}
+
+fn Parser.check_last_rule(self) {
+  rule = @parsed.rules.last() else return
+  if rule.steps.last()?.action is not some(:set(_, _)) {
+    fail invalid("the rule {rule.name} has to end by setting a device")
+  }
+}
+
+// Returns the rule that a `when` line belongs to.
+fn Parser.begin_trigger(edit self) -> RuleId {
+  if not (@parsed.rules.last() is some(rule) and rule.steps.is_empty()) {
+    fail invalid("a trigger goes at the start of a rule")
+  }
+
+  @has_trigger = true
+  RuleId(@parsed.rules.size - 1)
+}
+
+fn Parser.add_trigger(edit self, line: [Str], name: Str, take test: Test?) {
+  trigger = Trigger { rule: @begin_trigger(), test, text: quote(line) }
+  @parsed.triggers.get_or_insert(parse_name(name), []).push(trigger)
+}
+
+fn Parser.add_step(edit self, line: [Str], take action: Action) {
+  if not @has_trigger { fail invalid("a step goes in a rule, after its triggers") }
+  @parsed.rules[@parsed.rules.size - 1].steps.push(Step { action, text: quote(line) })
+}
+
+fn quote(line: [Str]) -> Frozen<Text> { Frozen.of(line.join(" ")) }
+
+fn parse_test(parts: [Str]) -> Test {
+  match parts {
+    ["is", value] => :equals(parse_value(value))
+    ["is", "not", value] => :differs_from(parse_value(value))
+    ["<", limit] => :below(parse_limit(limit))
+    ["<=", limit] => :at_most(parse_limit(limit))
+    [">", limit] => :above(parse_limit(limit))
+    [">=", limit] => :at_least(parse_limit(limit))
+    else => fail invalid("expected is VALUE, is not VALUE, or one of < <= > >= and a number")
+  }
+}
+
+fn parse_limit(word: Str) -> Number {
+  :number(limit) = parse_value(word) else fail invalid("only a number can follow < <= > or >=")
+  limit
+}
+
+fn parse_delay(word: Str) -> Duration {
+  if time.parse_duration(word) is some(delay) and delay > 0s { return delay }
+  fail invalid("a delay is longer than zero, and looks like 500ms, 90s or 1h30m")
+}

@@ -1,0 +1,60 @@
+fn problem_with(text: Str) -> Text {
+  _ = parse(text.replace(";", "\n")) catch e { return e.problem }
+  "none"
+}
+
+test "a rule has triggers and then steps" {
+  parsed = parse("""
+    device lamp off
+    rule hall  # a comment
+      when motion is on
+      when door changes
+      if lux   <= 30.5
+      wait 1m30s
+      set lamp 80
+    """)
+  expect parsed.devices.get("lamp") == :word("off")
+  expect parsed.triggers.keys() == ["motion", "door"]
+  expect parsed.rules[0].steps.map(step => step.action)
+    == [:check("lux", :at_most(30.5)), :wait(90s), :set("lamp", :number(80))]
+  expect parsed.rules[0].steps[0].text.value == "if lux <= 30.5"
+}
+
+test "a mistake is refused with its line" {
+  (text, problem) = each(
+    ("when a changes", "line 1: a trigger goes at the start of a rule"),
+    ("rule r;wait 1s", "line 2: a step goes in a rule, after its triggers"),
+    (
+      "rule r;when a changes;wait 1s;when b changes",
+      "line 4: a trigger goes at the start of a rule",
+    ),
+    ("rule r;when a changes;set lamp on", "line 3: only a declared device can be set"),
+    ("rule r;when a changes;wait 1s", "the rule r has to end by setting a device"),
+    ("rule r;rule s", "line 2: the rule r has to end by setting a device"),
+    ("rule r;when a < warm", "line 2: only a number can follow < <= > or >="),
+    (
+      "rule r;when a = 1",
+      "line 2: expected is VALUE, is not VALUE, or one of < <= > >= and a number",
+    ),
+    ("device a 0;device a 1", "line 2: there's already a device called a"),
+    ("device a 0;rule r;when b changes;set a 1;rule r", "line 5: there's already a rule called r"),
+  )
+  expect problem_with(text) == problem
+}
+
+test "a delay has to move time forward" {
+  expect problem_with("rule r;when a changes;wait {each("0s", "-1s", "1ns", "soon")}")
+    == "line 3: a delay is longer than zero, and looks like 500ms, 90s or 1h30m"
+}
+
+test "a rule set may reach its limits, but not pass them" {
+  many_rules =
+    "device a 0;" + List.filled_by(200, n => "rule r{n};when b changes;set a 1;").join("")
+  expect problem_with(many_rules) == "none"
+  expect problem_with(many_rules + "rule more") == "line 602: a rule set has at most 200 rules"
+
+  many_lines = List.filled_by(2_000, n => "device d{n} 0;").join("")
+  expect problem_with(many_lines) == "none"
+  expect problem_with(many_lines + "device more 0")
+    == "line 2001: a rule set has at most 2000 lines"
+}

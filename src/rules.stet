@@ -1,0 +1,49 @@
+// A set of automation rules, as rule_parser reads it from an upload.
+import ./words { Value }
+
+pub const max_rules = 200
+
+// A rule's position in its set, which is also its turn when several run at the same moment.
+pub type RuleId = Int where 0 <= it < max_rules
+
+pub type Test =
+  | equals(Value)
+  | differs_from(Value)
+  | below(words.Number)
+  | at_most(words.Number)
+  | above(words.Number)
+  | at_least(words.Number)
+
+// A sensor that hasn't been read yet has no value, and passes no test.
+pub fn Test.is_met_by(self, known: Value?) -> Bool {
+  value = known else return false
+  match self {
+    :equals(other) => value == other
+    :differs_from(other) => value != other
+    :below(limit) => value is :number(number) and number < limit
+    :at_most(limit) => value is :number(number) and number <= limit
+    :above(limit) => value is :number(number) and number > limit
+    :at_least(limit) => value is :number(number) and number >= limit
+  }
+}
+
+pub type Action = check(name: Text, test: Test) | wait(Duration) | set(device: Text, value: Value)
+
+// Here and in a Trigger, `text` is the user's own line, for explanations.
+pub data Step { action: Action, text: Frozen<Text> }
+
+// Starts a rule when a sensor or a device begins to meet `test`, or with no test, when it changes.
+pub data Trigger { rule: RuleId, test: Test?, text: Frozen<Text> }
+
+pub fn Trigger.fires(self, before: Value?, after: Value) -> Bool {
+  test = @test else return before != after
+  test.is_met_by(after) and not test.is_met_by(before)
+}
+
+pub data Rule { name: Text, steps: List<Step> = [] }
+
+pub data RuleSet {
+  devices: Map<Text, Value> = Map(),  // each device's starting value
+  rules: List<Rule> = [],
+  triggers: Map<Text, List<Trigger>> = Map(),  // by the sensor or device that they watch
+}
