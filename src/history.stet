@@ -14,7 +14,7 @@ pub type History {
 }
   claim @start < @end
   claim every reading in @readings { @start <= reading.at < @end }
-  claim @readings.sorted((a, b) => a.at < b.at)
+  claim every i in 1..@readings.size { @readings[i - 1].at <= @readings[i].at }
 
 pub History is store.Row
 
