@@ -7,12 +7,18 @@ import ./words { invalid, Number, parse_name, parse_value }
 const max_lines = 2_000
 
 // `has_trigger` is about the last rule of `parsed`.
-type Parser { parsed: RuleSet = RuleSet {}, has_trigger: Bool = false, line_count: Int = 0 }
+type Parser {
+  parsed: RuleSet = RuleSet {},
+  names_read: Set<Text> = Set(),
+  has_trigger: Bool = false,
+  line_count: Int = 0,
+}
 
 pub fn parse(text: Str) -> RuleSet {
   var parser = Parser {}
   words.for_each_line(text, line => parser.add_line(line))
   parser.check_last_rule()
+  parser.parsed.sensors = parser.names_read.difference(Set.of(parser.parsed.devices.keys()))
   parser.parsed
 }
 
@@ -73,10 +79,12 @@ fn Parser.begin_trigger(edit self) -> RuleId {
 fn Parser.add_trigger(edit self, line: [Str], name: Str, take test: Test?) {
   trigger = Trigger { rule: @begin_trigger(), test, text: quote(line) }
   @parsed.triggers.get_or_insert(parse_name(name), []).push(trigger)
+  @names_read.add(name)
 }
 
 fn Parser.add_step(edit self, line: [Str], take action: Action) {
   if not @has_trigger { fail invalid("a step goes in a rule, after its triggers") }
+  if action is :check(name, _) { @names_read.add(name) }
   @parsed.rules[@parsed.rules.size - 1].steps.push(Step { action, text: quote(line) })
 }
 

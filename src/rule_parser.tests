@@ -14,6 +14,7 @@ test "a rule has triggers and then steps" {
       set lamp 80
     """)
   expect parsed.devices.get("lamp") == :word("off")
+  expect parsed.sensors.keys() == ["motion", "door", "lux"]
   expect parsed.triggers.keys() == ["motion", "door"]
   expect parsed.rules[0].steps.map(step => step.action)
     == [:check("lux", :at_most(30.5)), :wait(90s), :set("lamp", :number(80))]

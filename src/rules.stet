@@ -44,6 +44,7 @@ pub data Rule { name: Text, steps: List<Step> = [] }
 
 pub data RuleSet {
   devices: Map<Text, Value> = Map(),  // each device's starting value
+  sensors: Set<Text> = Set(),         // the other names that the rules watch or test
   rules: List<Rule> = [],
   triggers: Map<Text, List<Trigger>> = Map(),  // by the sensor or device that they watch
 }

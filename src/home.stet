@@ -1,0 +1,169 @@
+// A home that runs under one set of rules, a moment at a time. It never sees a history, but only
+// the readings of the moment that it's in.
+import ./chain { Chain }
+import ./event { Event, Seen }
+import ./history { Reading }
+import ./lineup { Lineup, Run }
+import ./rules { RuleId, RuleSet }
+import ./words { Value }
+
+// A sensor's or a device's value, and the event that changed it to that.
+pub data Status { value: Value, event: Frozen<Event> }
+
+// What happened in one moment.
+pub data Outcome { loops: Set<List<RuleId>> = Set() }
+
+pub type Home {
+  pub readonly rule_set: Frozen<RuleSet>,
+  pub readonly now: Moment,
+  pub readonly statuses: Map<Text, Status> = Map(),
+  pub readonly waiting: Lineup = Lineup(),
+  pub readonly work: Int = 0,    // the moments, readings, triggers and steps that it has looked at
+  triggered: Lineup = Lineup(),  // the runs that start in the next round
+  outcome: Outcome = Outcome {},
+}
+
+// Returns a home that has yet to live through the moment `start`.
+pub fn Home.new(rule_set: Frozen<RuleSet>, start: Moment) -> Home {
+  var statuses = Map<Text, Status>()
+  for device, value in rule_set.devices {
+    statuses[device] = Status {
+      value,
+      event: Frozen.of(Event { at: start, kind: :initial(device, value) }),
+    }
+  }
+
+  Home { rule_set, now: start, statuses }
+}
+
+// Returns the next moment at which something will happen even without a reading.
+pub fn Home.next_due(self) -> Moment? { @waiting.next_due() }
+
+// All of a moment's readings land first, then the delays that end at it, and then the rules that
+// any of those set off.
+pub fn Home.live_through(edit self, now: Moment, readings: [Reading]) -> Outcome uses nothing {
+  // No reading arrives before its time, or after it.
+  proved require every reading in readings { reading.at == now }
+  claim @now == now
+
+  @now = now
+  @work += 1 + readings.size + @waiting.runs.size
+  for reading in readings { @read(reading) }
+  for run in take @waiting.take_due(now) { @carry_on(run) }
+  @settle()
+  replace(edit @outcome, Outcome {})
+}
+
+fn Home.read(edit self, reading: Reading) {
+  Reading { at, sensor, value } = reading
+  if not @rule_set.sensors.has(sensor) or @has_value(sensor, value) { return }
+  @change(sensor, value, Frozen.of(Event { at, kind: :reading(sensor, value) }), Chain())
+}
+
+fn Home.has_value(self, name: Str, value: Value) -> Bool {
+  @statuses.get(name) is some(status) and status.value == value
+}
+
+// Runs the triggered rules, and then the ones that they set off, until there are none.
+fn Home.settle(edit self) {
+  claim terminates
+
+  spec var rounds = 0
+  while not @triggered.runs.is_empty() {
+    // Each round's chains are longer than the last one's, and a chain has a greatest length.
+    invariant @triggered.chains_reach(rounds)
+    decreases chain.max_length + 1 - rounds
+
+    round = replace(edit @triggered, Lineup())
+    for run in round.runs {
+      invariant @triggered.chains_reach(rounds + 1)
+
+      @start(run)
+    }
+
+    spec rounds += 1
+  }
+}
+
+// True if whatever was added to a lineup has a chain that's longer than `length`.
+spec fn adds_longer_chains(before: Lineup, after: Lineup, length: Int) -> Bool {
+  every least: Int {
+    if least <= length + 1 and before.chains_reach(least) { after.chains_reach(least) }
+  }
+}
+
+// A rule that's in a delay starts over, but only if the conditions that it opens with hold.
+fn Home.start(edit self, take run: Run) {
+  claim adds_longer_chains(old @triggered, @triggered, old run.chain.length)
+
+  rule_set = @rule_set
+  for step in rule_set.rules[run.rule].steps {
+    if step.action is not :check(_, _) { break }
+    if not @take_step(edit run, step) { return }
+  }
+
+  @waiting.remove(run.rule)
+  @carry_on(run)
+}
+
+fn Home.carry_on(edit self, take run: Run) {
+  claim adds_longer_chains(old @triggered, @triggered, old run.chain.length)
+
+  rule_set = @rule_set
+  for step in rule_set.rules[run.rule].steps[run.next_step..] {
+    if not @take_step(edit run, step) { return }
+  }
+}
+
+// Returns true if the run goes straight on to its next step.
+fn Home.take_step(edit self, edit run: Run, step: rules.Step) -> Bool {
+  claim adds_longer_chains(old @triggered, @triggered, run.chain.length)
+
+  @work += 1
+  run.next_step += 1
+  match step.action {
+    :check(name, test) => {
+      status = @statuses.get(name) else return false
+      if not test.is_met_by(status.value) { return false }
+      seen = Seen { value: status.value, since: status.event.at }
+      run.latest = event.after(run.latest, @now, :checked(run.rule, step.text, seen))
+      true
+    }
+    :wait(delay) => {
+      run.due = @now + delay
+      run.latest = event.after(run.latest, @now, :waited(run.rule, step.text))
+      @waiting.put(run)
+      false
+    }
+    :set(device, value) => {
+      if not @has_value(device, value) {
+        @change(device, value, event.after(run.latest, @now, :set(run.rule, step.text)), run.chain)
+      }
+
+      true
+    }
+  }
+}
+
+// Gives a sensor or a device a new value, and lines up the rules that this sets off. A rule runs
+// once in a round, for the first change that sets it off.
+fn Home.change(edit self, name: Str, value: Value, cause: Frozen<Event>, so_far: Chain) {
+  claim adds_longer_chains(old @triggered, @triggered, so_far.length)
+
+  before = @statuses.get(name)?.value
+  @statuses[name] = Status { value, event: cause }
+
+  rule_set = @rule_set
+  triggers = rule_set.triggers.get(name) else return
+  @work += triggers.size
+  for trigger in triggers {
+    if not trigger.fires(before, value) or @triggered.has(trigger.rule) { continue }
+    match so_far.followed_by(trigger.rule) {
+      :allowed(longer) => {
+        latest = event.after(cause, @now, :triggered(trigger.rule, trigger.text))
+        @triggered.put(Run { rule: trigger.rule, due: @now, chain: longer, latest })
+      }
+      :stopped(circle) => @outcome.loops.add(circle.sorted())
+    }
+  }
+}

@@ -1,0 +1,33 @@
+// Feeds a history to a home. This is the only way that a reading reaches one.
+import ./history { History }
+import ./home { Home, Outcome }
+import ./rules { RuleSet }
+
+// The home has been given the first `played` readings.
+pub type Playback { history: Frozen<History>, played: Size = 0, pub readonly home: Home }
+  claim @played <= @history.readings.size
+  // The home has never been given a reading from its future.
+  claim every i in 0..@played { @history.readings[i].at <= @home.now }
+
+pub fn Playback.new(history: Frozen<History>, rule_set: Frozen<RuleSet>) -> Playback {
+  Playback { history, home: Home(rule_set, history.start) }
+}
+
+// Returns when something next happens, or the end of the history if nothing does.
+pub fn Playback.next_moment(self) -> Moment {
+  next_reading = @history.readings.get(@played)?.at else @history.end
+  if @home.next_due() is some(due) { min(due, next_reading) } else { next_reading }
+}
+
+// Plays the moment that `next_moment` returns.
+pub fn Playback.step(edit self) -> Outcome {
+  // No reading is held back past its time either.
+  claim if @played < @history.readings.size { @history.readings[@played].at > @home.now }
+
+  now = @next_moment()
+  if now < @home.now { panic("a replay's time never goes back") }
+
+  first = @played
+  while @history.readings.get(@played) is some(reading) and reading.at == now { @played += 1 }
+  @home.live_through(now, @history.readings[first..@played])
+}

@@ -1,0 +1,84 @@
+import ./helpers { hour_of, rules_of }
+
+// Returns the second and the new value of each change of the lamp, and the rules of each loop.
+fn play(rule_text: Str, readings: Str) -> Text {
+  hour = hour_of(readings)
+  var playback = Playback(hour, rules_of("device lamp off;{rule_text}"))
+  var log = List<Text>(), shown = "off"
+  while playback.next_moment() < hour.end {
+    outcome = playback.step()
+    second = playback.home.now.seconds()
+    for circle in outcome.loops { log.push("{second} loop {circle}") }
+    lamp = playback.home.statuses.get("lamp") else panic("the lamp is declared")
+    if shown != "{lamp.value}" { log.push("{second} {lamp.value}") }
+    shown = "{lamp.value}"
+  }
+
+  log.join(", ")
+}
+
+const timer = "rule timer; when door changes; if lux < 30; set lamp on; wait 60s; set lamp off"
+
+test "a condition sees the readings of its own moment, but none that come later" {
+  expect play(timer, "10 door open; 10 lux 5") == "10 on, 70 off"
+  expect play(timer, "10 door open; 10.000001 lux 5") == ""
+  expect play(timer, "0 lux 30; 10 door open; 11 lux 5") == ""
+  expect play(timer, "0 lux unavailable; 10 door open") == ""
+}
+
+test "a trigger restarts a delay only if the opening conditions hold" {
+  expect play(timer, "0 lux 5; 10 door open; 40 door shut") == "10 on, 100 off"
+  expect play(timer, "0 lux 5; 10 door open; 11 lux 90; 40 door shut") == "10 on, 70 off"
+}
+
+test "a reading that repeats the last one sets nothing off" {
+  expect play(timer, "0 lux 5; 10 door open; 40 door open") == "10 on, 70 off"
+}
+
+test "a delay that ends goes before a trigger of the same moment" {
+  expect play(timer, "0 lux 5; 10 door open; 70 door shut") == "10 on, 130 off"
+}
+
+test "a condition after a delay is tested when the delay ends" {
+  left_open = "rule r; when door is open; wait 60s; if door is open; set lamp on"
+  expect play(left_open, "10 door open; 70 door shut; 100 door open") == "160 on"
+}
+
+test "a threshold triggers as it's crossed" {
+  dusk = "rule r; when lux < 30; set lamp on; wait 5s; set lamp off"
+  expect play(dusk, "0 lux 30; 10 lux 29; 20 lux 28; 30 lux 31; 40 lux 0")
+    == "10 on, 15 off, 40 on, 45 off"
+}
+
+test "simultaneous triggers run in the order that the rules are written" {
+  dim = "rule dim; when a changes; set lamp 10;"
+  bright = "rule bright; when b changes; set lamp 100;"
+  readings = each("5 a 1; 5 b 1", "5 b 1; 5 a 1")
+  expect play(dim + bright, readings) == "5 100"
+  expect play(bright + dim, readings) == "5 10"
+}
+
+test "an endless loop is stopped and named each time, and a rule that only watches it keeps up" {
+  quarrel = """
+    device fan off
+    rule begin; when door changes; set fan low
+    rule faster; when fan is low; set fan high
+    rule slower; when fan is high; set fan low
+    rule show-low; when fan is low; set lamp low
+    rule show-high; when fan is high; set lamp high
+    rule reset; when door changes; wait 1s; set fan off; set lamp off
+    """
+  expect play(quarrel, "10 door open; 20 door shut")
+    == "10 loop [1, 2], 10 high, 11 off, 20 loop [1, 2], 20 high, 21 off"
+}
+
+test "a loop with a delay in it is stopped too" {
+  ticker =
+    "device tick 0; rule r; when door changes; when tick is 1; wait 1s; set tick 0; set tick 1"
+  expect play(ticker, "10 door open") == "1011 loop [0]"
+}
+
+test "a circle that ends by itself isn't stopped" {
+  blink = "rule blink; when door is open; when lamp is off; if door is open; wait 1s; set lamp on; wait 1s; set lamp off"
+  expect play(blink, "10 door open; 13 door shut") == "11 on, 12 off, 13 on, 14 off"
+}
