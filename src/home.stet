@@ -20,6 +20,7 @@ pub type Home {
   pub readonly waiting: Lineup = Lineup(),
   pub readonly work: Int = 0,    // the moments, readings, triggers and steps that it has looked at
   triggered: Lineup = Lineup(),  // the runs that start in the next round
+  alarms_due: List<Moment?>,     // when each of the rule set's alarms next rings
   outcome: Outcome = Outcome {},
 }
 
@@ -33,22 +34,31 @@ pub fn Home.new(rule_set: Frozen<RuleSet>, start: Moment) -> Home {
     }
   }
 
-  Home { rule_set, now: start, statuses }
+  alarms_due = rule_set.alarms.map(alarm => alarm.schedule.next(rule_set.zone, start - 1us))
+  Home { rule_set, now: start, statuses, alarms_due }
 }
 
 // Returns the next moment at which something will happen even without a reading.
-pub fn Home.next_due(self) -> Moment? { @waiting.next_due() }
+pub fn Home.next_due(self) -> Moment? {
+  var earliest = @waiting.next_due()
+  for next in @alarms_due {
+    if next is some(due) { earliest = min(earliest else due, due) }
+  }
 
-// All of a moment's readings land first, then the delays that end at it, and then the rules that
-// any of those set off.
+  earliest
+}
+
+// All of a moment's readings land first. Then the delays that end at it go on, and then the rules
+// that those or the clock set off.
 pub fn Home.live_through(edit self, now: Moment, readings: [Reading]) -> Outcome uses nothing {
   // No reading arrives before its time, or after it.
   proved require every reading in readings { reading.at == now }
   claim @now == now
 
   @now = now
-  @work += 1 + readings.size + @waiting.runs.size
+  @work += 1 + readings.size + @alarms_due.size + @waiting.runs.size
   for reading in readings { @read(reading) }
+  @ring_alarms()
   for run in take @waiting.take_due(now) { @carry_on(run) }
   @settle()
   replace(edit @outcome, Outcome {})
@@ -58,6 +68,15 @@ fn Home.read(edit self, reading: Reading) {
   Reading { at, sensor, value } = reading
   if not @rule_set.sensors.has(sensor) or @has_value(sensor, value) { return }
   @change(sensor, value, Frozen.of(Event { at, kind: :reading(sensor, value) }), Chain())
+}
+
+fn Home.ring_alarms(edit self) {
+  rule_set = copy @rule_set
+  for index, alarm in rule_set.alarms {
+    if @alarms_due[index] != @now { continue }
+    @alarms_due[index] = alarm.schedule.next(rule_set.zone, @now)
+    @set_off(alarm.rule, alarm.text, none, Chain())
+  }
 }
 
 fn Home.has_value(self, name: Str, value: Value) -> Bool {
@@ -96,9 +115,9 @@ spec fn adds_longer_chains(before: Lineup, after: Lineup, length: Int) -> Bool {
 fn Home.start(edit self, take run: Run) {
   claim adds_longer_chains(old @triggered, @triggered, old run.chain.length)
 
-  rule_set = @rule_set
+  rule_set = copy @rule_set
   for step in rule_set.rules[run.rule].steps {
-    if step.action is not :check(_, _) { break }
+    if step.action is not (:check(_, _) | :check_clock(_)) { break }
     if not @take_step(edit run, step) { return }
   }
 
@@ -109,7 +128,7 @@ fn Home.start(edit self, take run: Run) {
 fn Home.carry_on(edit self, take run: Run) {
   claim adds_longer_chains(old @triggered, @triggered, old run.chain.length)
 
-  rule_set = @rule_set
+  rule_set = copy @rule_set
   for step in rule_set.rules[run.rule].steps[run.next_step..] {
     if not @take_step(edit run, step) { return }
   }
@@ -129,6 +148,11 @@ fn Home.take_step(edit self, edit run: Run, step: rules.Step) -> Bool {
       run.latest = event.after(run.latest, @now, :checked(run.rule, step.text, seen))
       true
     }
+    :check_clock(window) => {
+      if not window.contains(@rule_set.zone.to_local(@now)) { return false }
+      run.latest = event.after(run.latest, @now, :checked(run.rule, step.text, none))
+      true
+    }
     :wait(delay) => {
       run.due = @now + delay
       run.latest = event.after(run.latest, @now, :waited(run.rule, step.text))
@@ -145,25 +169,31 @@ fn Home.take_step(edit self, edit run: Run, step: rules.Step) -> Bool {
   }
 }
 
-// Gives a sensor or a device a new value, and lines up the rules that this sets off. A rule runs
-// once in a round, for the first change that sets it off.
+// Gives a sensor or a device a new value, and lines up the rules that this sets off.
 fn Home.change(edit self, name: Str, value: Value, cause: Frozen<Event>, so_far: Chain) {
   claim adds_longer_chains(old @triggered, @triggered, so_far.length)
 
   before = @statuses.get(name)?.value
   @statuses[name] = Status { value, event: cause }
 
-  rule_set = @rule_set
+  rule_set = copy @rule_set
   triggers = rule_set.triggers.get(name) else return
   @work += triggers.size
   for trigger in triggers {
-    if not trigger.fires(before, value) or @triggered.has(trigger.rule) { continue }
-    match so_far.followed_by(trigger.rule) {
-      :allowed(longer) => {
-        latest = event.after(cause, @now, :triggered(trigger.rule, trigger.text))
-        @triggered.put(Run { rule: trigger.rule, due: @now, chain: longer, latest })
-      }
-      :stopped(circle) => @outcome.loops.add(circle.sorted())
+    if trigger.fires(before, value) { @set_off(trigger.rule, trigger.text, cause, so_far) }
+  }
+}
+
+// A rule runs once in a round, for the first thing that sets it off.
+fn Home.set_off(edit self, rule: RuleId, line: Frozen<Text>, cause: Frozen<Event>?, so_far: Chain) {
+  claim adds_longer_chains(old @triggered, @triggered, so_far.length)
+
+  if @triggered.has(rule) { return }
+  match so_far.followed_by(rule) {
+    :allowed(longer) => {
+      latest = Frozen.of(Event { at: @now, kind: :triggered(rule, line), cause })
+      @triggered.put(Run { rule, due: @now, chain: longer, latest })
     }
+    :stopped(circle) => @outcome.loops.add(circle.sorted())
   }
 }

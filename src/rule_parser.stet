@@ -1,6 +1,8 @@
 // Reads the rule language, which README.md describes.
 import time
-import ./rules { Action, max_rules, Rule, RuleId, RuleSet, Step, Test, Trigger }
+import tzdata
+import ./rules { Action, Alarm, max_rules, Rule, RuleId, RuleSet, Step, Test, Trigger }
+import ./schedule
 import ./words { invalid, Number, parse_name, parse_value }
 
 // With `max_rules`, this limits the work that one moment of a replay can take.
@@ -11,6 +13,7 @@ type Parser {
   parsed: RuleSet = RuleSet {},
   names_read: Set<Text> = Set(),
   has_trigger: Bool = false,
+  has_zone: Bool = false,
   line_count: Int = 0,
 }
 
@@ -27,25 +30,34 @@ fn Parser.add_line(edit self, line: [Str]) {
   @line_count += 1
 
   match line {
+    ["zone", name] => @set_zone(name)
     ["device", name, value] => @add_device(name, value)
     ["rule", name] => @begin_rule(name)
+    ["when", "time", "is", at] => @add_alarm(line, at)
     ["when", name, "changes"] => @add_trigger(line, name, none)
     ["when", name, ..] => @add_trigger(line, name, parse_test(line[2..]))
-    ["if", name, ..] => @add_step(line, :check(parse_name(name), parse_test(line[2..])))
+    ["if", "time", "between", from, "and", until] =>
+      @add_step(line, :check_clock(schedule.parse_hours(from, until)))
+    ["if", "day", "is", _, ..] => @add_step(line, :check_clock(schedule.parse_days(line[3..])))
+    ["if", name, ..] => @add_step(line, :check(parse_subject(name), parse_test(line[2..])))
     ["wait", length] => @add_step(line, :wait(parse_delay(length)))
     ["set", device, value] => {
       if not @parsed.devices.has(device) { fail invalid("only a declared device can be set") }
       @add_step(line, :set(device, parse_value(value)))
     }
-    else => fail invalid(
-      "expected device NAME VALUE, rule NAME, when ..., if ..., wait DELAY or set DEVICE VALUE"
-    )
+    else => fail invalid("this isn't a well-formed zone, device, rule, when, if, wait or set line")
   }
+}
+
+fn Parser.set_zone(edit self, name: Str) {
+  if @has_zone { fail invalid("there's already a zone") }
+  @parsed.zone = tzdata.load(name) else fail invalid("a zone has a name such as Europe/Berlin")
+  @has_zone = true
 }
 
 fn Parser.add_device(edit self, name: Str, value: Str) {
   if @parsed.devices.has(name) { fail invalid("there's already a device called {name}") }
-  @parsed.devices[parse_name(name)] = parse_value(value)
+  @parsed.devices[parse_subject(name)] = parse_value(value)
 }
 
 fn Parser.begin_rule(edit self, name: Str) {
@@ -78,8 +90,13 @@ fn Parser.begin_trigger(edit self) -> RuleId {
 
 fn Parser.add_trigger(edit self, line: [Str], name: Str, take test: Test?) {
   trigger = Trigger { rule: @begin_trigger(), test, text: quote(line) }
-  @parsed.triggers.get_or_insert(parse_name(name), []).push(trigger)
+  @parsed.triggers.get_or_insert(parse_subject(name), []).push(trigger)
   @names_read.add(name)
+}
+
+fn Parser.add_alarm(edit self, line: [Str], at: Str) {
+  alarm = Alarm { rule: @begin_trigger(), schedule: schedule.parse_daily(at), text: quote(line) }
+  @parsed.alarms.push(alarm)
 }
 
 fn Parser.add_step(edit self, line: [Str], take action: Action) {
@@ -89,6 +106,12 @@ fn Parser.add_step(edit self, line: [Str], take action: Action) {
 }
 
 fn quote(line: [Str]) -> Frozen<Text> { Frozen.of(line.join(" ")) }
+
+// Reads the name of a sensor or a device.
+fn parse_subject(word: Str) -> Text {
+  if word is "time" | "day" { fail invalid("a sensor or a device can't be called {word}") }
+  parse_name(word)
+}
 
 fn parse_test(parts: [Str]) -> Test {
   match parts {

@@ -37,6 +37,15 @@ test "a mistake is refused with its line" {
       "rule r;when a = 1",
       "line 2: expected is VALUE, is not VALUE, or one of < <= > >= and a number",
     ),
+    ("zone Middle/Earth", "line 1: a zone has a name such as Europe/Berlin"),
+    ("zone UTC;zone UTC", "line 2: there's already a zone"),
+    ("rule r;when time is 24:00", "line 2: a time of day is from 00:00 to 23:59"),
+    ("rule r;when day is mon", "line 2: a sensor or a device can't be called day"),
+    ("rule r;when a changes;if day is Monday", "line 3: the days are mon tue wed thu fri sat sun"),
+    (
+      "rule r;when a changes;if time between 07:00 and 07:00",
+      "line 3: the two times have to differ",
+    ),
     ("device a 0;device a 1", "line 2: there's already a device called a"),
     ("device a 0;rule r;when b changes;set a 1;rule r", "line 5: there's already a rule called r"),
   )

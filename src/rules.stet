@@ -1,4 +1,6 @@
 // A set of automation rules, as rule_parser reads it from an upload.
+import zone { Cron, Zone }
+import ./schedule { Window }
 import ./words { Value }
 
 pub const max_rules = 200
@@ -27,9 +29,13 @@ pub fn Test.is_met_by(self, known: Value?) -> Bool {
   }
 }
 
-pub type Action = check(name: Text, test: Test) | wait(Duration) | set(device: Text, value: Value)
+pub type Action =
+  | check(name: Text, test: Test)
+  | check_clock(Window)
+  | wait(Duration)
+  | set(device: Text, value: Value)
 
-// Here and in a Trigger, `text` is the user's own line, for explanations.
+// Here and below, `text` is the user's own line, for explanations.
 pub data Step { action: Action, text: Frozen<Text> }
 
 // Starts a rule when a sensor or a device begins to meet `test`, or with no test, when it changes.
@@ -40,6 +46,9 @@ pub fn Trigger.fires(self, before: Value?, after: Value) -> Bool {
   test.is_met_by(after) and not test.is_met_by(before)
 }
 
+// Starts a rule at the same time every day.
+pub data Alarm { rule: RuleId, schedule: Cron, text: Frozen<Text> }
+
 pub data Rule { name: Text, steps: List<Step> = [] }
 
 pub data RuleSet {
@@ -47,4 +56,6 @@ pub data RuleSet {
   sensors: Set<Text> = Set(),         // the other names that the rules watch or test
   rules: List<Rule> = [],
   triggers: Map<Text, List<Trigger>> = Map(),  // by the sensor or device that they watch
+  alarms: List<Alarm> = [],
+  zone: Zone = Zone.new_utc(),
 }
