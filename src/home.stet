@@ -10,8 +10,8 @@ import ./words { Value }
 // A sensor's or a device's value, and the event that changed it to that.
 pub data Status { value: Value, event: Frozen<Event> }
 
-// What happened in one moment.
-pub data Outcome { loops: Set<List<RuleId>> = Set() }
+// What happened in one moment. A device in `changed` may have been changed back.
+pub data Outcome { changed: Set<Text> = Set(), loops: Set<List<RuleId>> = Set() }
 
 pub type Home {
   pub readonly rule_set: Frozen<RuleSet>,
@@ -36,6 +36,11 @@ pub fn Home.new(rule_set: Frozen<RuleSet>, start: Moment) -> Home {
 
   alarms_due = rule_set.alarms.map(alarm => alarm.schedule.next(rule_set.zone, start - 1us))
   Home { rule_set, now: start, statuses, alarms_due }
+}
+
+// Returns none if these rules don't declare the device.
+pub fn Home.device_value(self, device: Str) -> Value? {
+  if @rule_set.devices.has(device) { @statuses.get(device)?.value } else { none }
 }
 
 // Returns the next moment at which something will happen even without a reading.
@@ -161,6 +166,7 @@ fn Home.take_step(edit self, edit run: Run, step: rules.Step) -> Bool {
     }
     :set(device, value) => {
       if not @has_value(device, value) {
+        @outcome.changed.add(device)
         @change(device, value, event.after(run.latest, @now, :set(run.rule, step.text)), run.chain)
       }
 

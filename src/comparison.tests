@@ -1,0 +1,52 @@
+import ./helpers { hour_of, rules_of }
+
+fn compare(current: Str, draft: Str, readings: Str) -> List<Text> {
+  var comparison = Comparison(hour_of(readings), rules_of(current), rules_of(draft))
+  var findings = List<Finding>()
+  budget = each(1, 1_000_000)
+  while not comparison.advance(budget, edit findings) {}
+  findings.map(finding => match finding {
+    :difference(device, Period { start, end, pair }, is_open) => {
+      times = "{start - Moment.epoch()}-{if is_open { "" } else { "{end - Moment.epoch()}" }}"
+      "{device} {times} {pair.current}/{pair.draft}"
+    }
+    :endless_loop(side, at, names) =>
+      "{side.name} loops at {at - Moment.epoch()}: {names.join(" ")}"
+  })
+}
+
+fn timer(level: Str, delay: Str) -> Text {
+  "device lamp off; rule r; when door changes; set lamp {level}; wait {delay}; set lamp off"
+}
+
+test "a difference starts and ends to the microsecond" {
+  expect compare(timer("on", "60s"), timer("on", "20s"), "10.000001 door open")
+    == ["lamp 30.000001s-70.000001s on/off"]
+}
+
+test "a period ends when either value changes" {
+  expect compare(timer("100", "60s"), timer("40", "20s"), "0 door open")
+    == ["lamp 0s-20s 100/40", "lamp 20s-60s 100/off"]
+}
+
+test "a change that's undone in the same moment neither makes a period nor splits one" {
+  expect compare(timer("on", "20s"), "device lamp off", "10 door open; 30 door shut")
+    == ["lamp 10s-50s on/off"]
+  expect compare(timer("on", "20s"), timer("on", "21s"), "10 door open; 30 door shut")
+    == ["lamp 50s-51s off/on"]
+}
+
+test "a difference that outlasts the history is marked as open" {
+  expect compare(timer("on", "60s"), timer("on", "9000y"), "10 door open") == ["lamp 70s- off/on"]
+  expect compare("device lamp on", "device lamp off", "10 door open") == ["lamp 0s- on/off"]
+}
+
+test "a device stays as it starts under rules that don't declare it, whatever was recorded" {
+  watcher = "device fan off; rule r; when lamp is broken; set fan on"
+  expect compare(watcher, timer("on", "20s"), "5 lamp on; 10 door open") == ["lamp 10s-30s off/on"]
+}
+
+test "a loop is reported with its side and its rules" {
+  quarrel = "device lamp off; rule up; when door changes; when lamp is off; set lamp on; rule down; when lamp is on; set lamp off"
+  expect compare("device lamp off", quarrel, "10 door open") == ["draft loops at 10s: up down"]
+}
