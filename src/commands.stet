@@ -2,45 +2,74 @@
 import cores
 import error
 import server/rules as store_rules
+import ./calls { Calls }
+import ./comparison { Comparison }
 import ./history
-import ./protocol { Refusal, Request }
+import ./protocol { Refusal, Request, tagged }
+import ./report
 import ./rule_parser
+import ./rules { RuleSet }
 import ./state { database, State }
-import ./words { Invalid }
+import ./words { format_time, Invalid }
 
-// Returns the lines of the reply, without their tag.
-pub fn respond(request: Request, body: Str) -> List<Text> {
-  run(request, body) catch e {
-    match e {
-      Refusal(refusal) => [refusal.line()]
-      Invalid(mistake) => [Refusal(:invalid, mistake.problem).line()]
+// Returns what to send now. A long request joins `calls`, which produces the rest of its reply.
+pub fn respond(request: Request, body: Str, edit calls: Calls) -> Text {
+  // Under its own tag, this would look like the end of the call that's running.
+  if calls.has(request.tag) {
+    return tagged("*", [Refusal(:busy, "a running call has the tag {request.tag}").line()])
+  }
+
+  run(request, body, edit calls) catch e {
+    refusal = match e {
+      Refusal(reason) => reason
+      Invalid(mistake) => Refusal(:invalid, mistake.problem)
     }
+
+    tagged(request.tag, [refusal.line()])
   }
 }
 
-fn run(request: Request, body: Str) -> List<Text> {
+fn run(request: Request, body: Str, edit calls: Calls) -> Text {
+  tag = request.tag
   match request.command() {
     :put_history(name, start, end) => {
       uploaded = cores.compute(() => Frozen.of(history.parse(start, end, body)))
         else fail Refusal(:down, "nothing was saved")
       save(state => state.put_history(name, uploaded))
-      ["OK readings={uploaded.readings.size}"]
+      tagged(tag, ["OK readings={uploaded.readings.size}"])
     }
     :put_rules(name) => {
       parsed = rule_parser.parse(body)
       save(state => state.put_rules(name, body))
-      ["OK devices={parsed.devices.size} rules={parsed.rules.size}"]
+      tagged(tag, ["OK devices={parsed.devices.size} rules={parsed.rules.size}"])
+    }
+    :replay(name, current_name, draft_name) => {
+      saved = database.state()
+      recorded = saved.history(name)
+      (current, draft) = (load_rules(saved, current_name), load_rules(saved, draft_name))
+      warnings = cores.compute(() => report.warnings(recorded, current, draft))
+        else fail Refusal(:down, "the replay didn't start")
+      calls.start(tag, :replay(Comparison(recorded, current, draft)))
+      tagged(tag, ["BEGIN {format_time(recorded.start)} {format_time(recorded.end)}"] + warnings)
+    }
+    :cancel(other) => {
+      calls.cancel(other)
+      tagged(other, [Refusal(:canceled, "by {tag}").line()]) + tagged(tag, ["OK"])
     }
     :delete_history(name) => {
       save(state => state.delete_history(name))
-      ["OK"]
+      tagged(tag, ["OK"])
     }
     :delete_rules(name) => {
       save(state => state.delete_rules(name))
-      ["OK"]
+      tagged(tag, ["OK"])
     }
-    :list => database.state().listing() + ["OK"]
+    :list => tagged(tag, database.state().listing() + ["OK"])
   }
+}
+
+fn load_rules(saved: State, name: Str) -> Frozen<RuleSet> {
+  Frozen.of(rule_parser.parse(saved.rule_source(name)))
 }
 
 fn save(change: pure fn(edit State) fails Refusal uses nothing) {

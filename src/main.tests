@@ -1,4 +1,5 @@
 // These tests run the real main on a simulated network, disk and clock.
+import tasks
 import server/scenarios {
   checkpoint, close, power_loss, send_sigterm, set_disk_fault, start, write_bytes,
 }
@@ -78,6 +79,131 @@ test "rule sets are checked and saved, and uploads can be deleted" {
     expect send("after", "f DELETE HISTORY day") == "f ERR missing there's no history called day"
     expect send("after", "g DELETE RULES day") == "g OK"
     expect send("after", "h DELETE RULES day") == "h ERR missing there's no rule set called day"
+  })
+}
+
+// ## Replays
+
+fn timer(delay: Str) -> Text {
+  "device lamp off\nrule hall\nwhen motion is on\nset lamp on\nwait {delay}\nset lamp off\n"
+}
+
+fn upload(header: Str, body: Str) {
+  expect send("owner", "u {header}\n{body}END").starts_with("u OK")
+}
+
+fn upload_home() {
+  upload("HISTORY day {period}", visit)
+  for minutes in [2, 3, 5] { upload("RULES m{minutes}", timer("{minutes}m")) }
+}
+
+// Returns the reply to a replay of the day, with m5 as the current rules.
+fn replay_reply(tag: Str, minutes: Int) -> Text {
+  """
+    {tag} BEGIN {period}
+    {tag} DIFF lamp 2026-12-01T18:0{minutes}:00Z 2026-12-01T18:05:00Z current=on draft=off
+    {tag} OK
+    """
+}
+
+// `REPLAY years dark daily` takes several turns, and finds more than a connection's buffer holds.
+const days_in_years = 7_305
+
+fn upload_years() {
+  upload("HISTORY years 2000-01-01T00:00:00Z 2020-01-01T00:00:00Z", "")
+  upload("RULES dark", "device lamp off\n")
+  upload("RULES daily", timer("1h").replace("motion is on", "time is 18:00"))
+}
+
+fn lines_tagged(tag: Str, reply: Str) -> Text {
+  reply.lines().filter(line => line.starts_with("{tag} ")).join("\n")
+}
+
+test "clients that replay at once each get their own draft's differences" {
+  with_server(() => {
+    upload_home()
+    replies =
+      simulate(only: [], () => tasks.map([2, 3], n => send("client-{n}", "a REPLAY day m5 m{n}")))
+    expect replies == [replay_reply("a", 2), replay_reply("a", 3)]
+  })
+}
+
+test "a short replay doesn't wait for a long one on the same connection" {
+  with_server(() => {
+    upload_home()
+    upload_years()
+    reply = send("client", "long REPLAY years dark daily\nshort REPLAY day m5 m2")
+    expect lines_tagged("short", reply) == replay_reply("short", 2)
+    expect reply.count("long DIFF") == days_in_years
+    expect reply.ends_with("long OK")
+  })
+}
+
+test "a running replay isn't changed by uploads or deletions" {
+  with_server(() => {
+    upload_years()
+    undisturbed = send("client", "a REPLAY years dark daily")
+    reply = send("client", "a REPLAY years dark daily\nb RULES daily\nEND\nc DELETE HISTORY years")
+    expect reply.contains("b OK devices=0 rules=0\nc OK\n")
+    expect lines_tagged("a", reply) == undisturbed
+  })
+}
+
+test "a replay that races with an upload sees the old draft or the new one" {
+  with_server(() => {
+    upload_home()
+    (reply, _) = simulate(
+      only: [],
+      () => tasks.all(
+        () => send("client", "a REPLAY day m5 m2"),
+        () => upload("RULES m2", timer("4m")),
+      ),
+    )
+    expect reply == replay_reply("a", 2) or reply == replay_reply("a", 4)
+  })
+}
+
+test "a call holds its tag until it ends or is canceled" {
+  with_server(() => {
+    upload_years()
+    expect send("client", "a REPLAY years dark daily\na LIST\nb CANCEL a\na CANCEL a") == """
+      a BEGIN 2000-01-01T00:00:00Z 2020-01-01T00:00:00Z
+      * ERR busy a running call has the tag a
+      a ERR canceled by b
+      b OK
+      a ERR missing no running call has the tag a
+      """
+  })
+}
+
+test "a connection runs 32 calls at most" {
+  with_server(() => {
+    upload_home()
+    reply = send("client", List.filled_by(33, n => "t{n} REPLAY day m5 m2").join("\n"))
+    for n in 0..32 {
+      expect lines_tagged("t{n}", reply) == replay_reply("t{n}", 2)
+    }
+
+    expect lines_tagged("t32", reply) == "t32 ERR full a connection can run 32 calls at once"
+  })
+}
+
+test "a replay names loops, unknown sensors and ignored readings" {
+  with_server(() => {
+    upload_home()
+    upload(
+      "RULES odd",
+      "device motion 0\nrule spin\nwhen moton is on\nwhen time is 07:00\nwhen motion is 1\nset motion 1\nset motion 0\n",
+    )
+    expect send("client", "a REPLAY day m5 none") == "a ERR missing there's no rule set called none"
+    expect send("client", "a REPLAY day odd odd") == """
+      a BEGIN {period}
+      a WARN the history has no readings of moton
+      a WARN motion is a device, so the rules that declare it ignore its readings
+      a LOOP current 2026-12-01T07:00:00Z spin
+      a LOOP draft 2026-12-01T07:00:00Z spin
+      a OK
+      """
   })
 }
 

@@ -7,6 +7,8 @@ import ./words { format_time, invalid, parse_name, parse_time }
 pub table Verb | usage: Str                                 | max_body_size: Int? {
   history      | "HISTORY name start end"                   | 56 << 20
   rules        | "RULES name"                               | 1 << 20
+  replay       | "REPLAY history current draft"             | none
+  cancel       | "CANCEL tag"                               | none
   delete       | "DELETE HISTORY name or DELETE RULES name" | none
   list         | "LIST"                                     | none
 }
@@ -16,11 +18,13 @@ pub data Request { tag: Text, verb: Verb, arguments: List<Text> }
 pub type Command =
   | put_history(name: Text, start: Moment, end: Moment)
   | put_rules(name: Text)
+  | replay(history: Text, current: Text, draft: Text)
+  | cancel(tag: Text)
   | delete_history(name: Text)
   | delete_rules(name: Text)
   | list
 
-pub type ErrorCode = invalid | missing | full | down
+pub type ErrorCode = invalid | missing | full | busy | canceled | down
 
 // Why a request wasn't carried out.
 pub data Refusal { code: ErrorCode, reason: Text }
@@ -47,6 +51,9 @@ pub fn Request.command(self) -> Command {
     (:history, [name, start, end]) =>
       :put_history(parse_name(name), parse_time(start), parse_time(end))
     (:rules, [name]) => :put_rules(parse_name(name))
+    (:replay, [name, current, draft]) =>
+      :replay(parse_name(name), parse_name(current), parse_name(draft))
+    (:cancel, [tag]) => :cancel(parse_name(tag))
     (:delete, [kind, name]) if kind.equals_no_case_ascii("HISTORY") =>
       :delete_history(parse_name(name))
     (:delete, [kind, name]) if kind.equals_no_case_ascii("RULES") => :delete_rules(parse_name(name))

@@ -1,10 +1,13 @@
-// Handles one connection: it reads each request, and sends the reply.
+// Handles one connection: it reads requests, and between them streams the replies of running calls.
 import net
+import tasks
 import server/listener { Connection, EndReason }
+import ./calls { Calls }
 import ./commands
 import ./protocol
 
 const max_line_size = 1_024
+const never_woken = tasks.Notify.new()
 
 pub const options: listener.Options = listener.Options {
   idle_timeout: 30m,
@@ -16,9 +19,16 @@ pub const options: listener.Options = listener.Options {
 }
 
 pub fn handle_connection(edit connection: Connection) {
+  var calls = Calls()
+  serve_requests(edit connection, edit calls) catch :closed {
+    // The client may have closed only its sending side, as `nc -N` does.
+    while not calls.is_empty() { advance(edit connection, edit calls) }
+  }
+}
+
+fn serve_requests(edit connection: Connection, edit calls: Calls) {
   loop {
-    connection.mark_idle()  // A shutdown doesn't wait for a connection that is between requests.
-    line = connection.read_line(max_line_size).utf8_lossy()
+    line = next_line(edit connection, edit calls).utf8_lossy()
     if line.is_blank() { continue }
 
     // The client may be speaking another protocol, so its later lines mustn't run as requests.
@@ -30,8 +40,27 @@ pub fn handle_connection(edit connection: Connection) {
       ""
     }
 
-    connection.send(protocol.tagged(request.tag, commands.respond(request, body)))
+    connection.send(commands.respond(request, body, edit calls))
   }
+}
+
+// Works on the running calls until a whole line has arrived.
+fn next_line(edit connection: Connection, edit calls: Calls) -> List<u8> {
+  connection.mark_idle()  // A shutdown doesn't wait for a connection that is between requests.
+  while not calls.is_empty() {
+    if connection.read_line_or(max_line_size, never_woken, () => true) is some(line) { return line }
+    advance(edit connection, edit calls)
+  }
+
+  connection.read_line(max_line_size)
+}
+
+// Sending waits for a slow client, so its calls pause and their output doesn't pile up.
+fn advance(edit connection: Connection, edit calls: Calls) {
+  connection.flush()
+  if listener.is_draining() or not tasks.yield_now() { fail EndReason.draining }
+  connection.send(calls.advance())
+  connection.mark_idle()
 }
 
 fn read_body(edit connection: Connection, max_size: Int) -> Text {

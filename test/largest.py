@@ -29,9 +29,13 @@ class Client:
         self.socket.sendall(text.encode() + b"\n")
 
     def receive(self):
-        line = self.lines.readline()
-        assert line, "the server closed the connection"
-        return line.rstrip("\n")
+        """Returns the next line that isn't one of progress, which come once a second."""
+        for _ in range(120):
+            line = self.lines.readline()
+            assert line, "the server closed the connection"
+            if line.split()[1] != "AT":
+                return line.rstrip("\n")
+        raise AssertionError("the server sent nothing but progress")
 
     def ask(self, text):
         self.send(text)
@@ -54,12 +58,62 @@ def upload_largest_history():
     check(client.ask(f"d HISTORY empty {PERIOD}\n{comments}\nEND"), "* BYE that line or upload is too long")
 
 
+def upload_rules(client, name, text):
+    reply = client.ask(f"u RULES {name}\n" + text.replace(";", "\n") + "\nEND")
+    assert reply.startswith("u OK"), reply
+
+
+def replay_drafts_at_once():
+    client = Client()
+    for delay in (1000, 250, 500):
+        rule = f"rule hall;when {SENSOR} is on;set lamp on;wait {delay}ms;set lamp off"
+        upload_rules(client, f"ms{delay}", "device lamp off;" + rule)
+
+    # The replies have to go on after the client has closed its sending side.
+    client.send("25 REPLAY month ms1000 ms250\n5 REPLAY month ms1000 ms500")
+    client.socket.shutdown(socket.SHUT_WR)
+    counts, finished = {"25": 0, "5": 0}, []
+    for line in client.lines:
+        tag, kind = line.split()[:2]
+        if kind == "DIFF":
+            second = 4 * counts[tag]
+            start = f"{stamp(second)[:-1]}.{tag}Z"
+            check(line, f"{tag} DIFF lamp {start} {stamp(second + 1)} current=on draft=off\n")
+            counts[tag] += 1
+        elif kind == "OK":
+            finished.append(tag)
+    check(counts, {"25": MAX_READINGS // 2, "5": MAX_READINGS // 2})
+    check(sorted(finished), ["25", "5"])
+
+
+def start_long_replay(client):
+    """Starts a replay that would take minutes, and waits for its first line of progress."""
+    ages = "0000-01-01T00:00:00Z 9999-01-01T00:00:00Z"
+    check(client.ask(f"u HISTORY ages {ages}\nEND"), "u OK readings=0")
+    alarms = "".join(f"when time is {n // 60:02}:{n % 60:02};" for n in range(1440))
+    upload_rules(client, "busy", f"device lamp off;rule r;{alarms}set lamp on")
+    check(client.ask("long REPLAY ages busy busy"), f"long BEGIN {ages}")
+    assert client.lines.readline().startswith("long AT ")
+
+
+def interrupt_long_replays(server):
+    client = Client()
+    start_long_replay(client)
+    check(client.ask("stop CANCEL long"), "long ERR canceled by stop")
+    check(client.receive(), "stop OK")
+
+    start_long_replay(client)
+    server.terminate()
+    check(client.receive(), "* BYE the server is stopping")
+
+
 def main():
     server = subprocess.Popen([os.environ["PROGRAM"], "--port", str(PORT)], stdout=subprocess.PIPE)
     try:
         check(server.stdout.readline().decode(), f"listening on 127.0.0.1:{PORT}\n")
         upload_largest_history()
-        server.terminate()
+        replay_drafts_at_once()
+        interrupt_long_replays(server)
         check(server.wait(30), 0)
     finally:
         server.kill()

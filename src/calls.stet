@@ -1,0 +1,87 @@
+// The long requests that one connection has running. They take turns, each on a helper thread, so
+// none waits for another to finish and the connection can go on reading.
+import cores
+import ./comparison { Comparison, Finding }
+import ./protocol { Refusal, tagged }
+import ./report
+import ./words { format_time }
+
+const max_calls = 32
+const work_per_turn = 20_000  // This takes a few milliseconds.
+const progress_interval = 1s
+
+pub type Job = replay(Comparison)
+
+// Adds the next lines of the reply, and returns true if they're its last.
+fn Job.advance(edit self, edit lines: List<Text>) -> Bool {
+  match edit self {
+    :replay(comparison) => {
+      var findings = List<Finding>()
+      is_done = comparison.advance(work_per_turn, edit findings)
+      lines.append(findings.map(report.finding_line))
+      is_done
+    }
+  }
+}
+
+fn Job.progress(self) -> Moment {
+  match self {
+    :replay(comparison) => comparison.next_moment()
+  }
+}
+
+data Call { tag: Text, job: Job }
+data Turn { output: Text, unfinished: Call? }
+
+fn take_turn(take call: Call) -> Turn {
+  var lines = List<Text>()
+  if call.job.advance(edit lines) {
+    return Turn { output: tagged(call.tag, lines + ["OK"]), unfinished: none }
+  }
+
+  Turn { output: tagged(call.tag, lines), unfinished: call }
+}
+
+pub type Calls { running: List<Call> = [], time_since_progress: Duration = 0s }
+
+pub fn Calls.new() -> Calls { Calls {} }
+
+pub fn Calls.is_empty(self) -> Bool { @running.is_empty() }
+
+pub fn Calls.has(self, tag: Str) -> Bool { @running.any(call => call.tag == tag) }
+
+pub fn Calls.start(edit self, tag: Str, take job: Job) {
+  if @running.size >= max_calls {
+    fail Refusal(:full, "a connection can run {max_calls} calls at once")
+  }
+
+  @running.push(Call { tag, job })
+}
+
+pub fn Calls.cancel(edit self, tag: Str) {
+  if not @has(tag) { fail Refusal(:missing, "no running call has the tag {tag}") }
+  @running.retain(call => call.tag != tag)
+}
+
+// Gives each call a turn, and returns what to send.
+pub fn Calls.advance(edit self) -> Text {
+  began = Clock.monotonic()
+  turns = cores.map(@running, call => take_turn(call))
+  @running.clear()
+  var output = ""
+  for turn in take turns {
+    output.add(turn.output)
+    if take turn.unfinished is some(call) { @running.push(call) }
+  }
+
+  // Sending these is also how the server learns that a quiet call's client has gone.
+  @time_since_progress += Clock.monotonic() - began
+  if @time_since_progress >= progress_interval {
+    @time_since_progress = 0s
+    for call in @running {
+      output.add(tagged(call.tag, ["AT {format_time(call.job.progress())}"]))
+    }
+  }
+
+  output
+}
