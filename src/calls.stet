@@ -2,6 +2,7 @@
 // none waits for another to finish and the connection can go on reading.
 import cores
 import ./comparison { Comparison, Finding }
+import ./inquiry { Inquiry }
 import ./protocol { Refusal, tagged }
 import ./report
 import ./words { format_time }
@@ -10,7 +11,7 @@ const max_calls = 32
 const work_per_turn = 20_000  // This takes a few milliseconds.
 const progress_interval = 1s
 
-pub type Job = replay(Comparison)
+pub type Job = replay(Comparison) | why(Inquiry)
 
 // Adds the next lines of the reply, and returns true if they're its last.
 fn Job.advance(edit self, edit lines: List<Text>) -> Bool {
@@ -21,12 +22,17 @@ fn Job.advance(edit self, edit lines: List<Text>) -> Bool {
       lines.append(findings.map(report.finding_line))
       is_done
     }
+    :why(inquiry) => {
+      lines.append(inquiry.advance(work_per_turn) else return false)
+      true
+    }
   }
 }
 
 fn Job.progress(self) -> Moment {
   match self {
     :replay(comparison) => comparison.next_moment()
+    :why(inquiry) => inquiry.next_moment()
   }
 }
 

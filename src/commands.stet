@@ -5,6 +5,7 @@ import server/rules as store_rules
 import ./calls { Calls }
 import ./comparison { Comparison }
 import ./history
+import ./inquiry { Inquiry }
 import ./protocol { Refusal, Request, tagged }
 import ./report
 import ./rule_parser
@@ -51,6 +52,14 @@ fn run(request: Request, body: Str, edit calls: Calls) -> Text {
         else fail Refusal(:down, "the replay didn't start")
       calls.start(tag, :replay(Comparison(recorded, current, draft)))
       tagged(tag, ["BEGIN {format_time(recorded.start)} {format_time(recorded.end)}"] + warnings)
+    }
+    :why(name, rules_name, device, at) => {
+      saved = database.state()
+      calls.start(
+        tag,
+        :why(Inquiry(saved.history(name), load_rules(saved, rules_name), device, at)),
+      )
+      ""
     }
     :cancel(other) => {
       calls.cancel(other)

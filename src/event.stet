@@ -14,6 +14,13 @@ pub type Kind =
   | waited(rule: RuleId, line: Frozen<Text>)
   | set(rule: RuleId, line: Frozen<Text>)
 
+pub fn Kind.rule(self) -> RuleId? {
+  match self {
+    :initial(_, _) | :reading(_, _) => none
+    :triggered(rule, _) | :checked(rule, _, _) | :waited(rule, _) | :set(rule, _) => rule
+  }
+}
+
 // What a condition found. It doesn't link to that value's event, or a rule that tests its own
 // device would keep every earlier run alive.
 pub data Seen { value: Value, since: Moment }

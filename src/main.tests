@@ -207,6 +207,29 @@ test "a replay names loops, unknown sensors and ignored readings" {
   })
 }
 
+// ## Asking why
+
+test "why is answered while replays run, even about a moment that they haven't reached" {
+  with_server(() => {
+    upload_years()
+    question = "w WHY years daily lamp 2010-06-01T20:30:00+02:00"
+    answer = """
+      w STATE lamp on since 2010-06-01T18:00:00Z
+      w CAUSE 2010-06-01T18:00:00Z rule hall: set lamp on
+      w CAUSE 2010-06-01T18:00:00Z rule hall: when time is 18:00
+      w WAITING 2010-06-01T18:00:00Z rule hall: wait 1h
+      w OK
+      """
+    (beside, apart) = tasks.all(
+      () => send("first", "a REPLAY years dark daily\n{question}"),
+      () => send("second", question),
+    )
+    expect apart == answer
+    expect lines_tagged("w", beside) == answer
+    expect beside.ends_with("a OK")
+  })
+}
+
 // ## Connections
 
 test "a line that isn't a request closes the connection, and the lines after it aren't run" {

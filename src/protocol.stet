@@ -8,6 +8,7 @@ pub table Verb | usage: Str                                 | max_body_size: Int
   history      | "HISTORY name start end"                   | 56 << 20
   rules        | "RULES name"                               | 1 << 20
   replay       | "REPLAY history current draft"             | none
+  why          | "WHY history rules device time"            | none
   cancel       | "CANCEL tag"                               | none
   delete       | "DELETE HISTORY name or DELETE RULES name" | none
   list         | "LIST"                                     | none
@@ -19,6 +20,7 @@ pub type Command =
   | put_history(name: Text, start: Moment, end: Moment)
   | put_rules(name: Text)
   | replay(history: Text, current: Text, draft: Text)
+  | why(history: Text, rules: Text, device: Text, at: Moment)
   | cancel(tag: Text)
   | delete_history(name: Text)
   | delete_rules(name: Text)
@@ -53,6 +55,8 @@ pub fn Request.command(self) -> Command {
     (:rules, [name]) => :put_rules(parse_name(name))
     (:replay, [name, current, draft]) =>
       :replay(parse_name(name), parse_name(current), parse_name(draft))
+    (:why, [name, rules, device, at]) =>
+      :why(parse_name(name), parse_name(rules), parse_name(device), parse_time(at))
     (:cancel, [tag]) => :cancel(parse_name(tag))
     (:delete, [kind, name]) if kind.equals_no_case_ascii("HISTORY") =>
       :delete_history(parse_name(name))

@@ -86,6 +86,12 @@ def replay_drafts_at_once():
     check(sorted(finished), ["25", "5"])
 
 
+def ask_about_the_last_reading():
+    client = Client()
+    last_on = stamp(2 * MAX_READINGS - 4)
+    check(client.ask(f"w WHY month ms500 lamp {last_on}"), f"w STATE lamp on since {last_on}")
+
+
 def start_long_replay(client):
     """Starts a replay that would take minutes, and waits for its first line of progress."""
     ages = "0000-01-01T00:00:00Z 9999-01-01T00:00:00Z"
@@ -113,6 +119,7 @@ def main():
         check(server.stdout.readline().decode(), f"listening on 127.0.0.1:{PORT}\n")
         upload_largest_history()
         replay_drafts_at_once()
+        ask_about_the_last_reading()
         interrupt_long_replays(server)
         check(server.wait(30), 0)
     finally:

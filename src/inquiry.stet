@@ -1,0 +1,103 @@
+// Explains why a device had its value at some moment. A replay always goes the same way, so this
+// plays the history again up to that moment, and no replay has to keep a trace.
+import ./event { Event }
+import ./history { History }
+import ./home { Home }
+import ./playback { Playback }
+import ./rules { RuleId, RuleSet }
+import ./words { format_time, invalid }
+
+// A chain that goes in circles is shown for this many of each rule's latest runs.
+const max_runs_shown = 2
+
+pub type Inquiry { playback: Playback, device: Text, at: Moment }
+  // Nothing that came after the moment in question is ever played.
+  claim @playback.home.now <= @at
+
+pub fn Inquiry.new(
+  history: Frozen<History>,
+  rule_set: Frozen<RuleSet>,
+  device: Str,
+  at: Moment,
+) -> Inquiry {
+  if not rule_set.devices.has(device) { fail invalid("those rules have no device called {device}") }
+  if not history.start <= at < history.end {
+    fail invalid("that time is outside the history's period")
+  }
+
+  Inquiry { playback: Playback(history, rule_set), device, at }
+}
+
+pub fn Inquiry.next_moment(self) -> Moment { @playback.next_moment() }
+
+// Plays whole moments until it has done about `budget` work. Returns the answer once it gets there.
+pub fn Inquiry.advance(edit self, budget: Int) -> List<Text>? uses nothing {
+  limit = @playback.home.work + budget
+  while @playback.next_moment() <= @at {
+    if @playback.home.work >= limit { return none }
+    _ = @playback.step()
+  }
+
+  explain(@playback.home, @device)
+}
+
+fn explain(played: Home, device: Str) -> List<Text> {
+  status = played.statuses.get(device) else panic("a declared device always has a value")
+  state = "STATE {device} {status.value} since {format_time(status.event.at)}"
+  [state] + cause_lines(status.event, played.rule_set) + waiting_lines(played, device)
+}
+
+// Goes back from an event to the reading, clock time or starting value that it comes from.
+fn cause_lines(last: Frozen<Event>, rule_set: RuleSet) -> List<Text> {
+  var lines = List<Text>(), runs = Map<RuleId, Int>(), skipped = 0
+  var next: Frozen<Event>? = last
+  while next.take() is some(link) {
+    next = copy link.cause
+    is_repeat = link.kind.rule() is some(rule) and (runs.get(rule) else 0) >= max_runs_shown
+    if link.kind is :triggered(rule, _) { runs.increment(rule) }
+    if is_repeat and next is not none {
+      skipped += 1
+      continue
+    }
+
+    if skipped > 0 {
+      lines.push("SKIPPED {skipped} earlier steps of the same rules")
+    }
+
+    skipped = 0
+    lines.push("CAUSE {format_time(link.at)} {describe(link.kind, rule_set)}")
+  }
+
+  lines
+}
+
+fn describe(kind: event.Kind, rule_set: RuleSet) -> Text {
+  match kind {
+    :initial(device, value) => "device {device}: started as {value}"
+    :reading(sensor, value) => "sensor {sensor}: read {value}"
+    :checked(rule, line, some(seen)) => {
+      "rule {rule_set.rules[rule].name}: {line.value} ({seen.value} since {format_time(seen.since)})"
+    }
+    :triggered(rule, line)
+        | :checked(rule, line, none)
+        | :waited(rule, line)
+        | :set(rule, line) => {
+      "rule {rule_set.rules[rule].name}: {line.value}"
+    }
+  }
+}
+
+// Lists the delays that hold back a change to the device, which is often why it's still as it is.
+fn waiting_lines(played: Home, device: Str) -> List<Text> {
+  var lines = List<Text>()
+  for run in played.waiting.runs {
+    rule = played.rule_set.rules[run.rule]
+    if rule.steps[run.next_step..].any(step => step.action is :set(name, _) and name == device) {
+      lines.push(
+        "WAITING {format_time(run.latest.at)} {describe(run.latest.kind, played.rule_set)}"
+      )
+    }
+  }
+
+  lines
+}

@@ -1,0 +1,56 @@
+import ./helpers { hour_of, rules_of }
+import ./words { Invalid }
+
+// Returns the answer with its times cut down to minutes and seconds.
+fn why_lamp(rule_text: Str, readings: Str, second: Int) -> Text {
+  var inquiry = Inquiry(hour_of(readings), rules_of(rule_text), "lamp", Moment.from_seconds(second))
+  loop {
+    lines = inquiry.advance(1) else continue
+    return lines.join("\n").replace("1970-01-01T00:", "").replace("Z", "")
+  }
+}
+
+const welcome = """
+  device lamp off; device mode away
+  rule arrive; when door is open; wait 5s; set mode home
+  rule light; when mode is home; when motion is on; if lux < 30; set lamp on; wait 1m; set lamp off
+  """
+const arrival = "2 lux 12; 10 door open; 20 lux 13; 30 motion on"
+
+test "the chain goes back through rules, delays and conditions to a reading" {
+  expect why_lamp(welcome, arrival, 80) == """
+    STATE lamp on since 00:15
+    CAUSE 00:15 rule light: set lamp on
+    CAUSE 00:15 rule light: if lux < 30 (12 since 00:02)
+    CAUSE 00:15 rule light: when mode is home
+    CAUSE 00:15 rule arrive: set mode home
+    CAUSE 00:10 rule arrive: wait 5s
+    CAUSE 00:10 rule arrive: when door is open
+    CAUSE 00:10 sensor door: read open
+    WAITING 00:30 rule light: wait 1m
+    """
+}
+
+test "a moment includes what happened at it" {
+  expect why_lamp(welcome, arrival, 14)
+    == "STATE lamp off since 00:00\nCAUSE 00:00 device lamp: started as off"
+  expect why_lamp(welcome, arrival, 15).starts_with("STATE lamp on since 00:15")
+}
+
+test "a question has to be about a declared device, within the history" {
+  expect why_lamp(welcome, arrival, each(-1, 3_600)) fails Invalid { .. }
+  expect why_lamp("device fan off", arrival, 0) fails Invalid { .. }
+}
+
+test "a loop is folded, and what began it is still shown" {
+  spin = "device lamp 0; rule spin; when time is 00:01; when lamp is 1; set lamp 1; set lamp 2"
+  expect why_lamp(spin, arrival, 60) == """
+    STATE lamp 2 since 01:00
+    CAUSE 01:00 rule spin: set lamp 2
+    CAUSE 01:00 rule spin: when lamp is 1
+    CAUSE 01:00 rule spin: set lamp 1
+    CAUSE 01:00 rule spin: when lamp is 1
+    SKIPPED 1997 earlier steps of the same rules
+    CAUSE 01:00 rule spin: when time is 00:01
+    """
+}
