@@ -1,0 +1,261 @@
+// A slow, plain model of a replay, written from README.md. It looks at every minute in turn, and
+// must call nothing of the real code's.
+import random { Rng }
+
+pub const minutes = 12
+pub const devices: List<Text> = ["fan", "lamp", "pump"]
+const sensors: List<Text> = ["door", "lux"]
+
+pub fn stamp(minute: Int) -> Text { "2026-12-01T00:{minute.zero_pad(2)}:00Z" }
+
+// ## Random rules and histories
+
+data Question { name: Text, operator: Text, number: Int }
+type When = changes(Text) | becomes(Question) | clock(Int)
+type Step = check(Question) | before(minute: Int) | wait(Int) | set(Text, Int)
+pub type Rule { whens: List<When>, steps: List<Step> }
+pub data Reading { minute: Int, sensor: Text, number: Int }
+
+fn pick(edit rng: Rng, names: [Text]) -> Text { names[rng.below(names.size)] }
+
+fn random_question(edit rng: Rng) -> Question {
+  operator = pick(edit rng, ["is", "is not", "<", "<=", ">", ">="])
+  Question { name: pick(edit rng, devices + sensors), operator, number: rng.below(3) }
+}
+
+pub fn random_rules(edit rng: Rng) -> List<Rule> {
+  count = 1 + rng.below(5)
+  List.filled_by(count, _ => {
+    (when_count, step_count) = (1 + rng.below(2), 1 + rng.below(4))
+    whens = List.filled_by(when_count, _ => match rng.below(5) {
+      0 => When.clock(rng.below(minutes + 1))
+      1 | 2 => When.changes(pick(edit rng, devices + sensors))
+      else => When.becomes(random_question(edit rng))
+    })
+
+    steps = List.filled_by(
+      step_count,
+      n => match if n == step_count - 1 { 9 } else { rng.below(8) } {
+        0 | 1 => Step.check(random_question(edit rng))
+        2 => Step.before(1 + rng.below(minutes))
+        3 | 4 => Step.wait(1 + rng.below(3))
+        else => Step.set(pick(edit rng, devices), rng.below(3))
+      },
+    )
+    Rule { whens, steps }
+  })
+}
+
+pub fn random_readings(edit rng: Rng) -> List<Reading> {
+  var readings = List<Reading>()
+  for minute in 0..minutes {
+    for sensor in sensors {
+      if rng.below(2) == 0 {
+        readings.push(Reading { minute, sensor, number: rng.below(3) })
+      }
+    }
+  }
+
+  rng.shuffle(edit readings)
+  readings
+}
+
+fn Question.line(self) -> Text { "{@name} {@operator} {@number}" }
+
+fn When.line(self) -> Text {
+  match self {
+    :changes(name) => "when {name} changes"
+    :becomes(question) => "when {question.line()}"
+    :clock(minute) => "when time is 00:{minute.zero_pad(2)}"
+  }
+}
+
+fn Step.line(self) -> Text {
+  match self {
+    :check(question) => "if {question.line()}"
+    :before(minute) => "if time between 23:00 and 00:{minute.zero_pad(2)}"
+    :wait(length) => "wait {length}m"
+    :set(device, number) => "set {device} {number}"
+  }
+}
+
+pub fn rules_text(rules: [Rule]) -> Text {
+  var lines = devices.map(device => "device {device} 0")
+  for n, rule in rules {
+    lines.push("rule r{n}")
+    lines.append(rule.whens.map(When.line) + rule.steps.map(Step.line))
+  }
+
+  lines.join("\n")
+}
+
+pub fn history_text(readings: [Reading]) -> Text {
+  readings.map(reading => "{stamp(reading.minute)} {reading.sensor} {reading.number}").join("\n")
+}
+
+// ## Replaying
+
+// `path` has the rule of each run in a chain. `causes` has its lines, latest first, unless some
+// rule has run three times, which is when the real answer is folded.
+pub data Trace { path: List<Int> = [], causes: List<Text>? = some([]) }
+
+fn Trace.plus(self, minute: Int, what: Str) -> Trace {
+  Trace { path: @path, causes: @causes.map(causes => ["CAUSE {stamp(minute)} {what}"] + causes) }
+}
+
+pub data Known { number: Int, since: Int, trace: Trace }
+data Sleeper { until: Int, next_step: Int, trace: Trace }
+
+// How things stand at the end of a minute.
+pub data Snapshot { known: Map<Text, Known>, loops: List<Text> }
+
+type World {
+  rules: List<Rule>,
+  minute: Int = 0,
+  known: Map<Text, Known> = Map(),
+  sleepers: Map<Int, Sleeper> = Map(),
+  next_round: Map<Int, Trace> = Map(),
+  loops: List<Text> = [],
+}
+
+fn Question.holds_for(self, known: Int?) -> Bool {
+  number = known else return false
+  if number < @number { return @operator is "<" | "<=" | "is not" }
+  if number > @number { return @operator is ">" | ">=" | "is not" }
+  @operator is "is" | "<=" | ">="
+}
+
+fn World.trigger(edit self, rule: Int, when: When, trace: Trace) {
+  if @next_round.has(rule) { return }
+  if trace.path.find_last_where(each => each == rule) is some(last) and last >= 1_000 {
+    @loops.push_unique(trace.path[last..].sorted().map(each => "r{each}").join(" "))
+    return
+  }
+
+  var longer = trace.plus(@minute, "rule r{rule}: {when.line()}")
+  longer.path.push(rule)
+  if longer.causes is not none and longer.path.count(each => each == rule) > 2 {
+    longer.causes = none
+  }
+
+  @next_round[rule] = longer
+}
+
+fn World.assign(edit self, name: Str, number: Int, trace: Trace) {
+  before = @known.get(name)?.number
+  if before == number { return }
+  @known[name] = Known { number, since: @minute, trace }
+  for n, rule in copy @rules {
+    for when in rule.whens {
+      fires = match when {
+        :changes(watched) => watched == name
+        :becomes(asked) =>
+          asked.name == name and asked.holds_for(number) and not asked.holds_for(before)
+        :clock(_) => false
+      }
+
+      if fires { @trigger(n, when, trace) }
+    }
+  }
+}
+
+fn World.run(edit self, rule: Int, first_step: Int, take trace: Trace) {
+  for n in first_step..@rules[rule].steps.size {
+    step = @rules[rule].steps[n]
+    line = "rule r{rule}: {step.line()}"
+    match step {
+      :check(asked) => {
+        seen = @known.get(asked.name) else return
+        if not asked.holds_for(seen.number) { return }
+        trace = trace.plus(@minute, "{line} ({seen.number} since {stamp(seen.since)})")
+      }
+      :before(minute) => {
+        if @minute >= minute { return }
+        trace = trace.plus(@minute, line)
+      }
+      :wait(length) => {
+        @sleepers[rule] = Sleeper {
+          until: @minute + length,
+          next_step: n + 1,
+          trace: trace.plus(@minute, line),
+        }
+
+        return
+      }
+      :set(device, number) => {
+        @sleepers.swap_remove(rule)
+        @assign(device, number, trace.plus(@minute, line))
+      }
+    }
+  }
+}
+
+pub fn replay(rules: [Rule], readings: [Reading]) -> List<Snapshot> {
+  var world = World { rules: copy rules }, snapshots = List<Snapshot>()
+  for device in devices {
+    world.known[device] = Known {
+      number: 0,
+      since: 0,
+      trace: Trace {}.plus(0, "device {device}: started as 0"),
+    }
+  }
+
+  for minute in 0..minutes {
+    world.minute = minute
+    for Reading { sensor, number, .. } in readings
+        .filter(each => each.minute == minute)
+        .sorted_by(each => each.sensor) {
+      world.assign(sensor, number, Trace {}.plus(minute, "sensor {sensor}: read {number}"))
+    }
+
+    for n, rule in rules {
+      if rule.whens.has(:clock(minute)) { world.trigger(n, :clock(minute), Trace {}) }
+    }
+
+    for n in 0..rules.size {
+      sleeper = world.sleepers.get(n) else continue
+      if sleeper.until == minute { world.run(n, sleeper.next_step, sleeper.trace) }
+    }
+
+    while not world.next_round.is_empty() {
+      round = replace(edit world.next_round, Map())
+      for n in 0..rules.size {
+        if round.get(n) is some(trace) { world.run(n, 0, trace) }
+      }
+    }
+
+    snapshots.push(Snapshot { known: world.known, loops: replace(edit world.loops, []) })
+  }
+
+  snapshots
+}
+
+pub fn difference_lines(current: [Snapshot], draft: [Snapshot]) -> List<Text> {
+  var lines = List<Text>()
+  for device in devices {
+    pairs = List.filled_by(minutes, n => (current[n].of(device).number, draft[n].of(device).number))
+    var start = 0
+    for end in 1..=minutes {
+      if end < minutes and pairs[end] == pairs[start] { continue }
+      (a, b) = pairs[start]
+      ending = if end == minutes { " ongoing" } else { "" }
+      if a != b {
+        lines.push("DIFF {device} {stamp(start)} {stamp(end)} current={a} draft={b}{ending}")
+      }
+
+      start = end
+    }
+  }
+
+  lines
+}
+
+pub fn loop_lines(side: Str, snapshots: [Snapshot]) -> List<Text> {
+  List
+    .filled_by(minutes, n => snapshots[n].loops.map(names => "LOOP {side} {stamp(n)} {names}"))
+    .flatten()
+}
+
+pub fn Snapshot.of(self, device: Str) -> read Known {
+  @known.get(device) else panic("every device has a value")
+}

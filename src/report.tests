@@ -1,0 +1,93 @@
+// Checks whole replays of random homes, from the text that's uploaded to the lines that are sent.
+import random
+import ./comparison { Comparison }
+import ./inquiry { Inquiry }
+import ./model { stamp }
+import ./rule_parser
+import ./words { parse_time }
+
+fn uploaded_history(readings: [model.Reading]) -> Frozen<History> {
+  Frozen.of(
+    history.parse(
+      parse_time(stamp(0)),
+      parse_time(stamp(model.minutes)),
+      model.history_text(readings),
+    )
+  )
+}
+
+fn uploaded_rules(draft: [model.Rule]) -> Frozen<RuleSet> {
+  Frozen.of(rule_parser.parse(model.rules_text(draft)))
+}
+
+fn replay(
+  readings: [model.Reading],
+  current: [model.Rule],
+  draft: [model.Rule],
+  budget: Int,
+) -> List<Text> {
+  var running =
+    Comparison(uploaded_history(readings), uploaded_rules(current), uploaded_rules(draft))
+  var findings = List<Finding>()
+  while not running.advance(budget, edit findings) {}
+  findings.map(finding_line)
+}
+
+fn why(readings: [model.Reading], draft: [model.Rule], device: Str, minute: Int) -> List<Text> {
+  var asked =
+    Inquiry(uploaded_history(readings), uploaded_rules(draft), device, parse_time(stamp(minute)))
+  loop { return asked.advance(50) else continue }
+}
+
+test "differences and loops are the model's" {
+  set_time_limit(120s)
+  var differences = 0, loops = 0
+  for seed in 0..400 {
+    var rng = random.new(seed)
+    readings = model.random_readings(edit rng)
+    (current, draft) = (model.random_rules(edit rng), model.random_rules(edit rng))
+    (was, would_be) = (model.replay(current, readings), model.replay(draft, readings))
+    difference_lines = model.difference_lines(was, would_be)
+    loop_lines = model.loop_lines("current", was) + model.loop_lines("draft", would_be)
+    expect replay(readings, current, draft, 50).sorted() == (difference_lines + loop_lines).sorted()
+    differences += difference_lines.size
+    loops += loop_lines.size
+  }
+
+  // The homes have to be lively enough to show something.
+  expect differences > 1_000 and loops > 20
+}
+
+test "chains of causes are the model's" (seed: u32) {
+  var rng = random.new(seed)
+  (readings, draft) = (model.random_readings(edit rng), model.random_rules(edit rng))
+  minute = rng.below(model.minutes)
+  snapshots = model.replay(draft, readings)
+  for device in model.devices {
+    known = snapshots[minute].of(device)
+    answer = why(readings, draft, device, minute)
+    expect answer[0] == "STATE {device} {known.number} since {stamp(known.since)}"
+    if known.trace.causes is some(causes) {
+      expect answer[1..].filter(line => not line.starts_with("WAITING")) == causes
+    }
+  }
+}
+
+test "a different future never changes the past" (seed: u32) {
+  var rng = random.new(seed)
+  (readings, draft) = (model.random_readings(edit rng), model.random_rules(edit rng))
+  now = rng.below(model.minutes)
+  altered = readings.filter(reading => reading.minute <= now)
+    + model.random_readings(edit rng).filter(reading => reading.minute > now)
+  for device in model.devices {
+    expect why(altered, draft, device, now) == why(readings, draft, device, now)
+  }
+}
+
+test "neither the order of an upload nor the length of a turn changes a replay" (seed: u32) {
+  var rng = random.new(seed)
+  readings = model.random_readings(edit rng)
+  (current, draft) = (model.random_rules(edit rng), model.random_rules(edit rng))
+  expect replay(readings, current, draft, 1)
+    == replay(readings.reversed(), current, draft, 1_000_000)
+}
