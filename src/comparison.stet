@@ -98,11 +98,10 @@ fn play_side(
   edit findings: List<Finding>,
 ) -> Set<Text> {
   if playback.next_moment() != now { return Set() }
-  Outcome { changed, loops } = playback.step()
-  for circle in loops {
-    findings.push(
-      :endless_loop(side, now, circle.map(rule => playback.home.rule_set.rules[rule].name))
-    )
+  Outcome { changed, looping } = playback.step()
+  if not looping.is_empty() {
+    names = looping.keys().sorted().map(rule => playback.home.rule_set.rules[rule].name)
+    findings.push(:endless_loop(side, now, names))
   }
 
   changed

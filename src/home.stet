@@ -10,8 +10,9 @@ import ./words { Value }
 // A sensor's or a device's value, and the event that changed it to that.
 pub data Status { value: Value, event: Frozen<Event> }
 
-// What happened in one moment. A device in `changed` may have been changed back.
-pub data Outcome { changed: Set<Text> = Set(), loops: Set<List<RuleId>> = Set() }
+// What happened in one moment. A device in `changed` may have been changed back. `looping` has
+// the rules of all the circles that were stopped, since tangled rules can form millions of circles.
+pub data Outcome { changed: Set<Text> = Set(), looping: Set<RuleId> = Set() }
 
 pub type Home {
   pub readonly rule_set: Frozen<RuleSet>,
@@ -200,6 +201,6 @@ fn Home.set_off(edit self, rule: RuleId, line: Frozen<Text>, cause: Frozen<Event
       latest = Frozen.of(Event { at: @now, kind: :triggered(rule, line), cause })
       @triggered.put(Run { rule, due: @now, chain: longer, latest })
     }
-    :stopped(circle) => @outcome.loops.add(circle.sorted())
+    :stopped(circle) => @outcome.looping.extend(circle)
   }
 }

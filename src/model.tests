@@ -107,7 +107,7 @@ pub data Known { number: Int, since: Int, trace: Trace }
 data Sleeper { until: Int, next_step: Int, trace: Trace }
 
 // How things stand at the end of a minute.
-pub data Snapshot { known: Map<Text, Known>, loops: List<Text> }
+pub data Snapshot { known: Map<Text, Known>, looping: List<Int> }
 
 type World {
   rules: List<Rule>,
@@ -115,7 +115,7 @@ type World {
   known: Map<Text, Known> = Map(),
   sleepers: Map<Int, Sleeper> = Map(),
   next_round: Map<Int, Trace> = Map(),
-  loops: List<Text> = [],
+  looping: List<Int> = [],
 }
 
 fn Question.holds_for(self, known: Int?) -> Bool {
@@ -128,7 +128,7 @@ fn Question.holds_for(self, known: Int?) -> Bool {
 fn World.trigger(edit self, rule: Int, when: When, trace: Trace) {
   if @next_round.has(rule) { return }
   if trace.path.find_last_where(each => each == rule) is some(last) and last >= 1_000 {
-    @loops.push_unique(trace.path[last..].sorted().map(each => "r{each}").join(" "))
+    for each in trace.path[last..] { @looping.push_unique(each) }
     return
   }
 
@@ -224,7 +224,7 @@ pub fn replay(rules: [Rule], readings: [Reading]) -> List<Snapshot> {
       }
     }
 
-    snapshots.push(Snapshot { known: world.known, loops: replace(edit world.loops, []) })
+    snapshots.push(Snapshot { known: world.known, looping: replace(edit world.looping, []) })
   }
 
   snapshots
@@ -251,9 +251,13 @@ pub fn difference_lines(current: [Snapshot], draft: [Snapshot]) -> List<Text> {
 }
 
 pub fn loop_lines(side: Str, snapshots: [Snapshot]) -> List<Text> {
-  List
-    .filled_by(minutes, n => snapshots[n].loops.map(names => "LOOP {side} {stamp(n)} {names}"))
-    .flatten()
+  var lines = List<Text>()
+  for minute, snapshot in snapshots {
+    names = snapshot.looping.sorted().map(rule => "r{rule}").join(" ")
+    if names != "" { lines.push("LOOP {side} {stamp(minute)} {names}") }
+  }
+
+  lines
 }
 
 pub fn Snapshot.of(self, device: Str) -> read Known {

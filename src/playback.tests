@@ -8,7 +8,10 @@ fn play(rule_text: Str, readings: Str) -> Text {
   while playback.next_moment() < hour.end {
     outcome = playback.step()
     second = playback.home.now.seconds()
-    for circle in outcome.loops { log.push("{second} loop {circle}") }
+    if not outcome.looping.is_empty() {
+      log.push("{second} loop {outcome.looping.keys().sorted()}")
+    }
+
     lamp = playback.home.statuses.get("lamp") else panic("the lamp is declared")
     if shown != "{lamp.value}" { log.push("{second} {lamp.value}") }
     shown = "{lamp.value}"
@@ -70,6 +73,14 @@ test "an endless loop is stopped and named each time, and a rule that only watch
     """
   expect play(quarrel, "10 door open; 20 door shut")
     == "10 loop [1, 2], 10 high, 11 off, 20 loop [1, 2], 20 high, 21 off"
+}
+
+test "rules that all set each other off are named once" {
+  tangle = List.filled_by(
+    4,
+    n => "rule r{n}; when door changes; when lamp changes; set lamp on; set lamp off",
+  )
+  expect play(tangle.join(";"), "10 door open") == "10 loop [0, 1, 2, 3]"
 }
 
 test "a loop with a delay in it is stopped too" {

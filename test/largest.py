@@ -92,6 +92,19 @@ def ask_about_the_last_reading():
     check(client.ask(f"w WHY month ms500 lamp {last_on}"), f"w STATE lamp on since {last_on}")
 
 
+def replay_largest_tangle():
+    """Each of 200 rules sets off all of them."""
+    client = Client()
+    names = [f"r{n}" for n in range(200)]
+    rules = "".join(f"rule {name};when s changes;when d changes;set d 1;set d 0;" for name in names)
+    upload_rules(client, "tangle", "device d 0;" + rules)
+    check(client.ask(f"u HISTORY one {PERIOD}\n{stamp(1)} s 1\nEND"), "u OK readings=1")
+    upload_rules(client, "none", "")
+    check(client.ask("a REPLAY one none tangle"), f"a BEGIN {PERIOD}")
+    check(client.receive(), f"a LOOP draft {stamp(1)} {' '.join(names)}")
+    check(client.receive(), "a OK")
+
+
 def start_long_replay(client):
     """Starts a replay that would take minutes, and waits for its first line of progress."""
     ages = "0000-01-01T00:00:00Z 9999-01-01T00:00:00Z"
@@ -120,6 +133,7 @@ def main():
         upload_largest_history()
         replay_drafts_at_once()
         ask_about_the_last_reading()
+        replay_largest_tangle()
         interrupt_long_replays(server)
         check(server.wait(30), 0)
     finally:
