@@ -17,3 +17,26 @@
 5. When I ask why, I get the causes that really led to that state in the replay.
 6. An upload is saved whole or not at all, a confirmed one isn't lost, and it never changes a replay
    that's already running.
+
+## Other rules
+- A history's period includes its start but not its end, and so does `if time between`.
+- A history is refused if a reading is outside its period, or a sensor has two different values at one
+  moment. A repeated line counts once.
+- A time or a number with too many decimals is refused, and never rounded. A delay is rounded down to
+  the microsecond, and has to be longer than zero.
+- Until its first reading, a sensor passes no test, not even `is not`. That reading counts as a change.
+- A device's starting value triggers nothing. Nor does a reading or a `set` that repeats the present
+  value, and `WHY` goes back to the change that made the value what it is.
+- A word is neither above nor below any number, so a sensor that goes from 10 to `unavailable` and back
+  triggers `when lux < 30` again.
+- If only one of the two rule sets declares a device, it keeps that starting value under the other.
+- A clock trigger that daylight saving skips fires at the jump, and one that it repeats fires only the
+  first time.
+- A `DIFF` is sent when its period ends, and a change in either value begins a new period. Those that
+  end together are in order of device name.
+- An upload replaces any of the same kind and name. Every call, including `WHY`, uses what was saved
+  when that call began.
+- A connection's calls pause while it sends an upload or doesn't read. They go on if it closes only its
+  sending side, and end if it disconnects or the server stops.
+- Commands and `END` can be in either case, but names, values and the rule language are case-sensitive.
+- A line that isn't a tag and a known command ends the connection, and so do 30 idle minutes.

@@ -1,3 +1,119 @@
 # Household Routine Rehearsals
 
-A TCP server that replays a home's sensor history under draft automation rules.
+Try new rules for your lights and heating on last month, before you live with them. This TCP server
+replays a home's sensor history under draft rules, streams the periods in which a device would have
+differed from the current rules, and tells you why a device was as it was at any moment.
+
+## Try it
+
+    stet build
+    tmp/main --port 7000 --data data
+
+It listens on 127.0.0.1 only, has no sign-in, and saves uploads in the `--data` folder. From another
+terminal, upload a history and two rule sets, replay the draft, and ask about what you see:
+
+    $ nc -N 127.0.0.1 7000 < demo/evening.txt
+    1 OK readings=5
+    2 OK devices=2 rules=3
+    3 OK devices=2 rules=3
+
+    $ echo 'a REPLAY evening today thrifty' | nc -N 127.0.0.1 7000
+    a BEGIN 2026-12-01T17:00:00Z 2026-12-01T23:00:00Z
+    a DIFF lamp 2026-12-01T18:02:40Z 2026-12-01T18:04:00Z current=on draft=off
+    a DIFF lamp 2026-12-01T18:06:30Z 2026-12-01T18:09:30Z current=on draft=off
+    a DIFF heating 2026-12-01T19:06:30Z 2026-12-01T22:00:00Z current=20 draft=16
+    a OK
+
+    $ echo 'w WHY evening thrifty heating 2026-12-01T20:00:00Z' | nc -N 127.0.0.1 7000
+    w STATE heating 16 since 2026-12-01T19:06:30Z
+    w CAUSE 2026-12-01T19:06:30Z rule nobody-about: set heating 16
+    w CAUSE 2026-12-01T19:06:30Z rule nobody-about: if lamp is off (off since 2026-12-01T18:06:30Z)
+    w CAUSE 2026-12-01T18:06:30Z rule nobody-about: wait 1h
+    w CAUSE 2026-12-01T18:06:30Z rule nobody-about: when lamp is off
+    w CAUSE 2026-12-01T18:06:30Z rule hall-off: set lamp off
+    w CAUSE 2026-12-01T18:06:30Z rule hall-off: if motion is off (off since 2026-12-01T18:04:30Z)
+    w CAUSE 2026-12-01T18:04:30Z rule hall-off: wait 2m
+    w CAUSE 2026-12-01T18:04:30Z rule hall-off: when motion is off
+    w CAUSE 2026-12-01T18:04:30Z sensor motion: read off
+    w OK
+
+## The protocol
+
+A request is a line with a tag of your choosing and then a command. Each line of its reply has that
+tag, and the last is `OK …` or `ERR code reason`. You needn't wait for one call to end before you send
+the next: replays and questions run side by side, on one connection or on several.
+
+| Command | What it does |
+|-|-|
+| `HISTORY name start end` | Saves the `time sensor value` lines that follow, up to `END`. They can be in any order. |
+| `RULES name` | Saves the rules that follow, up to `END`. Any rule set can be the current one or a draft. |
+| `REPLAY history current draft` | Streams where the two rule sets differ. |
+| `WHY history rules device time` | Gives the device's value at that time, and its causes, latest first. |
+| `CANCEL tag` | Ends one of this connection's calls. |
+| `LIST`, `DELETE HISTORY name`, `DELETE RULES name` | Lists and deletes uploads. |
+
+| Reply line | What it means |
+|-|-|
+| `DIFF device start end current=… draft=…` | The device had these values from `start` until just before `end`. It ends with `ongoing` if the history ran out first. |
+| `LOOP side time rule…` | These rules of the `current` or `draft` set kept setting each other off, and were stopped. |
+| `WARN …` | A sensor has no readings, or a device has readings that are ignored. |
+| `WAITING time rule …` | Since then, a rule has been in a delay that may end in setting the device. |
+| `SKIPPED n …` | The causes went in circles, and only each rule's last two runs are shown. |
+| `AT time` | How far a long call has got. It comes about once a second. |
+
+The error codes are `invalid`, `missing`, `full`, `canceled`, and `down` if the server couldn't do it.
+`* ERR busy` refuses a request whose tag is in use, and `* BYE reason` ends the connection.
+
+Times are in RFC 3339, exact to the microsecond, and replies give them in UTC. A name has ASCII
+letters, digits, `_`, `-` and `.`. A value is a name that begins with a letter, or a number with up to
+six decimals. In an upload, `#` begins a comment.
+
+## Rules
+
+| Line | Meaning |
+|-|-|
+| `zone Europe/Berlin` | The clock that the rules go by. It's UTC by default. |
+| `device lamp off` | A device that later rules may set, and its starting value. Any other name is a sensor. |
+| `rule name` | Begins a rule, which has triggers and then steps, and ends with a `set`. |
+| `when lux < 30` | A trigger, as the test becomes true. The tests are `is`, `is not`, `<`, `<=`, `>` and `>=`. |
+| `when door changes`, `when time is 07:00` | The other triggers. Any one trigger starts the rule. |
+| `if lux < 30`, `if time between 22:00 and 06:00`, `if day is sat sun` | A condition. The run ends here unless it holds. |
+| `wait 1m30s` | A delay. A new trigger starts the rule over, if the conditions that it opens with hold. |
+| `set lamp on` | An action, which can trigger other rules. |
+
+Each moment resolves in the same order:
+1. All of its readings land, in order of sensor name, and then its clock triggers fire.
+2. The rules whose delays end go on, in the order that they're written.
+3. The rules that have been triggered run, once each and in the order that they're written. Each sees
+   what the earlier ones did, so the last to set a device wins. The rules that they trigger run in
+   another such round, and so on.
+
+A chain of rules that set each other off gets 1,000 runs, with delays or without. After those, a rule
+that comes round a second time is stopped, and is named along with the rules in between.
+
+## Limits
+
+There's room for 24 histories of up to 1,000,000 readings and 56 MiB, and for 500 rule sets of up to
+200 rules, 2,000 lines and 1 MiB. A line can have 1,024 bytes, and a connection 32 running calls.
+
+The largest history takes about 100 MB of memory and a few seconds to replay, and saving it can pause
+the server for a second. A call can't be interrupted within one moment of its history, and a loop
+that's contrived to be as tangled as the limits allow holds up its connection for tens of seconds.
+
+## What's proved, and what's tested
+
+Proved, for all histories and rules:
+- A reading reaches the rules at no moment but its own, and `WHY` plays nothing that's later than
+  the moment you ask about.
+- The rules of a round, and those whose delays end together, are lined up in the order that they're
+  written, whatever order they were triggered in. A replay's work uses no clock, randomness or shared
+  state.
+- Every moment's rounds come to an end, and no chain has more than 1,200 runs. A chain is stopped only
+  after 1,000, and only at a circle that it really went round.
+- Given a device's values under both rule sets, a period runs from one change of them to the next, and
+  is reported exactly if they differ for any time at all. Feeding in those values is only tested.
+
+That a replay's time never goes back is checked as it runs. The rest is only tested. Differences, named
+loops and chains of causes are compared with a separate, plain model on random homes. Parsing and time
+zones have examples. Concurrent clients, crashes and disk faults are simulated, and test/largest.py
+runs the largest history through the built server.
