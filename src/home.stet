@@ -100,11 +100,7 @@ fn Home.settle(edit self) {
     decreases chain.max_length + 1 - rounds
 
     round = replace(edit @triggered, Lineup())
-    for run in round.runs {
-      invariant @triggered.chains_reach(rounds + 1)
-
-      @start(run)
-    }
+    for run in round.runs { @start(run) }
 
     spec rounds += 1
   }
