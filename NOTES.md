@@ -33,7 +33,7 @@
 - A clock trigger that daylight saving skips fires at the jump, and one that it repeats fires only the
   first time.
 - A `DIFF` is sent when its period ends, and a change in either value begins a new period. Those that
-  end together are in order of device name.
+  end together are in order of device name, after that moment's `LOOP` lines, `current` first.
 - An upload replaces any of the same kind and name. Every call, including `WHY`, uses what was saved
   when that call began.
 - A connection's calls pause while it sends an upload or doesn't read. They go on if it closes only its

@@ -41,6 +41,19 @@ test "a difference that outlasts the history is marked as open" {
   expect compare("device lamp on", "device lamp off", "10 door open") == ["lamp 0s- on/off"]
 }
 
+test "differences that end together are in order of device name, however they came about" {
+  devices = "device pump 0; device fan 0; device lamp 0;"
+  current = devices + "rule r; when door is shut; set pump 2"
+  draft = devices + """
+    rule start; when door is open; set pump 1; set lamp 1; set fan 1
+    rule more; when door is shut; set lamp 3; set fan 3
+    """
+  expect compare(current, draft, "10 door open; 20 door shut") == [
+    "fan 10s-20s 0/1", "lamp 10s-20s 0/1", "pump 10s-20s 0/1",
+    "fan 20s- 0/3", "lamp 20s- 0/3", "pump 20s- 2/1",
+  ]
+}
+
 test "a device stays as it starts under rules that don't declare it, whatever was recorded" {
   watcher = "device fan off; rule r; when lamp is broken; set fan on"
   expect compare(watcher, timer("on", "20s"), "5 lamp on; 10 door open") == ["lamp 10s-30s off/on"]

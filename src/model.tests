@@ -230,31 +230,25 @@ pub fn replay(rules: [Rule], readings: [Reading]) -> List<Snapshot> {
   snapshots
 }
 
-pub fn difference_lines(current: [Snapshot], draft: [Snapshot]) -> List<Text> {
+// Returns a replay's lines in the order that they're sent.
+pub fn replay_lines(current: [Snapshot], draft: [Snapshot]) -> List<Text> {
   var lines = List<Text>()
-  for device in devices {
-    pairs = List.filled_by(minutes, n => (current[n].of(device).number, draft[n].of(device).number))
-    var start = 0
-    for end in 1..=minutes {
-      if end < minutes and pairs[end] == pairs[start] { continue }
-      (a, b) = pairs[start]
-      ending = if end == minutes { " ongoing" } else { "" }
-      if a != b {
-        lines.push("DIFF {device} {stamp(start)} {stamp(end)} current={a} draft={b}{ending}")
-      }
-
-      start = end
+  for end in 0..=minutes {
+    for (side, snapshots) in [("current", current), ("draft", draft)] {
+      snapshot = snapshots.get(end) else continue
+      names = snapshot.looping.sorted().map(rule => "r{rule}").join(" ")
+      if names != "" { lines.push("LOOP {side} {stamp(end)} {names}") }
     }
-  }
 
-  lines
-}
-
-pub fn loop_lines(side: Str, snapshots: [Snapshot]) -> List<Text> {
-  var lines = List<Text>()
-  for minute, snapshot in snapshots {
-    names = snapshot.looping.sorted().map(rule => "r{rule}").join(" ")
-    if names != "" { lines.push("LOOP {side} {stamp(minute)} {names}") }
+    for device in devices.sorted() {
+      pairs =
+        List.filled_by(minutes, n => (current[n].of(device).number, draft[n].of(device).number))
+      (a, b) = pairs[..end].last() else continue
+      if a == b or pairs.get(end) == (a, b) { continue }
+      start = (pairs[..end].find_last_where(pair => pair != (a, b)) else -1) + 1
+      ending = if end == minutes { " ongoing" } else { "" }
+      lines.push("DIFF {device} {stamp(start)} {stamp(end)} current={a} draft={b}{ending}")
+    }
   }
 
   lines

@@ -39,19 +39,17 @@ fn why(readings: [model.Reading], draft: [model.Rule], device: Str, minute: Int)
   loop { return asked.advance(50) else continue }
 }
 
-test "differences and loops are the model's" {
+test "differences and loops are the model's, in the model's order" {
   set_time_limit(120s)
   var differences = 0, loops = 0
   for seed in 0..400 {
     var rng = random.new(seed)
     readings = model.random_readings(edit rng)
     (current, draft) = (model.random_rules(edit rng), model.random_rules(edit rng))
-    (was, would_be) = (model.replay(current, readings), model.replay(draft, readings))
-    difference_lines = model.difference_lines(was, would_be)
-    loop_lines = model.loop_lines("current", was) + model.loop_lines("draft", would_be)
-    expect replay(readings, current, draft, 50).sorted() == (difference_lines + loop_lines).sorted()
-    differences += difference_lines.size
-    loops += loop_lines.size
+    expected = model.replay_lines(model.replay(current, readings), model.replay(draft, readings))
+    expect replay(readings, current, draft, 50) == expected
+    differences += expected.count(line => line.starts_with("DIFF"))
+    loops += expected.count(line => line.starts_with("LOOP"))
   }
 
   // The homes have to be lively enough to show something.
