@@ -37,6 +37,19 @@ test "a moment includes what happened at it" {
   expect why_lamp(welcome, arrival, 15).starts_with("STATE lamp on since 00:15")
 }
 
+test "a delay is listed only while its rule may yet set the device" {
+  staged = """
+    device lamp off; device fan off
+    rule r; when door is open; set lamp on; wait 10s; set lamp dim; wait 20s; set fan on
+    """
+  waiting = [9, 10, 19, 20, 40].map(second => {
+    (_, delay) = why_lamp(staged, arrival, second).cut_text("WAITING ")
+    "{delay else ""}"
+  })
+
+  expect waiting == ["", "00:10 rule r: wait 10s", "00:10 rule r: wait 10s", "", ""]
+}
+
 test "a question has to be about a declared device, within the history" {
   expect why_lamp(welcome, arrival, each(-1, 3_600)) fails Invalid { .. }
   expect why_lamp("device fan off", arrival, 0) fails Invalid { .. }

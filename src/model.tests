@@ -95,19 +95,22 @@ pub fn history_text(readings: [Reading]) -> Text {
 
 // ## Replaying
 
-// `path` has the rule of each run in a chain. `causes` has its lines, latest first, unless some
-// rule has run three times, which is when the real answer is folded.
-pub data Trace { path: List<Int> = [], causes: List<Text>? = some([]) }
+// `run` is a position in a trace's `path`. A reading and a starting value are part of no run.
+data Cause { minute: Int, what: Text, run: Int?, earlier: Frozen<Cause>? }
 
-fn Trace.plus(self, minute: Int, what: Str) -> Trace {
-  Trace { path: @path, causes: @causes.map(causes => ["CAUSE {stamp(minute)} {what}"] + causes) }
+// A chain of causes. `path` has the rule of each of its runs.
+data Trace { path: List<Int> = [], latest: Frozen<Cause>? = none }
+
+fn Trace.plus(take self, minute: Int, what: Str) -> Trace {
+  run = if @path.is_empty() { none } else { some(@path.size - 1) }
+  Trace { path: take @path, latest: Frozen.of(Cause { minute, what, run, earlier: take @latest }) }
 }
 
-pub data Known { number: Int, since: Int, trace: Trace }
-data Sleeper { until: Int, next_step: Int, trace: Trace }
+data Known { number: Int, since: Int, trace: Trace }
+data Sleeper { since: Int, length: Int, next_step: Int, trace: Trace }
 
 // How things stand at the end of a minute.
-pub data Snapshot { known: Map<Text, Known>, looping: List<Int> }
+pub type Snapshot { known: Map<Text, Known>, sleepers: Map<Int, Sleeper>, looping: List<Int> }
 
 type World {
   rules: List<Rule>,
@@ -132,13 +135,8 @@ fn World.trigger(edit self, rule: Int, when: When, trace: Trace) {
     return
   }
 
-  var longer = trace.plus(@minute, "rule r{rule}: {when.line()}")
-  longer.path.push(rule)
-  if longer.causes is not none and longer.path.count(each => each == rule) > 2 {
-    longer.causes = none
-  }
-
-  @next_round[rule] = longer
+  longer = Trace { ..trace, path: trace.path + [rule] }
+  @next_round[rule] = longer.plus(@minute, "rule r{rule}: {when.line()}")
 }
 
 fn World.assign(edit self, name: Str, number: Int, trace: Trace) {
@@ -175,7 +173,8 @@ fn World.run(edit self, rule: Int, first_step: Int, take trace: Trace) {
       }
       :wait(length) => {
         @sleepers[rule] = Sleeper {
-          until: @minute + length,
+          since: @minute,
+          length,
           next_step: n + 1,
           trace: trace.plus(@minute, line),
         }
@@ -214,7 +213,9 @@ pub fn replay(rules: [Rule], readings: [Reading]) -> List<Snapshot> {
 
     for n in 0..rules.size {
       sleeper = world.sleepers.get(n) else continue
-      if sleeper.until == minute { world.run(n, sleeper.next_step, sleeper.trace) }
+      if sleeper.since + sleeper.length != minute { continue }
+      world.sleepers.swap_remove(n)
+      world.run(n, sleeper.next_step, sleeper.trace)
     }
 
     while not world.next_round.is_empty() {
@@ -224,11 +225,17 @@ pub fn replay(rules: [Rule], readings: [Reading]) -> List<Snapshot> {
       }
     }
 
-    snapshots.push(Snapshot { known: world.known, looping: replace(edit world.looping, []) })
+    snapshots.push(Snapshot {
+      known: world.known,
+      sleepers: world.sleepers,
+      looping: replace(edit world.looping, []),
+    })
   }
 
   snapshots
 }
+
+// ## Replies
 
 // Returns a replay's lines in the order that they're sent.
 pub fn replay_lines(current: [Snapshot], draft: [Snapshot]) -> List<Text> {
@@ -254,6 +261,42 @@ pub fn replay_lines(current: [Snapshot], draft: [Snapshot]) -> List<Text> {
   lines
 }
 
-pub fn Snapshot.of(self, device: Str) -> read Known {
+fn Snapshot.of(self, device: Str) -> read Known {
   @known.get(device) else panic("every device has a value")
+}
+
+pub fn why_lines(rules: [Rule], snapshot: Snapshot, device: Str) -> List<Text> {
+  known = snapshot.of(device)
+  var lines = ["STATE {device} {known.number} since {stamp(known.since)}"] + known.trace.lines()
+  for n, rule in rules {
+    sleeper = snapshot.sleepers.get(n) else continue
+    last_set = rule.steps.find_last_where(step => step is :set(name, _) and name == device)
+    if last_set is some(position) and position >= sleeper.next_step {
+      lines.push("WAITING {stamp(sleeper.since)} rule r{n}: {Step.wait(sleeper.length).line()}")
+    }
+  }
+
+  lines
+}
+
+// Shows each rule's last two runs, and whatever began the chain.
+fn Trace.lines(self) -> List<Text> {
+  runs_by_rule = List.filled_by(@path.size, run => run).group_by(run => @path[run])
+  shown = runs_by_rule.values().flat_map(runs => copy runs.last_items(2))
+  var lines = List<Text>(), hidden = 0, next = copy @latest
+  while next.take() is some(cause) {
+    next = copy cause.earlier
+    if cause.run is some(run) and not shown.has(run) and next is not none {
+      hidden += 1
+    } else {
+      if hidden > 0 {
+        lines.push("SKIPPED {hidden} earlier steps of the same rules")
+      }
+
+      hidden = 0
+      lines.push("CAUSE {stamp(cause.minute)} {cause.what}")
+    }
+  }
+
+  lines
 }

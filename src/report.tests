@@ -56,19 +56,26 @@ test "differences and loops are the model's, in the model's order" {
   expect differences > 1_000 and loops > 20
 }
 
-test "chains of causes are the model's" (seed: u32) {
+// Asks about every device at one of a random home's moments, and returns the answers.
+fn check_answers(seed: u32) -> List<Text> {
   var rng = random.new(seed)
   (readings, draft) = (model.random_readings(edit rng), model.random_rules(edit rng))
   minute = rng.below(model.minutes)
   snapshots = model.replay(draft, readings)
-  for device in model.devices {
-    known = snapshots[minute].of(device)
+  model.devices.flat_map(device => {
     answer = why(readings, draft, device, minute)
-    expect answer[0] == "STATE {device} {known.number} since {stamp(known.since)}"
-    if known.trace.causes is some(causes) {
-      expect answer[1..].filter(line => not line.starts_with("WAITING")) == causes
-    }
-  }
+    expect answer == model.why_lines(draft, snapshots[minute], device)
+    answer
+  })
+}
+
+test "answers to why are the model's" (seed: u32) { _ = check_answers(seed) }
+
+test "answers to why are the model's, with delays that are pending and chains that are folded" {
+  set_time_limit(120s)
+  lines = List.filled_by(400, seed => check_answers(u32(seed))).flat_map(answer => answer)
+  expect lines.count(line => line.starts_with("WAITING")) > 50
+  expect lines.count(line => line.starts_with("SKIPPED")) > 10
 }
 
 test "a different future never changes the past" (seed: u32) {
