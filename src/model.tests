@@ -3,55 +3,91 @@
 import random { Rng }
 
 pub const minutes = 12
-pub const devices: List<Text> = ["fan", "lamp", "pump"]
+const devices: List<Text> = ["fan", "lamp", "pump"]
 const sensors: List<Text> = ["door", "lux"]
 
 pub fn stamp(minute: Int) -> Text { "2026-12-01T00:{minute.zero_pad(2)}:00Z" }
 
 // ## Random rules and histories
 
-data Question { name: Text, operator: Text, number: Int }
+// `rank` is a number's place among the numbers below, and is none for a word.
+pub data Value { text: Text, rank: Int? }
+
+const numbers: List<Text> = ["-10", "-1.5", "0", "0.000001", "2", "10", "9000000000.000001"]
+const words: List<Text> = ["on", "On", "off", "inf", "unavailable"]
+
+data Question { name: Text, operator: Text, value: Value }
 type When = changes(Text) | becomes(Question) | clock(Int)
-type Step = check(Question) | before(minute: Int) | wait(Int) | set(Text, Int)
-pub type Rule { whens: List<When>, steps: List<Step> }
-pub data Reading { minute: Int, sensor: Text, number: Int }
+type Step = check(Question) | before(minute: Int) | wait(Int) | set(Text, Value)
+type Rule { whens: List<When>, steps: List<Step> }
+pub type RuleSet { pub readonly devices: Map<Text, Value>, rules: List<Rule> }
+pub data Reading { minute: Int, sensor: Text, value: Value }
 
-fn pick(edit rng: Rng, names: [Text]) -> Text { names[rng.below(names.size)] }
+// Each home has only a few values, so that its rules and readings often meet.
+pub data Home { values: List<Value> }
 
-fn random_question(edit rng: Rng) -> Question {
-  operator = pick(edit rng, ["is", "is not", "<", "<=", ">", ">="])
-  Question { name: pick(edit rng, devices + sensors), operator, number: rng.below(3) }
+fn pick<T: Copy>(edit rng: Rng, choices: [T]) -> T { choices[rng.below(choices.size)] }
+
+pub fn random_home(edit rng: Rng) -> Home {
+  var values = List.filled_by(numbers.size, n => Value { text: numbers[n], rank: n })
+    + words.map(text => Value { text, rank: none })
+  rng.shuffle(edit values)
+  Home { values: copy values[..3] }
 }
 
-pub fn random_rules(edit rng: Rng) -> List<Rule> {
-  count = 1 + rng.below(5)
-  List.filled_by(count, _ => {
-    (when_count, step_count) = (1 + rng.below(2), 1 + rng.below(4))
-    whens = List.filled_by(when_count, _ => match rng.below(5) {
-      0 => When.clock(rng.below(minutes + 1))
-      1 | 2 => When.changes(pick(edit rng, devices + sensors))
-      else => When.becomes(random_question(edit rng))
-    })
+fn Home.random_question(self, edit rng: Rng) -> Question {
+  value = pick(edit rng, @values)
+  operators: List<Text> = ["is", "is not", "<", "<=", ">", ">="]
+  operator = pick(edit rng, if value.rank is none { operators[..2] } else { operators[..] })
+  Question { name: pick(edit rng, devices + sensors), operator, value }
+}
 
-    steps = List.filled_by(
-      step_count,
-      n => match if n == step_count - 1 { 9 } else { rng.below(8) } {
-        0 | 1 => Step.check(random_question(edit rng))
-        2 => Step.before(1 + rng.below(minutes))
-        3 | 4 => Step.wait(1 + rng.below(3))
-        else => Step.set(pick(edit rng, devices), rng.below(3))
-      },
-    )
-    Rule { whens, steps }
+fn Home.random_rule(self, edit rng: Rng, declared: [Text]) -> Rule {
+  (when_count, step_count) = (1 + rng.below(2), 1 + rng.below(4))
+  whens = List.filled_by(when_count, _ => match rng.below(5) {
+    0 => When.clock(rng.below(minutes + 1))
+    1 | 2 => When.changes(pick(edit rng, devices + sensors))
+    else => When.becomes(@random_question(edit rng))
   })
+
+  steps = List.filled_by(step_count, n => match if n == step_count - 1 { 9 } else { rng.below(8) } {
+    0 | 1 => Step.check(@random_question(edit rng))
+    2 => Step.before(1 + rng.below(minutes))
+    3 | 4 => Step.wait(1 + rng.below(3))
+    else => Step.set(pick(edit rng, declared), pick(edit rng, @values))
+  })
+
+  Rule { whens, steps }
 }
 
-pub fn random_readings(edit rng: Rng) -> List<Reading> {
+// A device that the rules don't declare is a sensor to them.
+pub fn Home.random_rules(self, edit rng: Rng) -> RuleSet {
+  var declared = devices
+  rng.shuffle(edit declared)
+  declared.truncate(1 + rng.below(4))
+  count = 1 + rng.below(5)
+  RuleSet {
+    devices: Map.of(declared, device => (device, pick(edit rng, @values))),
+    rules: List.filled_by(count, _ => @random_rule(edit rng, declared)),
+  }
+}
+
+// Some drafts change only one rule, and so mostly agree with the current ones.
+pub fn Home.random_draft(self, edit rng: Rng, current: RuleSet) -> RuleSet {
+  if rng.below(3) > 0 { return @random_rules(edit rng) }
+  var draft = copy current
+  position = rng.below(draft.rules.size)
+  draft.rules[position] = @random_rule(edit rng, current.devices.keys())
+  draft
+}
+
+pub fn Home.random_readings(self, edit rng: Rng) -> List<Reading> {
+  recorded = sensors + devices.filter(_ => rng.below(3) == 0)
   var readings = List<Reading>()
   for minute in 0..minutes {
-    for sensor in sensors {
+    for sensor in recorded {
       if rng.below(2) == 0 {
-        readings.push(Reading { minute, sensor, number: rng.below(3) })
+        readings.push(Reading { minute, sensor, value: pick(edit rng, @values) })
       }
     }
   }
@@ -60,7 +96,7 @@ pub fn random_readings(edit rng: Rng) -> List<Reading> {
   readings
 }
 
-fn Question.line(self) -> Text { "{@name} {@operator} {@number}" }
+fn Question.line(self) -> Text { "{@name} {@operator} {@value.text}" }
 
 fn When.line(self) -> Text {
   match self {
@@ -75,13 +111,13 @@ fn Step.line(self) -> Text {
     :check(question) => "if {question.line()}"
     :before(minute) => "if time between 23:00 and 00:{minute.zero_pad(2)}"
     :wait(length) => "wait {length}m"
-    :set(device, number) => "set {device} {number}"
+    :set(device, value) => "set {device} {value.text}"
   }
 }
 
-pub fn rules_text(rules: [Rule]) -> Text {
-  var lines = devices.map(device => "device {device} 0")
-  for n, rule in rules {
+pub fn RuleSet.upload(self) -> Text {
+  var lines = @devices.map((device, value) => "device {device} {value.text}")
+  for n, rule in @rules {
     lines.push("rule r{n}")
     lines.append(rule.whens.map(When.line) + rule.steps.map(Step.line))
   }
@@ -90,7 +126,9 @@ pub fn rules_text(rules: [Rule]) -> Text {
 }
 
 pub fn history_text(readings: [Reading]) -> Text {
-  readings.map(reading => "{stamp(reading.minute)} {reading.sensor} {reading.number}").join("\n")
+  readings
+    .map(reading => "{stamp(reading.minute)} {reading.sensor} {reading.value.text}")
+    .join("\n")
 }
 
 // ## Replaying
@@ -106,11 +144,11 @@ fn Trace.plus(take self, minute: Int, what: Str) -> Trace {
   Trace { path: take @path, latest: Frozen.of(Cause { minute, what, run, earlier: take @latest }) }
 }
 
-data Known { number: Int, since: Int, trace: Trace }
+data Known { value: Value, since: Int, trace: Trace }
 data Sleeper { since: Int, length: Int, next_step: Int, trace: Trace }
 
 // How things stand at the end of a minute.
-pub type Snapshot { known: Map<Text, Known>, sleepers: Map<Int, Sleeper>, looping: List<Int> }
+data Snapshot { known: Map<Text, Known>, sleepers: Map<Int, Sleeper>, looping: List<Int> }
 
 type World {
   rules: List<Rule>,
@@ -121,11 +159,11 @@ type World {
   looping: List<Int> = [],
 }
 
-fn Question.holds_for(self, known: Int?) -> Bool {
-  number = known else return false
-  if number < @number { return @operator is "<" | "<=" | "is not" }
-  if number > @number { return @operator is ">" | ">=" | "is not" }
-  @operator is "is" | "<=" | ">="
+fn Question.holds_for(self, known: Value?) -> Bool {
+  value = known else return false
+  if value == @value { return @operator is "is" | "<=" | ">=" }
+  (some(rank), some(limit)) = (value.rank, @value.rank) else return @operator == "is not"
+  if rank < limit { @operator is "<" | "<=" | "is not" } else { @operator is ">" | ">=" | "is not" }
 }
 
 fn World.trigger(edit self, rule: Int, when: When, trace: Trace) {
@@ -139,16 +177,16 @@ fn World.trigger(edit self, rule: Int, when: When, trace: Trace) {
   @next_round[rule] = longer.plus(@minute, "rule r{rule}: {when.line()}")
 }
 
-fn World.assign(edit self, name: Str, number: Int, trace: Trace) {
-  before = @known.get(name)?.number
-  if before == number { return }
-  @known[name] = Known { number, since: @minute, trace }
+fn World.assign(edit self, name: Str, value: Value, trace: Trace) {
+  before = @known.get(name)?.value
+  if before == value { return }
+  @known[name] = Known { value, since: @minute, trace }
   for n, rule in copy @rules {
     for when in rule.whens {
       fires = match when {
         :changes(watched) => watched == name
         :becomes(asked) =>
-          asked.name == name and asked.holds_for(number) and not asked.holds_for(before)
+          asked.name == name and asked.holds_for(value) and not asked.holds_for(before)
         :clock(_) => false
       }
 
@@ -164,8 +202,8 @@ fn World.run(edit self, rule: Int, first_step: Int, take trace: Trace) {
     match step {
       :check(asked) => {
         seen = @known.get(asked.name) else return
-        if not asked.holds_for(seen.number) { return }
-        trace = trace.plus(@minute, "{line} ({seen.number} since {stamp(seen.since)})")
+        if not asked.holds_for(seen.value) { return }
+        trace = trace.plus(@minute, "{line} ({seen.value.text} since {stamp(seen.since)})")
       }
       :before(minute) => {
         if @minute >= minute { return }
@@ -181,30 +219,28 @@ fn World.run(edit self, rule: Int, first_step: Int, take trace: Trace) {
 
         return
       }
-      :set(device, number) => {
+      :set(device, value) => {
         @sleepers.swap_remove(rule)
-        @assign(device, number, trace.plus(@minute, line))
+        @assign(device, value, trace.plus(@minute, line))
       }
     }
   }
 }
 
-pub fn replay(rules: [Rule], readings: [Reading]) -> List<Snapshot> {
-  var world = World { rules: copy rules }, snapshots = List<Snapshot>()
-  for device in devices {
-    world.known[device] = Known {
-      number: 0,
-      since: 0,
-      trace: Trace {}.plus(0, "device {device}: started as 0"),
-    }
+fn replay(rule_set: RuleSet, readings: [Reading]) -> List<Snapshot> {
+  rules = rule_set.rules
+  var world = World { rules }, snapshots = List<Snapshot>()
+  for device, value in rule_set.devices {
+    trace = Trace {}.plus(0, "device {device}: started as {value.text}")
+    world.known[device] = Known { value, since: 0, trace }
   }
 
   for minute in 0..minutes {
     world.minute = minute
-    for Reading { sensor, number, .. } in readings
-        .filter(each => each.minute == minute)
+    for Reading { sensor, value, .. } in readings
+        .filter(each => each.minute == minute and not rule_set.devices.has(each.sensor))
         .sorted_by(each => each.sensor) {
-      world.assign(sensor, number, Trace {}.plus(minute, "sensor {sensor}: read {number}"))
+      world.assign(sensor, value, Trace {}.plus(minute, "sensor {sensor}: read {value.text}"))
     }
 
     for n, rule in rules {
@@ -238,18 +274,26 @@ pub fn replay(rules: [Rule], readings: [Reading]) -> List<Snapshot> {
 // ## Replies
 
 // Returns a replay's lines in the order that they're sent.
-pub fn replay_lines(current: [Snapshot], draft: [Snapshot]) -> List<Text> {
+pub fn replay_lines(readings: [Reading], current: RuleSet, draft: RuleSet) -> List<Text> {
+  (was, would_be) = (replay(current, readings), replay(draft, readings))
   var lines = List<Text>()
   for end in 0..=minutes {
-    for (side, snapshots) in [("current", current), ("draft", draft)] {
+    for (side, snapshots) in [("current", was[..]), ("draft", would_be[..])] {
       snapshot = snapshots.get(end) else continue
       names = snapshot.looping.sorted().map(rule => "r{rule}").join(" ")
       if names != "" { lines.push("LOOP {side} {stamp(end)} {names}") }
     }
 
     for device in devices.sorted() {
-      pairs =
-        List.filled_by(minutes, n => (current[n].of(device).number, draft[n].of(device).number))
+      starting = current.devices.get(device) else draft.devices.get(device) else continue
+      pairs = List.filled_by(
+        minutes,
+        n => (
+          if current.devices.has(device) { was[n].of(device).value.text } else { starting.text },
+          if draft.devices.has(device) { would_be[n].of(device).value.text } else { starting.text },
+        ),
+      )
+
       (a, b) = pairs[..end].last() else continue
       if a == b or pairs.get(end) == (a, b) { continue }
       start = (pairs[..end].find_last_where(pair => pair != (a, b)) else -1) + 1
@@ -265,10 +309,11 @@ fn Snapshot.of(self, device: Str) -> read Known {
   @known.get(device) else panic("every device has a value")
 }
 
-pub fn why_lines(rules: [Rule], snapshot: Snapshot, device: Str) -> List<Text> {
+pub fn why_lines(readings: [Reading], rule_set: RuleSet, device: Str, minute: Int) -> List<Text> {
+  snapshot = replay(rule_set, readings)[minute]
   known = snapshot.of(device)
-  var lines = ["STATE {device} {known.number} since {stamp(known.since)}"] + known.trace.lines()
-  for n, rule in rules {
+  var lines = ["STATE {device} {known.value.text} since {stamp(known.since)}"] + known.trace.lines()
+  for n, rule in rule_set.rules {
     sleeper = snapshot.sleepers.get(n) else continue
     last_set = rule.steps.find_last_where(step => step is :set(name, _) and name == device)
     if last_set is some(position) and position >= sleeper.next_step {
