@@ -1,12 +1,70 @@
-// A slow, plain model of a replay, written from README.md. It looks at every minute in turn, and
-// must call nothing of the real code's.
+// A slow, plain model of a replay, written from README.md. It must call nothing of the real code's,
+// and it has its own clocks, so that it doesn't depend on the libraries for zones and schedules.
 import random { Rng }
 
-pub const minutes = 12
 const devices: List<Text> = ["fan", "lamp", "pump"]
 const sensors: List<Text> = ["door", "lux"]
 
-pub fn stamp(minute: Int) -> Text { "2026-12-01T00:{minute.zero_pad(2)}:00Z" }
+// ## Time
+
+// Every clock time in a rule, and every zone's offset, is a multiple of this.
+const tick = 15m
+
+// A zone, in the days around one change of its clocks.
+data Zone { name: Text?, offset: Duration, change: Moment, later_offset: Duration }
+
+fn zone(name: Str?, offset: Duration, change: Int, later_offset: Duration) -> Zone {
+  Zone { name, offset, change: Moment.from_seconds(change), later_offset }
+}
+
+const utc = zone(none, 0s, 0, 0s)
+
+const zones: List<Zone> = [
+  utc,
+  zone("Europe/Berlin", 1h, 1_774_746_000, 2h),  // 2026-03-29T01:00:00Z
+  zone("Europe/Berlin", 2h, 1_792_890_000, 1h),  // 2026-10-25T01:00:00Z
+  zone("Australia/Lord_Howe", 630m, 1_791_041_400, 11h),  // 2026-10-03T15:30:00Z
+  zone("America/Santiago", -3h, 1_775_358_000, -4h),  // 2026-04-05T03:00:00Z, back over midnight
+  zone("America/Santiago", -4h, 1_788_667_200, -3h),  // 2026-09-06T04:00:00Z, past midnight
+  zone("Asia/Kathmandu", 345m, 1_798_740_900, 345m),  // 2026-12-31T18:15:00Z, the new year
+]
+
+// Returns the date and time on the wall, as the moment that has them in UTC.
+fn Zone.wall(self, at: Moment) -> Moment {
+  at + if at < @change { @offset } else { @later_offset }
+}
+
+fn minute_of_day(wall: Moment) -> Int { wall.micros().floor_div(60_000_000).floor_mod(1_440) }
+
+const weekdays: List<Text> = ["thu", "fri", "sat", "sun", "mon", "tue", "wed"]  // from 1970-01-01
+
+fn weekday(wall: Moment) -> Text {
+  weekdays[wall.micros().floor_div(86_400_000_000).floor_mod(7)]
+}
+
+fn is_tick(at: Moment) -> Bool { at.micros() % tick.micros() == 0 }
+
+// True if this is when the wall clock first reaches or passes that minute of its day.
+fn Zone.strikes(self, at: Moment, minute: Int) -> Bool {
+  if not is_tick(at) { return false }
+  var reached = @wall(at - tick)
+  for back in 2..=8 { reached = max(reached, @wall(at - tick * back)) }
+  while reached < @wall(at) {
+    reached += tick
+    if minute_of_day(reached) == minute { return true }
+  }
+
+  false
+}
+
+pub fn stamp(at: Moment) -> Text {
+  (second, micros) = (at.micros().floor_div(1_000_000), at.micros().floor_mod(1_000_000))
+  var digits = micros.zero_pad(6)
+  while digits.ends_with("0") { _ = digits.pop() }
+  "{Moment.from_seconds(second)}".first_bytes(19) + if digits == "" { "Z" } else { ".{digits}Z" }
+}
+
+fn clock_text(minute: Int) -> Text { "{(minute / 60).zero_pad(2)}:{(minute % 60).zero_pad(2)}" }
 
 // ## Random rules and histories
 
@@ -18,13 +76,28 @@ const words: List<Text> = ["on", "On", "off", "inf", "unavailable"]
 
 data Question { name: Text, operator: Text, value: Value }
 type When = changes(Text) | becomes(Question) | clock(Int)
-type Step = check(Question) | before(minute: Int) | wait(Int) | set(Text, Value)
-type Rule { whens: List<When>, steps: List<Step> }
-pub type RuleSet { pub readonly devices: Map<Text, Value>, rules: List<Rule> }
-pub data Reading { minute: Int, sensor: Text, value: Value }
 
-// Each home has only a few values, so that its rules and readings often meet.
-pub data Home { values: List<Value> }
+type Step =
+  | check(Question)
+  | between(from: Int, until: Int)
+  | on_days(List<Text>)
+  | wait(Duration)
+  | set(Text, Value)
+
+type Rule { whens: List<When>, steps: List<Step> }
+pub type RuleSet { pub readonly devices: Map<Text, Value>, rules: List<Rule>, zone: Zone }
+pub data Reading { at: Moment, sensor: Text, value: Value }
+
+// So that its rules and readings often meet, a home has only a few values, and most things happen
+// at or next to one of the twelve moments that are `stride` apart from `origin`.
+pub type Home {
+  values: List<Value>,
+  zone: Zone,
+  origin: Moment,
+  stride: Duration,
+  pub readonly start: Moment,
+  pub readonly end: Moment,
+}
 
 fn pick<T: Copy>(edit rng: Rng, choices: [T]) -> T { choices[rng.below(choices.size)] }
 
@@ -32,7 +105,34 @@ pub fn random_home(edit rng: Rng) -> Home {
   var values = List.filled_by(numbers.size, n => Value { text: numbers[n], rank: n })
     + words.map(text => Value { text, rank: none })
   rng.shuffle(edit values)
-  Home { values: copy values[..3] }
+  (local, stride) = (pick(edit rng, zones), pick(edit rng, [tick, 30m, 6h]))
+  origin = local.change - stride * rng.below(12)
+  (start, end) = (origin + random_nudge(edit rng), origin + stride * 12 + random_nudge(edit rng))
+  Home { values: copy values[..3], zone: local, origin, stride, start, end }
+}
+
+fn random_nudge(edit rng: Rng) -> Duration { pick(edit rng, [0s, 0s, 0s, 0s, 1us, -1us, 250ms]) }
+
+pub fn Home.random_moment(self, edit rng: Rng) -> Moment {
+  min(max(@origin + @stride * rng.below(13) + random_nudge(edit rng), @start), @end - 1us)
+}
+
+// This may be a time that the clocks skip, or show twice.
+fn Home.random_clock_time(self, edit rng: Rng) -> Int {
+  offset = pick(edit rng, [@zone.offset, @zone.later_offset])
+  minute_of_day(@origin + @stride * rng.below(13) + offset)
+}
+
+fn Home.random_window(self, edit rng: Rng) -> Step {
+  (from, until) = (@random_clock_time(edit rng), @random_clock_time(edit rng))
+  if from != until and rng.below(3) > 0 { return :between(from, until) }
+  :on_days(List.filled_by(1 + rng.below(5), _ => pick(edit rng, weekdays)))
+}
+
+// Only a loop of very short delays uses up its runs before the history ends.
+fn Home.random_delay(self, edit rng: Rng) -> Duration {
+  if rng.below(8) == 0 { return 1us }
+  @stride * (1 + rng.below(3)) + random_nudge(edit rng)
 }
 
 fn Home.random_question(self, edit rng: Rng) -> Question {
@@ -45,15 +145,15 @@ fn Home.random_question(self, edit rng: Rng) -> Question {
 fn Home.random_rule(self, edit rng: Rng, declared: [Text]) -> Rule {
   (when_count, step_count) = (1 + rng.below(2), 1 + rng.below(4))
   whens = List.filled_by(when_count, _ => match rng.below(5) {
-    0 => When.clock(rng.below(minutes + 1))
+    0 => When.clock(@random_clock_time(edit rng))
     1 | 2 => When.changes(pick(edit rng, devices + sensors))
     else => When.becomes(@random_question(edit rng))
   })
 
   steps = List.filled_by(step_count, n => match if n == step_count - 1 { 9 } else { rng.below(8) } {
     0 | 1 => Step.check(@random_question(edit rng))
-    2 => Step.before(1 + rng.below(minutes))
-    3 | 4 => Step.wait(1 + rng.below(3))
+    2 => @random_window(edit rng)
+    3 | 4 => Step.wait(@random_delay(edit rng))
     else => Step.set(pick(edit rng, declared), pick(edit rng, @values))
   })
 
@@ -69,6 +169,7 @@ pub fn Home.random_rules(self, edit rng: Rng) -> RuleSet {
   RuleSet {
     devices: Map.of(declared, device => (device, pick(edit rng, @values))),
     rules: List.filled_by(count, _ => @random_rule(edit rng, declared)),
+    zone: if rng.below(5) == 0 { utc } else { @zone },
   }
 }
 
@@ -84,11 +185,9 @@ pub fn Home.random_draft(self, edit rng: Rng, current: RuleSet) -> RuleSet {
 pub fn Home.random_readings(self, edit rng: Rng) -> List<Reading> {
   recorded = sensors + devices.filter(_ => rng.below(3) == 0)
   var readings = List<Reading>()
-  for minute in 0..minutes {
-    for sensor in recorded {
-      if rng.below(2) == 0 {
-        readings.push(Reading { minute, sensor, value: pick(edit rng, @values) })
-      }
+  for sensor in recorded {
+    for at in Set.of(List.filled_by(rng.below(16), _ => @random_moment(edit rng))) {
+      readings.push(Reading { at, sensor, value: pick(edit rng, @values) })
     }
   }
 
@@ -102,21 +201,23 @@ fn When.line(self) -> Text {
   match self {
     :changes(name) => "when {name} changes"
     :becomes(question) => "when {question.line()}"
-    :clock(minute) => "when time is 00:{minute.zero_pad(2)}"
+    :clock(minute) => "when time is {clock_text(minute)}"
   }
 }
 
 fn Step.line(self) -> Text {
   match self {
     :check(question) => "if {question.line()}"
-    :before(minute) => "if time between 23:00 and 00:{minute.zero_pad(2)}"
-    :wait(length) => "wait {length}m"
+    :between(from, until) => "if time between {clock_text(from)} and {clock_text(until)}"
+    :on_days(days) => "if day is {days.join(" ")}"
+    :wait(length) => "wait {length.micros()}us"
     :set(device, value) => "set {device} {value.text}"
   }
 }
 
 pub fn RuleSet.upload(self) -> Text {
   var lines = @devices.map((device, value) => "device {device} {value.text}")
+  if @zone.name is some(name) { lines.push("zone {name}") }
   for n, rule in @rules {
     lines.push("rule r{n}")
     lines.append(rule.whens.map(When.line) + rule.steps.map(Step.line))
@@ -126,33 +227,33 @@ pub fn RuleSet.upload(self) -> Text {
 }
 
 pub fn history_text(readings: [Reading]) -> Text {
-  readings
-    .map(reading => "{stamp(reading.minute)} {reading.sensor} {reading.value.text}")
-    .join("\n")
+  readings.map(reading => "{stamp(reading.at)} {reading.sensor} {reading.value.text}").join("\n")
 }
 
 // ## Replaying
 
 // `run` is a position in a trace's `path`. A reading and a starting value are part of no run.
-data Cause { minute: Int, what: Text, run: Int?, earlier: Frozen<Cause>? }
+data Cause { at: Moment, what: Text, run: Int?, earlier: Frozen<Cause>? }
 
 // A chain of causes. `path` has the rule of each of its runs.
 data Trace { path: List<Int> = [], latest: Frozen<Cause>? = none }
 
-fn Trace.plus(take self, minute: Int, what: Str) -> Trace {
+fn Trace.plus(take self, at: Moment, what: Str) -> Trace {
   run = if @path.is_empty() { none } else { some(@path.size - 1) }
-  Trace { path: take @path, latest: Frozen.of(Cause { minute, what, run, earlier: take @latest }) }
+  Trace { path: take @path, latest: Frozen.of(Cause { at, what, run, earlier: take @latest }) }
 }
 
-data Known { value: Value, since: Int, trace: Trace }
-data Sleeper { since: Int, length: Int, next_step: Int, trace: Trace }
+data Known { value: Value, since: Moment, trace: Trace }
+data Sleeper { since: Moment, length: Duration, next_step: Int, trace: Trace }
 
-// How things stand at the end of a minute.
-data Snapshot { known: Map<Text, Known>, sleepers: Map<Int, Sleeper>, looping: List<Int> }
+// How things stand at the end of a moment.
+data Snapshot { at: Moment, values: Map<Text, Value>, looping: List<Int> }
 
 type World {
   rules: List<Rule>,
-  minute: Int = 0,
+  zone: Zone,
+  now: Moment,
+  past: List<Snapshot> = [],
   known: Map<Text, Known> = Map(),
   sleepers: Map<Int, Sleeper> = Map(),
   next_round: Map<Int, Trace> = Map(),
@@ -174,13 +275,13 @@ fn World.trigger(edit self, rule: Int, when: When, trace: Trace) {
   }
 
   longer = Trace { ..trace, path: trace.path + [rule] }
-  @next_round[rule] = longer.plus(@minute, "rule r{rule}: {when.line()}")
+  @next_round[rule] = longer.plus(@now, "rule r{rule}: {when.line()}")
 }
 
 fn World.assign(edit self, name: Str, value: Value, trace: Trace) {
   before = @known.get(name)?.value
   if before == value { return }
-  @known[name] = Known { value, since: @minute, trace }
+  @known[name] = Known { value, since: @now, trace }
   for n, rule in copy @rules {
     for when in rule.whens {
       fires = match when {
@@ -203,118 +304,149 @@ fn World.run(edit self, rule: Int, first_step: Int, take trace: Trace) {
       :check(asked) => {
         seen = @known.get(asked.name) else return
         if not asked.holds_for(seen.value) { return }
-        trace = trace.plus(@minute, "{line} ({seen.value.text} since {stamp(seen.since)})")
+        trace = trace.plus(@now, "{line} ({seen.value.text} since {stamp(seen.since)})")
       }
-      :before(minute) => {
-        if @minute >= minute { return }
-        trace = trace.plus(@minute, line)
+      :between(from, until) => {
+        since_opening = (minute_of_day(@zone.wall(@now)) - from).floor_mod(1_440)
+        if since_opening >= (until - from).floor_mod(1_440) { return }
+        trace = trace.plus(@now, line)
+      }
+      :on_days(days) => {
+        if not days.has(weekday(@zone.wall(@now))) { return }
+        trace = trace.plus(@now, line)
       }
       :wait(length) => {
         @sleepers[rule] = Sleeper {
-          since: @minute,
+          since: @now,
           length,
           next_step: n + 1,
-          trace: trace.plus(@minute, line),
+          trace: trace.plus(@now, line),
         }
 
         return
       }
       :set(device, value) => {
         @sleepers.swap_remove(rule)
-        @assign(device, value, trace.plus(@minute, line))
+        @assign(device, value, trace.plus(@now, line))
       }
     }
   }
 }
 
-fn replay(rule_set: RuleSet, readings: [Reading]) -> List<Snapshot> {
-  rules = rule_set.rules
-  var world = World { rules }, snapshots = List<Snapshot>()
+fn World.live_through(edit self, readings: [Reading]) {
+  for Reading { sensor, value, .. } in readings.sorted_by(each => each.sensor) {
+    @assign(sensor, value, Trace {}.plus(@now, "sensor {sensor}: read {value.text}"))
+  }
+
+  for n, rule in copy @rules {
+    for when in rule.whens {
+      if when is :clock(minute) and @zone.strikes(@now, minute) { @trigger(n, when, Trace {}) }
+    }
+  }
+
+  for n in 0..@rules.size {
+    sleeper = @sleepers.get(n) else continue
+    if sleeper.since + sleeper.length != @now { continue }
+    @sleepers.swap_remove(n)
+    @run(n, sleeper.next_step, sleeper.trace)
+  }
+
+  while not @next_round.is_empty() {
+    round = replace(edit @next_round, Map())
+    for n in 0..@rules.size {
+      if round.get(n) is some(trace) { @run(n, 0, trace) }
+    }
+  }
+
+  values = Map.of_pairs(@known.map((name, known) => (name, known.value)))
+  @past.push(Snapshot { at: @now, values, looping: replace(edit @looping, []) })
+}
+
+// Looks at every tick before `end`, and at every reading and end of a delay.
+fn replay(rule_set: RuleSet, readings: [Reading], start: Moment, end: Moment) -> World {
+  var world = World { rules: rule_set.rules, zone: rule_set.zone, now: start }
   for device, value in rule_set.devices {
-    trace = Trace {}.plus(0, "device {device}: started as {value.text}")
-    world.known[device] = Known { value, since: 0, trace }
+    trace = Trace {}.plus(start, "device {device}: started as {value.text}")
+    world.known[device] = Known { value, since: start, trace }
   }
 
-  for minute in 0..minutes {
-    world.minute = minute
-    for Reading { sensor, value, .. } in readings
-        .filter(each => each.minute == minute and not rule_set.devices.has(each.sensor))
-        .sorted_by(each => each.sensor) {
-      world.assign(sensor, value, Trace {}.plus(minute, "sensor {sensor}: read {value.text}"))
+  heeded = readings.filter(each => not rule_set.devices.has(each.sensor))
+  while world.now < end {
+    now = world.now
+    world.live_through(heeded.filter(each => each.at == now))
+    world.now = now + tick - 1us * now.micros().floor_mod(tick.micros())
+    for at in heeded.map(each => each.at)
+        + world.sleepers.map((_, each) => each.since + each.length) {
+      if at > now { world.now = min(world.now, at) }
     }
-
-    for n, rule in rules {
-      if rule.whens.has(:clock(minute)) { world.trigger(n, :clock(minute), Trace {}) }
-    }
-
-    for n in 0..rules.size {
-      sleeper = world.sleepers.get(n) else continue
-      if sleeper.since + sleeper.length != minute { continue }
-      world.sleepers.swap_remove(n)
-      world.run(n, sleeper.next_step, sleeper.trace)
-    }
-
-    while not world.next_round.is_empty() {
-      round = replace(edit world.next_round, Map())
-      for n in 0..rules.size {
-        if round.get(n) is some(trace) { world.run(n, 0, trace) }
-      }
-    }
-
-    snapshots.push(Snapshot {
-      known: world.known,
-      sleepers: world.sleepers,
-      looping: replace(edit world.looping, []),
-    })
   }
 
-  snapshots
+  world
+}
+
+fn World.as_of(self, at: Moment) -> read Snapshot {
+  @past[@past.partition_point(snapshot => snapshot.at <= at) - 1]
 }
 
 // ## Replies
 
 // Returns a replay's lines in the order that they're sent.
-pub fn replay_lines(readings: [Reading], current: RuleSet, draft: RuleSet) -> List<Text> {
-  (was, would_be) = (replay(current, readings), replay(draft, readings))
-  var lines = List<Text>()
-  for end in 0..=minutes {
-    for (side, snapshots) in [("current", was[..]), ("draft", would_be[..])] {
-      snapshot = snapshots.get(end) else continue
-      names = snapshot.looping.sorted().map(rule => "r{rule}").join(" ")
-      if names != "" { lines.push("LOOP {side} {stamp(end)} {names}") }
-    }
-
-    for device in devices.sorted() {
-      starting = current.devices.get(device) else draft.devices.get(device) else continue
-      pairs = List.filled_by(
-        minutes,
-        n => (
-          if current.devices.has(device) { was[n].of(device).value.text } else { starting.text },
-          if draft.devices.has(device) { would_be[n].of(device).value.text } else { starting.text },
-        ),
-      )
-
-      (a, b) = pairs[..end].last() else continue
-      if a == b or pairs.get(end) == (a, b) { continue }
-      start = (pairs[..end].find_last_where(pair => pair != (a, b)) else -1) + 1
-      ending = if end == minutes { " ongoing" } else { "" }
-      lines.push("DIFF {device} {stamp(start)} {stamp(end)} current={a} draft={b}{ending}")
+pub fn Home.replay_lines(
+  self,
+  readings: [Reading],
+  current: RuleSet,
+  draft: RuleSet,
+) -> List<Text> {
+  (was, would_be) = (replay(current, readings, @start, @end), replay(draft, readings, @start, @end))
+  var lines = List<(Moment, Text)>()
+  for (side, past) in [("current", was.past[..]), ("draft", would_be.past[..])] {
+    for Snapshot { at, looping, .. } in past {
+      names = looping.sorted().map(rule => "r{rule}").join(" ")
+      if names != "" { lines.push((at, "LOOP {side} {stamp(at)} {names}")) }
     }
   }
 
-  lines
+  moments = Set.of((was.past + would_be.past).map(snapshot => snapshot.at)).keys().sorted()
+  for device in devices.sorted() {
+    starting = current.devices.get(device) else draft.devices.get(device) else continue
+    pairs = moments.map(
+      at => (
+        if current.devices.has(device) { was.as_of(at).values[device].text } else { starting.text },
+        if draft.devices.has(device) {
+          would_be.as_of(at).values[device].text
+        } else {
+          starting.text
+        },
+      )
+    )
+
+    var start = @start
+    for n, (a, b) in pairs {
+      if pairs.get(n + 1) == (a, b) { continue }
+      (end, ending) = if moments.get(n + 1) is some(next) { (next, "") } else { (@end, " ongoing") }
+      if a != b {
+        lines.push((end, "DIFF {device} {stamp(start)} {stamp(end)} current={a} draft={b}{ending}"))
+      }
+
+      start = end
+    }
+  }
+
+  lines.sorted_by(line => line.0).map(line => line.1)
 }
 
-fn Snapshot.of(self, device: Str) -> read Known {
-  @known.get(device) else panic("every device has a value")
-}
-
-pub fn why_lines(readings: [Reading], rule_set: RuleSet, device: Str, minute: Int) -> List<Text> {
-  snapshot = replay(rule_set, readings)[minute]
-  known = snapshot.of(device)
+pub fn Home.why_lines(
+  self,
+  readings: [Reading],
+  rule_set: RuleSet,
+  device: Str,
+  at: Moment,
+) -> List<Text> {
+  world = replay(rule_set, readings, @start, at + 1us)
+  known = world.known[device]
   var lines = ["STATE {device} {known.value.text} since {stamp(known.since)}"] + known.trace.lines()
   for n, rule in rule_set.rules {
-    sleeper = snapshot.sleepers.get(n) else continue
+    sleeper = world.sleepers.get(n) else continue
     last_set = rule.steps.find_last_where(step => step is :set(name, _) and name == device)
     if last_set is some(position) and position >= sleeper.next_step {
       lines.push("WAITING {stamp(sleeper.since)} rule r{n}: {Step.wait(sleeper.length).line()}")
@@ -339,7 +471,7 @@ fn Trace.lines(self) -> List<Text> {
       }
 
       hidden = 0
-      lines.push("CAUSE {stamp(cause.minute)} {cause.what}")
+      lines.push("CAUSE {stamp(cause.at)} {cause.what}")
     }
   }
 

@@ -6,11 +6,11 @@ import ./model { stamp }
 import ./rule_parser
 import ./words { parse_time }
 
-fn uploaded_history(readings: [model.Reading]) -> Frozen<History> {
+fn uploaded_history(home: model.Home, readings: [model.Reading]) -> Frozen<History> {
   Frozen.of(
     history.parse(
-      parse_time(stamp(0)),
-      parse_time(stamp(model.minutes)),
+      parse_time(stamp(home.start)),
+      parse_time(stamp(home.end)),
       model.history_text(readings),
     )
   )
@@ -21,41 +21,50 @@ fn uploaded_rules(draft: model.RuleSet) -> Frozen<RuleSet> {
 }
 
 fn replay(
+  home: model.Home,
   readings: [model.Reading],
   current: model.RuleSet,
   draft: model.RuleSet,
   budget: Int,
 ) -> List<Text> {
   var running =
-    Comparison(uploaded_history(readings), uploaded_rules(current), uploaded_rules(draft))
+    Comparison(uploaded_history(home, readings), uploaded_rules(current), uploaded_rules(draft))
   var findings = List<Finding>()
   while not running.advance(budget, edit findings) {}
   findings.map(finding_line)
 }
 
-fn why(readings: [model.Reading], draft: model.RuleSet, device: Str, minute: Int) -> List<Text> {
+fn why(
+  home: model.Home,
+  readings: [model.Reading],
+  draft: model.RuleSet,
+  device: Str,
+  at: Moment,
+) -> List<Text> {
   var asked =
-    Inquiry(uploaded_history(readings), uploaded_rules(draft), device, parse_time(stamp(minute)))
+    Inquiry(uploaded_history(home, readings), uploaded_rules(draft), device, parse_time(stamp(at)))
   loop { return asked.advance(50) else continue }
 }
 
-test "differences and loops are the model's, in the model's order" {
-  set_time_limit(120s)
-  var differences = 0, loops = 0
-  for seed in 0..600 {
-    var rng = random.new(seed)
-    home = model.random_home(edit rng)
-    readings = home.random_readings(edit rng)
-    current = home.random_rules(edit rng)
-    draft = home.random_draft(edit rng, current)
-    expected = model.replay_lines(readings, current, draft)
-    expect replay(readings, current, draft, 50) == expected
-    differences += expected.count(line => line.starts_with("DIFF"))
-    loops += expected.count(line => line.starts_with("LOOP"))
-  }
+// Replays a random home, and returns the lines.
+fn check_replay(seed: u32) -> List<Text> {
+  var rng = random.new(seed)
+  home = model.random_home(edit rng)
+  readings = home.random_readings(edit rng)
+  current = home.random_rules(edit rng)
+  draft = home.random_draft(edit rng, current)
+  lines = replay(home, readings, current, draft, 50)
+  expect lines == home.replay_lines(readings, current, draft)
+  lines
+}
 
-  // The homes have to be lively enough to show something.
-  expect differences > 1_000 and loops > 20
+test "differences and loops are the model's, in its order" (seed: u32) { _ = check_replay(seed) }
+
+test "differences and loops are the model's, in homes that are lively enough to show something" {
+  set_time_limit(120s)
+  lines = List.filled_by(600, seed => check_replay(u32(seed))).flat_map(reply => reply)
+  expect lines.count(line => line.starts_with("DIFF")) > 1_000
+  expect lines.count(line => line.starts_with("LOOP")) > 20
 }
 
 // Asks about every device at one of a random home's moments, and returns the answers.
@@ -63,10 +72,10 @@ fn check_answers(seed: u32) -> List<Text> {
   var rng = random.new(seed)
   home = model.random_home(edit rng)
   (readings, draft) = (home.random_readings(edit rng), home.random_rules(edit rng))
-  minute = rng.below(model.minutes)
+  at = home.random_moment(edit rng)
   draft.devices.keys().flat_map(device => {
-    answer = why(readings, draft, device, minute)
-    expect answer == model.why_lines(readings, draft, device, minute)
+    answer = why(home, readings, draft, device, at)
+    expect answer == home.why_lines(readings, draft, device, at)
     answer
   })
 }
@@ -84,11 +93,11 @@ test "a different future never changes the past" (seed: u32) {
   var rng = random.new(seed)
   home = model.random_home(edit rng)
   (readings, draft) = (home.random_readings(edit rng), home.random_rules(edit rng))
-  now = rng.below(model.minutes)
-  altered = readings.filter(reading => reading.minute <= now)
-    + home.random_readings(edit rng).filter(reading => reading.minute > now)
+  now = home.random_moment(edit rng)
+  altered = readings.filter(reading => reading.at <= now)
+    + home.random_readings(edit rng).filter(reading => reading.at > now)
   for device in draft.devices.keys() {
-    expect why(altered, draft, device, now) == why(readings, draft, device, now)
+    expect why(home, altered, draft, device, now) == why(home, readings, draft, device, now)
   }
 }
 
@@ -98,6 +107,6 @@ test "neither the order of an upload nor the length of a turn changes a replay" 
   readings = home.random_readings(edit rng)
   current = home.random_rules(edit rng)
   draft = home.random_draft(edit rng, current)
-  expect replay(readings, current, draft, 1)
-    == replay(readings.reversed(), current, draft, 1_000_000)
+  expect replay(home, readings, current, draft, 1)
+    == replay(home, readings.reversed(), current, draft, 1_000_000)
 }
