@@ -1,8 +1,10 @@
 // These tests run the real main on a simulated network, disk and clock.
+import random
 import tasks
 import server/scenarios {
-  checkpoint, close, power_loss, send_sigterm, set_disk_fault, start, write_bytes,
+  checkpoint, close, kill, power_loss, send_sigterm, set_disk_fault, start, write_bytes,
 }
+import ./model { stamp }
 
 with scenarios
 
@@ -204,6 +206,126 @@ test "a replay names loops, unknown sensors and ignored readings" {
       a LOOP draft 2026-12-01T07:00:00Z spin
       a OK
       """
+  })
+}
+
+// ## What comes back after a restart or a fault
+
+type Stop = sigterm | kill | power_loss
+
+fn restart(stop: Stop) {
+  match stop {
+    :sigterm => send_sigterm()
+    :kill => kill()
+    :power_loss => power_loss()
+  }
+
+  start([])
+}
+
+test "the furthest times and values, and rules of every kind, come back as they were" {
+  with_server(() => {
+    ages = "0000-01-01T00:00:00.000001Z 9999-12-31T23:59:59.999999Z"
+    readings = [
+      ("0000-01-01T00:00:00.000001Z", "-9223372036854.775807"),
+      ("1969-12-31T23:59:59.999999Z", "0.000001"),
+      ("1970-01-01T00:00:00Z", "On"),
+      ("2026-12-01T18:00:00.123456Z", "9223372036854.775807"),
+      ("9999-12-31T23:59:59.999998Z", "w".repeat(100)),
+    ]
+
+    upload("HISTORY ages {ages}", readings.map(((at, value)) => "{at} s {value}\n").join(""))
+    upload("RULES echo", "device d 0\nrule r\nwhen s changes\nset d 1\nset d 0\n")
+    upload_home()
+    upload(
+      "RULES cozy",
+      """
+        zone Asia/Kathmandu  # काठमाडौं
+        device lamp off
+        rule r
+          when time is 23:45
+          if motion is not off
+          if day is tue
+          wait 1.000001s
+          set lamp -0.5
+
+        """,
+    )
+
+    // The second start reads whatever the first one rewrote.
+    stop = each(Stop.all)
+    for connection in ["first", "second"] {
+      restart(stop)
+      expect send(connection, "a REPLAY ages echo echo") == "a BEGIN {ages}\na OK"
+      for (at, value) in readings {
+        expect send(connection, "w WHY ages echo d {at}")
+          .ends_with("w CAUSE {at} sensor s: read {value}\nw OK")
+      }
+
+      expect send(connection, "a REPLAY day m2 cozy") == """
+        a BEGIN {period}
+        a DIFF lamp 2026-12-01T18:00:00Z 2026-12-01T18:00:01.000001Z current=on draft=off
+        a DIFF lamp 2026-12-01T18:00:01.000001Z 2026-12-01T18:02:00Z current=on draft=-0.5
+        a DIFF lamp 2026-12-01T18:02:00Z 2026-12-02T00:00:00Z current=off draft=-0.5 ongoing
+        a OK
+        """
+    }
+  })
+}
+
+fn reply_of(tag: Str, lines: [Text]) -> Text {
+  (lines + ["OK"]).map(line => "{tag} {line}").join("\n")
+}
+
+test "after a restart, a random home gets the model's replies" (seed: u32, stop: Stop) {
+  var rng = random.new(seed)
+  home = model.random_home(edit rng)
+  (readings, current) = (home.random_readings(edit rng), home.random_rules(edit rng))
+  draft = home.random_draft(edit rng, current)
+  (span, at) = ("{stamp(home.start)} {stamp(home.end)}", home.random_moment(edit rng))
+  with_server(() => {
+    upload("HISTORY h {span}", "{model.history_text(readings)}\n")
+    upload("RULES current", "{current.upload()}\n")
+    upload("RULES draft", "{draft.upload()}\n")
+    restart(stop)
+
+    lines =
+      model.warning_lines(readings, [current, draft]) + home.replay_lines(readings, current, draft)
+    expect send("after", "a REPLAY h current draft") == "a BEGIN {span}\n{reply_of("a", lines)}"
+    for device in draft.devices.keys() {
+      expect send("after", "w WHY h draft {device} {stamp(at)}")
+        == reply_of("w", home.why_lines(readings, draft, device, at))
+    }
+  })
+}
+
+test "whatever fails, a replay shows all of a change or none, and any that was confirmed" {
+  (request, changed) = each(
+    (
+      "HISTORY day {period}\n2026-12-01T07:00:00.000001Z motion on\n{visit}END",
+      """
+        a BEGIN {period}
+        a DIFF lamp 2026-12-01T07:02:00.000001Z 2026-12-01T07:05:00.000001Z current=on draft=off
+        a OK
+        """,
+    ),
+    ("RULES m2\n{timer("4m")}END", replay_reply("a", 4)),
+    ("DELETE HISTORY day", "a ERR missing there's no history called day"),
+    ("DELETE RULES m2", "a ERR missing there's no rule set called m2"),
+  )
+
+  with_server(() => {
+    upload_home()
+    reply = simulate(() => send("writer", "c {request}"))
+    shown = send("reader", "a REPLAY day m5 m2")
+    expect (shown == changed and reply != "c ERR down nothing was saved")
+      or (shown == replay_reply("a", 2) and not reply.starts_with("c OK"))
+
+    // A later write mustn't rest on bytes that the fault left unsynced.
+    expect send("reader", "u RULES later\n{timer("1m")}END") == "u OK devices=1 rules=1"
+    restart(:power_loss)
+    expect send("after", "a REPLAY day m5 m2") == shown
+    expect send("after", "b LIST").contains("b RULES later\n")
   })
 }
 

@@ -390,6 +390,27 @@ fn World.as_of(self, at: Moment) -> read Snapshot {
 
 // ## Replies
 
+fn RuleSet.reads_sensor(self, name: Str) -> Bool {
+  not @devices.has(name) and @rules.any(rule => {
+    lines = rule.whens.map(When.line) + rule.steps.map(Step.line)
+    lines.any(line => line.starts_with("when {name} ") or line.starts_with("if {name} "))
+  })
+}
+
+pub fn warning_lines(readings: [Reading], rule_sets: [RuleSet]) -> List<Text> {
+  var unread = List<Text>(), ignored = List<Text>()
+  for name in (devices + sensors).sorted() {
+    is_recorded = readings.any(reading => reading.sensor == name)
+    if not is_recorded and rule_sets.any(each => each.reads_sensor(name)) {
+      unread.push("WARN the history has no readings of {name}")
+    } else if is_recorded and rule_sets.any(each => each.devices.has(name)) {
+      ignored.push("WARN {name} is a device, so the rules that declare it ignore its readings")
+    }
+  }
+
+  unread + ignored
+}
+
 // Returns a replay's lines in the order that they're sent.
 pub fn Home.replay_lines(
   self,
