@@ -68,6 +68,34 @@ test "when there's no room for another history, one can still be replaced" {
   })
 }
 
+test "when there's no room for another rule set, one can still be replaced, or deleted to make room" {
+  with_server(() => {
+    for n in 0..500 {
+      expect send("client", "a RULES r{n}\nEND") == "a OK devices=0 rules=0"
+    }
+
+    expect send("client", "b RULES more\nEND") == "b ERR full there's room for 500 rule sets"
+    expect send("client", "c RULES r0\ndevice lamp on\nEND") == "c OK devices=1 rules=0"
+    expect send("client", "d HISTORY day {period}\nEND") == "d OK readings=0"
+    expect send("client", "e WHY day r0 lamp 2026-12-01T12:00:00Z").starts_with("e STATE lamp on ")
+    expect send("client", "f DELETE RULES r1") == "f OK"
+    expect send("client", "g RULES more\nEND") == "g OK devices=0 rules=0"
+  })
+}
+
+test "a refused upload leaves the one that it would have replaced" {
+  with_server(() => {
+    upload_home()
+    expect send("client", "b RULES m2\n{timer("4m")}oops\nEND")
+      == "b ERR invalid line 7: this isn't a well-formed zone, device, rule, when, if, wait or set line"
+    expect send("client", "c HISTORY day {period}\n2026-11-30T23:59:59.999999Z motion on\nEND")
+      == "c ERR invalid the reading of motion at 2026-11-30T23:59:59.999999Z is outside the history's period"
+    expect send("leaver", "d RULES m2\n{timer("4m")}") == ""
+    close("leaver")
+    expect send("client", "a REPLAY day m5 m2") == replay_reply("a", 2)
+  })
+}
+
 test "rule sets are checked and saved, and uploads can be deleted" {
   with_server(() => {
     expect send("before", "a RULES day\ndevice lamp off\nEND") == "a OK devices=1 rules=0"

@@ -22,7 +22,13 @@ pub State is saved_state.Stored {
 
 pub const database = saved_state.Database<State>.new()
 
+// An upload is refused only if it needs a new place and there is none. No change touches another
+// upload.
 pub fn State.put_history(edit self, name: Str, take uploaded: Frozen<History>) {
+  claim fails == (old @histories.size() >= 24 and not (old @histories).has(name))
+  claim if succeeds { identical(@histories.row(name), some(uploaded)) }
+  claim @histories.differs_only_at(old @histories, name) and identical(@rule_sets, old @rule_sets)
+
   if @histories.size() >= max_histories and not @histories.has(name) {
     fail Refusal(:full, "there's room for {max_histories} histories")
   }
@@ -35,11 +41,19 @@ pub fn State.history(self, name: Str) -> Frozen<History> {
 }
 
 pub fn State.delete_history(edit self, name: Str) {
+  claim fails == not (old @histories).has(name)
+  claim not @histories.has(name)
+  claim @histories.differs_only_at(old @histories, name) and identical(@rule_sets, old @rule_sets)
+
   _ = @history(name)
   @histories.remove(name)
 }
 
 pub fn State.put_rules(edit self, name: Str, source: Str) {
+  claim fails == (old @rule_sets.size() >= 500 and not (old @rule_sets).has(name))
+  claim if succeeds { @rule_sets.row(name) == source }
+  claim @rule_sets.differs_only_at(old @rule_sets, name) and identical(@histories, old @histories)
+
   if @rule_sets.size() >= max_rule_sets and not @rule_sets.has(name) {
     fail Refusal(:full, "there's room for {max_rule_sets} rule sets")
   }
@@ -52,6 +66,10 @@ pub fn State.rule_source(self, name: Str) -> Text {
 }
 
 pub fn State.delete_rules(edit self, name: Str) {
+  claim fails == not (old @rule_sets).has(name)
+  claim not @rule_sets.has(name)
+  claim @rule_sets.differs_only_at(old @rule_sets, name) and identical(@histories, old @histories)
+
   _ = @rule_source(name)
   @rule_sets.remove(name)
 }
