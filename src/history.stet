@@ -18,9 +18,34 @@ pub type History {
 
 pub History is store.Row
 
+pub spec fn is_valid(start: Moment, end: Moment, readings: [Reading]) -> Bool {
+  start < end and every a in readings {
+    start <= a.at < end and every b in readings {
+      if a.at == b.at and a.sensor == b.sensor { a.value == b.value }
+    }
+  }
+}
+
+pub spec fn has_same_readings(a: [Reading], b: [Reading]) -> Bool {
+  (every reading in a { b.has(reading) }) and every reading in b { a.has(reading) }
+}
+
+pub spec fn comes_before(a: Reading, b: Reading) -> Bool {
+  a.at < b.at or (a.at == b.at and a.sensor < b.sensor)
+}
+
 // Puts the readings in order of time and then of sensor, so that the order they came in can't
 // affect a replay.
 pub fn History.new(start: Moment, end: Moment, take readings: List<Reading>) -> History {
+  claim succeeds == is_valid(start, end, old readings)
+  claim if succeeds { result.start == start and result.end == end }
+
+  // Every reading is kept, and none is made up.
+  claim if succeeds { has_same_readings(result.readings, old readings) }
+  claim if succeeds {
+    result.readings.strictly_sorted((a, b) => comes_before(a, b))
+  }
+
   if start >= end { fail invalid("a history has to start before it ends") }
 
   readings.sort_by(reading => (reading.at, reading.sensor[..]))
@@ -36,7 +61,24 @@ pub fn History.new(start: Moment, end: Moment, take readings: List<Reading>) -> 
     }
   }
 
+  prove readings.strictly_sorted((a, b) => comes_before(a, b))
+  prove is_valid(start, end, readings)
+  prove has_same_readings(readings, old readings)
   History { start, end, readings }
+}
+
+// However its readings are shuffled or repeated, an upload makes the same history.
+pub proof fn order_is_ignored(start: Moment, end: Moment, a: List<Reading>, b: List<Reading>) {
+  require has_same_readings(a, b)
+
+  claim is_valid(start, end, a) == is_valid(start, end, b)
+  claim if History(start, end, a) returns first and History(start, end, b) returns second {
+    identical(first, second)
+  }
+
+  if History(start, end, a) returns first and History(start, end, b) returns second {
+    same_members_sorted(first.readings, second.readings, (x, y) => comes_before(x, y))
+  }
 }
 
 // Reads lines such as `2026-12-01T18:30:00Z hall.motion on`.
