@@ -24,6 +24,8 @@ pub fn Comparison.new(
   current: Frozen<RuleSet>,
   draft: Frozen<RuleSet>,
 ) -> Comparison {
+  proved require current.keeps_names_apart() and draft.keeps_names_apart()
+
   // Under rules that don't declare it, a device keeps the starting value that the other rules give
   // it.
   var trackers = Map<Text, Tracker>()

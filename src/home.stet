@@ -24,11 +24,21 @@ pub type Home {
   alarms_due: List<Moment?>,     // when each of the rule set's alarms next rings
   outcome: Outcome = Outcome {},
 }
+  claim @rule_set.keeps_names_apart()
+  claim every device, _ in @rule_set.devices { @statuses.has(device) }
 
 // Returns a home that has yet to live through the moment `start`.
 pub fn Home.new(rule_set: Frozen<RuleSet>, start: Moment) -> Home {
+  proved require rule_set.keeps_names_apart()
+  claim result.now == start and identical(result.rule_set, rule_set)
+  claim every device: Text { result.device_value(device) == rule_set.devices.get(device) }
+
   var statuses = Map<Text, Status>()
   for device, value in rule_set.devices {
+    invariant every name, starting in rule_set.devices {
+      _rest.has(name) or statuses.get(name)?.value == starting
+    }
+
     statuses[device] = Status {
       value,
       event: Frozen.of(Event { at: start, kind: :initial(device, value) }),
@@ -59,26 +69,57 @@ pub fn Home.next_due(self) -> Moment? {
 pub fn Home.live_through(edit self, now: Moment, readings: [Reading]) -> Outcome uses nothing {
   // No reading arrives before its time, or after it.
   proved require every reading in readings { reading.at == now }
-  claim @now == now
+  claim @now == now and identical(@rule_set, old @rule_set)
+
+  // No device changes without being reported.
+  claim every device: Text {
+    result.changed.has(device) or @device_value(device) == (old self).device_value(device)
+  }
 
   @now = now
   @work += 1 + readings.size + @alarms_due.size + @waiting.runs.size
-  for reading in readings { @read(reading) }
+  spec began = self
+  for reading in readings {
+    invariant @follows(began)
+
+    @read(reading)
+  }
+
   @ring_alarms()
-  for run in take @waiting.take_due(now) { @carry_on(run) }
+  for run in take @waiting.take_due(now) {
+    invariant @follows(began)
+
+    @carry_on(run)
+  }
+
   @settle()
   replace(edit @outcome, Outcome {})
 }
 
+// True if this is `earlier` further on in the same moment, with every change of a device noted.
+spec fn Home.follows(self, earlier: Home) -> Bool {
+  @now == earlier.now and identical(@rule_set, earlier.rule_set) and every name: Text {
+    @outcome.changed.has(name)
+      or (not earlier.outcome.changed.has(name)
+        and @device_value(name) == earlier.device_value(name))
+  }
+}
+
 fn Home.read(edit self, reading: Reading) {
+  claim @follows(old self)
+
   Reading { at, sensor, value } = reading
   if not @rule_set.sensors.has(sensor) or @has_value(sensor, value) { return }
   @change(sensor, value, Frozen.of(Event { at, kind: :reading(sensor, value) }), Chain())
 }
 
 fn Home.ring_alarms(edit self) {
+  claim @follows(old self)
+
   rule_set = copy @rule_set
   for index, alarm in rule_set.alarms {
+    invariant @follows(old self)
+
     if @alarms_due[index] != @now { continue }
     @alarms_due[index] = alarm.schedule.next(rule_set.zone, @now)
     @set_off(alarm.rule, alarm.text, none, Chain())
@@ -92,15 +133,21 @@ fn Home.has_value(self, name: Str, value: Value) -> Bool {
 // Runs the triggered rules, and then the ones that they set off, until there are none.
 fn Home.settle(edit self) {
   claim terminates
+  claim @follows(old self)
 
   spec var rounds = 0
   while not @triggered.runs.is_empty() {
     // Each round's chains are longer than the last one's, and a chain has a greatest length.
     invariant @triggered.chains_reach(rounds)
+    invariant @follows(old self)
     decreases chain.max_length + 1 - rounds
 
     round = replace(edit @triggered, Lineup())
-    for run in round.runs { @start(run) }
+    for run in round.runs {
+      invariant @follows(old self)
+
+      @start(run)
+    }
 
     spec rounds += 1
   }
@@ -115,10 +162,13 @@ spec fn adds_longer_chains(before: Lineup, after: Lineup, length: Int) -> Bool {
 
 // A rule that's in a delay starts over, but only if the conditions that it opens with hold.
 fn Home.start(edit self, take run: Run) {
+  claim @follows(old self)
   claim adds_longer_chains(old @triggered, @triggered, old run.chain.length)
 
   rule_set = copy @rule_set
   for step in rule_set.rules[run.rule].steps {
+    invariant @follows(old self)
+
     if step.action is not (:check(_, _) | :check_clock(_)) { break }
     if not @take_step(edit run, step) { return }
   }
@@ -128,16 +178,20 @@ fn Home.start(edit self, take run: Run) {
 }
 
 fn Home.carry_on(edit self, take run: Run) {
+  claim @follows(old self)
   claim adds_longer_chains(old @triggered, @triggered, old run.chain.length)
 
   rule_set = copy @rule_set
   for step in rule_set.rules[run.rule].steps[run.next_step..] {
+    invariant @follows(old self)
+
     if not @take_step(edit run, step) { return }
   }
 }
 
 // Returns true if the run goes straight on to its next step.
 fn Home.take_step(edit self, edit run: Run, step: rules.Step) -> Bool {
+  claim @follows(old self)
   claim adds_longer_chains(old @triggered, @triggered, run.chain.length)
 
   @work += 1
@@ -174,6 +228,8 @@ fn Home.take_step(edit self, edit run: Run, step: rules.Step) -> Bool {
 
 // Gives a sensor or a device a new value, and lines up the rules that this sets off.
 fn Home.change(edit self, name: Str, value: Value, cause: Frozen<Event>, so_far: Chain) {
+  proved require @outcome.changed.has(name) or not @rule_set.devices.has(name)
+  claim @follows(old self)
   claim adds_longer_chains(old @triggered, @triggered, so_far.length)
 
   before = @statuses.get(name)?.value
@@ -183,12 +239,15 @@ fn Home.change(edit self, name: Str, value: Value, cause: Frozen<Event>, so_far:
   triggers = rule_set.triggers.get(name) else return
   @work += triggers.size
   for trigger in triggers {
+    invariant @follows(old self)
+
     if trigger.fires(before, value) { @set_off(trigger.rule, trigger.text, cause, so_far) }
   }
 }
 
 // A rule runs once in a round, for the first thing that sets it off.
 fn Home.set_off(edit self, rule: RuleId, line: Frozen<Text>, cause: Frozen<Event>?, so_far: Chain) {
+  claim @follows(old self)
   claim adds_longer_chains(old @triggered, @triggered, so_far.length)
 
   if @triggered.has(rule) { return }

@@ -20,6 +20,8 @@ pub fn Inquiry.new(
   device: Str,
   at: Moment,
 ) -> Inquiry {
+  proved require rule_set.keeps_names_apart()
+
   if not rule_set.devices.has(device) { fail invalid("those rules have no device called {device}") }
   if not history.start <= at < history.end {
     fail invalid("that time is outside the history's period")

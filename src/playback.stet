@@ -10,6 +10,8 @@ pub type Playback { history: Frozen<History>, played: Size = 0, pub readonly hom
   claim every i in 0..@played { @history.readings[i].at <= @home.now }
 
 pub fn Playback.new(history: Frozen<History>, rule_set: Frozen<RuleSet>) -> Playback {
+  proved require rule_set.keeps_names_apart()
+
   Playback { history, home: Home(rule_set, history.start) }
 }
 

@@ -18,6 +18,8 @@ type Parser {
 }
 
 pub fn parse(text: Str) -> RuleSet {
+  claim if succeeds { result.keeps_names_apart() }
+
   var parser = Parser {}
   words.for_each_line(text, line => parser.add_line(line))
   parser.check_last_rule()

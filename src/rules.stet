@@ -59,3 +59,8 @@ pub data RuleSet {
   alarms: List<Alarm> = [],
   zone: Zone = Zone.new_utc(),
 }
+
+// So a reading can't change a device.
+pub spec fn RuleSet.keeps_names_apart(self) -> Bool {
+  every name in @sensors { not @devices.has(name) }
+}
