@@ -30,7 +30,7 @@ pub type Home {
 // Returns a home that has yet to live through the moment `start`.
 pub fn Home.new(rule_set: Frozen<RuleSet>, start: Moment) -> Home {
   proved require rule_set.keeps_names_apart()
-  claim result.now == start and identical(result.rule_set, rule_set)
+  claim result.now == start and result.is_between_moments() and identical(result.rule_set, rule_set)
   claim every device: Text { result.device_value(device) == rule_set.devices.get(device) }
 
   var statuses = Map<Text, Status>()
@@ -64,17 +64,29 @@ pub fn Home.next_due(self) -> Moment? {
   earliest
 }
 
+// Each moment's outcome is handed over, so none of it is left for the next.
+pub spec fn Home.is_between_moments(self) -> Bool { @outcome.looping.is_empty() }
+
+// True if the call that's being described stopped a chain at a circle with this rule in it.
+pub spec fn was_stopped(rule: RuleId) -> Bool {
+  any Chain.followed_by(_, _) returned verdict { verdict is :stopped(circle) and circle.has(rule) }
+}
+
 // All of a moment's readings land first. Then the delays that end at it go on, and then the rules
 // that those or the clock set off.
 pub fn Home.live_through(edit self, now: Moment, readings: [Reading]) -> Outcome uses nothing {
   // No reading arrives before its time, or after it.
   proved require every reading in readings { reading.at == now }
-  claim @now == now and identical(@rule_set, old @rule_set)
+  proved require @is_between_moments()
+  claim @now == now and @is_between_moments() and identical(@rule_set, old @rule_set)
 
   // No device changes without being reported.
   claim every device: Text {
     result.changed.has(device) or @device_value(device) == (old self).device_value(device)
   }
+
+  // The rules of every circle that's stopped are named, and no others.
+  claim every rule: RuleId { result.looping.has(rule) == was_stopped(rule) }
 
   @now = now
   @work += 1 + readings.size + @alarms_due.size + @waiting.runs.size
@@ -96,13 +108,20 @@ pub fn Home.live_through(edit self, now: Moment, readings: [Reading]) -> Outcome
   replace(edit @outcome, Outcome {})
 }
 
-// True if this is `earlier` further on in the same moment, with every change of a device noted.
+// True if this is `earlier` further on in the same moment, and the outcome has every device that
+// has changed since, and just the rules that have been stopped.
 spec fn Home.follows(self, earlier: Home) -> Bool {
-  @now == earlier.now and identical(@rule_set, earlier.rule_set) and every name: Text {
+  has_changes = every name: Text {
     @outcome.changed.has(name)
       or (not earlier.outcome.changed.has(name)
         and @device_value(name) == earlier.device_value(name))
   }
+
+  has_loops = every rule: RuleId {
+    @outcome.looping.has(rule) == (earlier.outcome.looping.has(rule) or was_stopped(rule))
+  }
+
+  @now == earlier.now and identical(@rule_set, earlier.rule_set) and has_changes and has_loops
 }
 
 fn Home.read(edit self, reading: Reading) {

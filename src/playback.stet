@@ -1,10 +1,11 @@
 // Feeds a history to a home. This is the only way that a reading reaches one.
 import ./history { History }
 import ./home { Home, Outcome }
-import ./rules { RuleSet }
+import ./rules { RuleId, RuleSet }
 
 // The home has been given the first `played` readings.
 pub type Playback { history: Frozen<History>, played: Size = 0, pub readonly home: Home }
+  claim @home.is_between_moments()
   claim @played <= @history.readings.size
   // The home has never been given a reading from its future.
   claim every i in 0..@played { @history.readings[i].at <= @home.now }
@@ -23,6 +24,10 @@ pub fn Playback.next_moment(self) -> Moment {
 
 // Plays the moment that `next_moment` returns.
 pub fn Playback.step(edit self) -> Outcome {
+  claim @home.now == (old self).next_moment()
+  claim identical(@history, old @history) and identical(@home.rule_set, old @home.rule_set)
+  claim every rule: RuleId { result.looping.has(rule) == home.was_stopped(rule) }
+
   // No reading is held back past its time either.
   claim if @played < @history.readings.size { @history.readings[@played].at > @home.now }
 
