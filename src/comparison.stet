@@ -18,6 +18,7 @@ pub type Comparison {
   draft: Playback,
   trackers: Map<Text, Tracker>,
 }
+  claim @end == @current.history.end and identical(@current.history, @draft.history)
 
 pub fn Comparison.new(
   history: Frozen<History>,
@@ -122,6 +123,7 @@ fn Comparison.tracker(self, device: Str) -> edit Tracker {
 }
 
 fn Comparison.play(edit self, now: Moment, edit findings: List<Finding>) {
+  proved require now == @next_moment() and now < @end
   claim @has_every_loop(findings) and @has_only_real_loops(findings, old findings)
   claim (old findings).is_prefix_of(findings)
   claim every side: Side { identical(@rules_of(side), (old self).rules_of(side)) }
@@ -151,6 +153,8 @@ fn play_side(
   now: Moment,
   edit findings: List<Finding>,
 ) -> Set<Text> {
+  proved require now < playback.history.end
+  claim identical(playback.history, old playback.history)
   claim identical(playback.home.rule_set, old playback.home.rule_set)
   claim (old findings).is_prefix_of(findings) and findings.size <= old findings.size + 1
   claim if findings.size > old findings.size {

@@ -25,12 +25,14 @@ pub type Home {
   outcome: Outcome = Outcome {},
 }
   claim @rule_set.keeps_names_apart()
+  claim @alarms_due.size == @rule_set.alarms.size
   claim every device, _ in @rule_set.devices { @statuses.has(device) }
 
 // Returns a home that has yet to live through the moment `start`.
 pub fn Home.new(rule_set: Frozen<RuleSet>, start: Moment) -> Home {
   proved require rule_set.keeps_names_apart()
   claim result.now == start and result.is_between_moments() and identical(result.rule_set, rule_set)
+  claim result.is_idle_before(start)
   claim every device: Text { result.device_value(device) == rule_set.devices.get(device) }
 
   var statuses = Map<Text, Status>()
@@ -45,7 +47,7 @@ pub fn Home.new(rule_set: Frozen<RuleSet>, start: Moment) -> Home {
     }
   }
 
-  alarms_due = rule_set.alarms.map(alarm => alarm.schedule.next(rule_set.zone, start - 1us))
+  alarms_due = rule_set.alarms.map(alarm => alarm.next_ring(rule_set.zone, start - 1us))
   Home { rule_set, now: start, statuses, alarms_due }
 }
 
@@ -54,10 +56,25 @@ pub fn Home.device_value(self, device: Str) -> Value? {
   if @rule_set.devices.has(device) { @statuses.get(device)?.value } else { none }
 }
 
+// True if no delay ends and no alarm rings before `at`.
+pub spec fn Home.is_idle_before(self, at: Moment) -> Bool {
+  (every run in @waiting.runs { run.due >= at }) and every next in @alarms_due {
+    if next is some(due) { due >= at }
+  }
+}
+
 // Returns the next moment at which something will happen even without a reading.
 pub fn Home.next_due(self) -> Moment? {
+  claim every at: Moment { @is_idle_before(at) == ((result else at) >= at) }
+
   var earliest = @waiting.next_due()
-  for next in @alarms_due {
+  for index, next in @alarms_due {
+    invariant every at: Moment {
+      ((earliest else at) >= at)
+        == ((every run in @waiting.runs { run.due >= at })
+          and every i in 0..index { (@alarms_due[i] else at) >= at })
+    }
+
     if next is some(due) { earliest = min(earliest else due, due) }
   }
 
@@ -79,6 +96,10 @@ pub fn Home.live_through(edit self, now: Moment, readings: [Reading]) -> Outcome
   proved require every reading in readings { reading.at == now }
   proved require @is_between_moments()
   claim @now == now and @is_between_moments() and identical(@rule_set, old @rule_set)
+
+  // No delay or alarm is passed over, and none is left to happen in this moment again.
+  proved require @is_idle_before(now)
+  claim @is_idle_before(now + 1us)
 
   // No device changes without being reported.
   claim every device: Text {
@@ -109,7 +130,7 @@ pub fn Home.live_through(edit self, now: Moment, readings: [Reading]) -> Outcome
 }
 
 // True if this is `earlier` further on in the same moment, and the outcome has every device that
-// has changed since, and just the rules that have been stopped.
+// has changed since, and just the rules that have been stopped. Any new delay ends later.
 spec fn Home.follows(self, earlier: Home) -> Bool {
   has_changes = every name: Text {
     @outcome.changed.has(name)
@@ -121,7 +142,12 @@ spec fn Home.follows(self, earlier: Home) -> Bool {
     @outcome.looping.has(rule) == (earlier.outcome.looping.has(rule) or was_stopped(rule))
   }
 
-  @now == earlier.now and identical(@rule_set, earlier.rule_set) and has_changes and has_loops
+  stays_idle = if earlier.is_idle_before(@now + 1us) { @is_idle_before(@now + 1us) }
+  stays_idle
+    and @now == earlier.now
+    and identical(@rule_set, earlier.rule_set)
+    and has_changes
+    and has_loops
 }
 
 fn Home.read(edit self, reading: Reading) {
@@ -133,14 +159,26 @@ fn Home.read(edit self, reading: Reading) {
 }
 
 fn Home.ring_alarms(edit self) {
+  proved require every next in @alarms_due {
+    if next is some(due) { due >= @now }
+  }
+
+  claim every next in @alarms_due {
+    if next is some(due) { due > @now }
+  }
+
   claim @follows(old self)
 
   rule_set = copy @rule_set
   for index, alarm in rule_set.alarms {
+    invariant every i, next in @alarms_due {
+      if next is some(due) { due > @now or (i >= index and due == @now) }
+    }
+
     invariant @follows(old self)
 
     if @alarms_due[index] != @now { continue }
-    @alarms_due[index] = alarm.schedule.next(rule_set.zone, @now)
+    @alarms_due[index] = alarm.next_ring(rule_set.zone, @now)
     @set_off(alarm.rule, alarm.text, none, Chain())
   }
 }

@@ -12,7 +12,7 @@ const max_runs_shown = 2
 
 pub type Inquiry { playback: Playback, device: Text, at: Moment }
   // Nothing that came after the moment in question is ever played.
-  claim @playback.home.now <= @at
+  claim @playback.home.now <= @at < @playback.history.end
 
 pub fn Inquiry.new(
   history: Frozen<History>,

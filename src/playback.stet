@@ -4,11 +4,18 @@ import ./home { Home, Outcome }
 import ./rules { RuleId, RuleSet }
 
 // The home has been given the first `played` readings.
-pub type Playback { history: Frozen<History>, played: Size = 0, pub readonly home: Home }
-  claim @home.is_between_moments()
+pub type Playback {
+  pub readonly history: Frozen<History>,
+  played: Size = 0,
+  pub readonly home: Home,
+}
   claim @played <= @history.readings.size
+  claim @history.start <= @home.now < @history.end
+  claim @home.is_between_moments() and @home.is_idle_before(@home.now)
   // The home has never been given a reading from its future.
   claim every i in 0..@played { @history.readings[i].at <= @home.now }
+  claim every i in @played..@history.readings.size { @history.readings[i].at >= @home.now }
+  claim @played == 0 or @home.now < @next_moment()
 
 pub fn Playback.new(history: Frozen<History>, rule_set: Frozen<RuleSet>) -> Playback {
   proved require rule_set.keeps_names_apart()
@@ -24,16 +31,20 @@ pub fn Playback.next_moment(self) -> Moment {
 
 // Plays the moment that `next_moment` returns.
 pub fn Playback.step(edit self) -> Outcome {
-  claim @home.now == (old self).next_moment()
+  proved require @next_moment() < @history.end
+
+  // Time only goes forward, and no moment is played twice.
+  claim @home.now == (old self).next_moment() and old @home.now <= @home.now < @next_moment()
   claim identical(@history, old @history) and identical(@home.rule_set, old @home.rule_set)
   claim every rule: RuleId { result.looping.has(rule) == home.was_stopped(rule) }
 
   // No reading is held back past its time either.
   claim if @played < @history.readings.size { @history.readings[@played].at > @home.now }
+  claim any Home.live_through(_, _, given) returned _ {
+    every reading in @history.readings { given.has(reading) == (reading.at == @home.now) }
+  }
 
   now = @next_moment()
-  if now < @home.now { panic("a replay's time never goes back") }
-
   first = @played
   while @history.readings.get(@played) is some(reading) and reading.at == now { @played += 1 }
   @home.live_through(now, @history.readings[first..@played])

@@ -1,7 +1,7 @@
 // Reads the rule language, which README.md describes.
 import time
 import tzdata
-import ./rules { Action, Alarm, max_rules, Rule, RuleId, RuleSet, Step, Test, Trigger }
+import ./rules { Action, Alarm, Delay, max_rules, Rule, RuleId, RuleSet, Step, Test, Trigger }
 import ./schedule
 import ./words { invalid, Number, parse_name, parse_value }
 
@@ -132,7 +132,7 @@ fn parse_limit(word: Str) -> Number {
   limit
 }
 
-fn parse_delay(word: Str) -> Duration {
+fn parse_delay(word: Str) -> Delay {
   if time.parse_duration(word) is some(delay) and delay > 0s { return delay }
   fail invalid("a delay is longer than zero, and looks like 500ms, 90s or 1h30m")
 }

@@ -29,10 +29,12 @@ pub fn Test.is_met_by(self, known: Value?) -> Bool {
   }
 }
 
+pub type Delay = Duration where it > 0s
+
 pub type Action =
   | check(name: Text, test: Test)
   | check_clock(Window)
-  | wait(Duration)
+  | wait(Delay)
   | set(device: Text, value: Value)
 
 // Here and below, `text` is the user's own line, for explanations.
@@ -48,6 +50,14 @@ pub fn Trigger.fires(self, before: Value?, after: Value) -> Bool {
 
 // Starts a rule at the same time every day.
 pub data Alarm { rule: RuleId, schedule: Cron, text: Frozen<Text> }
+
+pub fn Alarm.next_ring(self, zone: Zone, after: Moment) -> Moment? {
+  claim if result is some(ring) { ring > after }
+
+  ring = try @schedule.next(zone, after)
+  if ring <= after { panic("a schedule's next time is a later one") }
+  ring
+}
 
 pub data Rule { name: Text, steps: List<Step> = [] }
 
