@@ -1,9 +1,13 @@
 // Plays one history under the current rules and a draft, side by side.
+part proofs/comparison
+
 import ./history { History }
-import ./home { Outcome }
+import ./home { Home, Outcome }
 import ./periods { Pair, Period, Tracker }
 import ./playback { Playback }
 import ./rules { RuleId, RuleSet }
+import ./timeline { Timeline }
+import ./words { Value }
 
 pub type Side = current | draft
 
@@ -19,6 +23,8 @@ pub type Comparison {
   trackers: Map<Text, Tracker>,
 }
   claim @end == @current.history.end and identical(@current.history, @draft.history)
+  claim max(@current.home.now, @draft.home.now) <= min(@current.next_moment(), @draft.next_moment())
+  claim are_up_to_date(@trackers, Timeline { current: @current, draft: @draft })
 
 pub fn Comparison.new(
   history: Frozen<History>,
@@ -26,15 +32,27 @@ pub fn Comparison.new(
   draft: Frozen<RuleSet>,
 ) -> Comparison {
   proved require current.keeps_names_apart() and draft.keeps_names_apart()
+  claim identical(result.current.history, history)
+  claim identical(result.rules_of(:current), current) and identical(result.rules_of(:draft), draft)
 
   // Under rules that don't declare it, a device keeps the starting value that the other rules give
   // it.
   var trackers = Map<Text, Tracker>()
   for device, value in draft.devices {
+    invariant every name: Text {
+      drafted = if _rest.has(name) { none } else { draft.devices.get(name) }
+      is_fresh(trackers.get(name), history.start, none, drafted)
+    }
+
     trackers[device] = Tracker(history.start, Pair { current: value, draft: value })
   }
 
   for device, value in current.devices {
+    invariant every name: Text {
+      declared = if _rest.has(name) { none } else { current.devices.get(name) }
+      is_fresh(trackers.get(name), history.start, declared, draft.devices.get(name))
+    }
+
     trackers[device] =
       Tracker(history.start, Pair { current: value, draft: draft.devices.get(device) else value })
   }
@@ -49,6 +67,194 @@ pub fn Comparison.new(
 
 // Every moment before this one has been played.
 pub fn Comparison.next_moment(self) -> Moment { min(@current.next_moment(), @draft.next_moment()) }
+
+// Plays whole moments until it has done about `budget` work. Returns true if that finishes the
+// history.
+pub fn Comparison.advance(edit self, budget: Int, edit findings: List<Finding>) -> Bool
+    uses nothing {
+  claim @timeline().extends((old self).timeline()) and result == (@next_moment() == @end)
+
+  // Each difference is found once it has ended, with its exact times and values.
+  claim adds_differences(findings, old findings, @timeline(), (old self).next_moment(), result)
+
+  // The rules of each stopped chain are named, with the right side and time, and no others are.
+  claim @has_every_loop(findings) and @has_only_real_loops(findings, old findings)
+
+  limit = @work() + budget
+  loop {
+    invariant @has_every_loop(findings) and @has_only_real_loops(findings, old findings)
+    invariant @timeline().extends((old self).timeline())
+    invariant adds_differences(findings, old findings, @timeline(), (old self).next_moment(), false)
+
+    now = @next_moment()
+    if now == @end { break }
+    if @work() >= limit { return false }
+    spec before = @timeline()
+    @play(now, edit findings)
+    prove every device: Text, period: Period {
+      if period.end < now {
+        @timeline().is_difference(device, period) == before.is_difference(device, period)
+      }
+    } by {
+      timeline.past_stays(before, @timeline(), device, period)
+    }
+  }
+
+  @add_ongoing(edit findings)
+  true
+}
+
+fn Comparison.work(self) -> Int { @current.home.work + @draft.home.work }
+
+fn tracker_of(trackers: Map<Text, Tracker>, device: Str) -> edit Tracker {
+  trackers.get(device) else panic("every declared device has a tracker")
+}
+
+fn Comparison.add_ongoing(self, edit findings: List<Finding>) {
+  proved require @next_moment() == @end
+  claim keeps_loops(findings, old findings)
+  claim adds_differences(findings, old findings, @timeline(), @end, true)
+
+  proof trackers_hold_ongoing(self)
+  devices = @trackers.keys().sorted()
+  for index, device in devices {
+    invariant keeps_loops(findings, old findings)
+    invariant @adds_ongoing(findings, old findings, devices[..index])
+
+    if tracker_of(@trackers, device).period_until(@end) is some(period) {
+      findings.push(:difference(device, period, true))
+    }
+  }
+}
+
+fn Comparison.play(edit self, now: Moment, edit findings: List<Finding>) {
+  proved require now == @next_moment() and now < @end
+  claim @timeline().extends((old self).timeline()) and @next_moment() > now
+  claim adds_differences(findings, old findings, @timeline(), now, false)
+  claim (old self).has_every_loop(findings)
+    and (old self).has_only_real_loops(findings, old findings)
+  claim (old findings).is_prefix_of(findings)
+  claim every side: Side { identical(@rules_of(side), (old self).rules_of(side)) }
+
+  var changed = play_side(edit @current, :current, now, edit findings)
+  changed.add_all(play_side(edit @draft, :draft, now, edit findings))
+  prove (old self).has_every_loop(findings)
+    and (old self).has_only_real_loops(findings, old findings)
+  prove every device: Text, period: Period, is_open: Bool {
+    finding = Finding.difference(device, period, is_open)
+    findings.has(finding) == (old findings).has(finding)
+  }
+
+  devices = changed.keys().sorted()
+  prove every device: Text { devices.has(device) == changed.has(device) }
+  observe(edit @trackers, devices, @current.home, @draft.home, now, edit findings)
+  proof trackers_follow_moment(
+    old self,
+    Timeline { current: @current, draft: @draft },
+    @trackers,
+    devices,
+    now,
+  )
+  prove @next_moment() <= @end
+  prove adds_ended(findings, old findings, @trackers, old @trackers, now)
+}
+
+fn pair_of(device: Str, current: Home, draft: Home, before: Pair) -> Pair {
+  Pair {
+    current: current.device_value(device) else before.current,
+    draft: draft.device_value(device) else before.draft,
+  }
+}
+
+// Gives these devices' trackers their new values, and adds the periods that this ends.
+fn observe(
+  edit trackers: Map<Text, Tracker>,
+  devices: [Text],
+  current: Home,
+  draft: Home,
+  now: Moment,
+  edit findings: List<Finding>,
+) {
+  claim keeps_loops(findings, old findings)
+  claim has_observed(trackers, old trackers, devices, current, draft, now)
+  claim adds_ended(findings, old findings, trackers, old trackers, now)
+
+  for index, device in devices {
+    invariant keeps_loops(findings, old findings)
+    invariant has_observed(trackers, old trackers, devices[..index], current, draft, now)
+    invariant adds_ended(findings, old findings, trackers, old trackers, now)
+
+    edit tracker = tracker_of(edit trackers, device)
+    if tracker.observe(now, pair_of(device, current, draft, tracker.pair)) is some(period) {
+      findings.push(:difference(device, period, false))
+    }
+  }
+}
+
+// Returns the devices that may have changed.
+fn play_side(
+  edit playback: Playback,
+  side: Side,
+  now: Moment,
+  edit findings: List<Finding>,
+) -> Set<Text> {
+  proved require playback.home.now <= now <= playback.next_moment() and now < playback.history.end
+  claim plays_moment(old playback, playback, now)
+  claim every device: Text {
+    result.has(device)
+      or playback.home.device_value(device) == (old playback.home).device_value(device)
+  }
+
+  claim every finding in findings {
+    finding is :endless_loop(_, _, _) or (old findings).has(finding)
+  }
+
+  claim (old findings).is_prefix_of(findings) and findings.size <= old findings.size + 1
+  claim if findings.size > old findings.size {
+    any Playback.step(_) returned outcome { not outcome.looping.is_empty() }
+  }
+
+  claim every Playback.step(played) returned outcome {
+    identical(played.home.rule_set, playback.home.rule_set)
+      and played.home.now == now
+      and (outcome.looping.is_empty()
+        or (findings.get(old findings.size) is some(:endless_loop(its_side, at, names))
+          and its_side == side
+          and at == now
+          and are_names_of(names, outcome.looping, played.home.rule_set)))
+  }
+
+  if playback.next_moment() != now { return Set() }
+  Outcome { changed, looping } = playback.step()
+  if not looping.is_empty() {
+    names = looping.keys().sorted().map(rule => playback.home.rule_set.rules[rule].name)
+    findings.push(:endless_loop(side, now, names))
+  }
+
+  changed
+}
+
+// ## What the claims on `advance` mean
+
+spec fn Comparison.timeline(self) -> Timeline { Timeline { current: @current, draft: @draft } }
+
+// True if the differences that were added to `earlier` are just those that have ended since `from`.
+// Those that last to the end of the history count once it `is_done`.
+spec fn adds_differences(
+  findings: [Finding],
+  earlier: [Finding],
+  played: Timeline,
+  from: Moment,
+  is_done: Bool,
+) -> Bool {
+  every device: Text, period: Period, is_open: Bool {
+    finding = Finding.difference(device, period, is_open)
+    has_ended = from <= period.end and (period.end < played.next_moment() or is_done)
+    is_due =
+      played.is_difference(device, period) and has_ended and is_open == (period.end == played.end())
+    findings.has(finding) == (earlier.has(finding) or is_due)
+  }
+}
 
 spec fn Comparison.rules_of(self, side: Side) -> Frozen<RuleSet> {
   if side == :current { @current.home.rule_set } else { @draft.home.rule_set }
@@ -86,97 +292,4 @@ spec fn Comparison.has_only_real_loops(self, findings: [Finding], earlier: [Find
       }
     }
   }
-}
-
-// Plays whole moments until it has done about `budget` work. Returns true if that finishes the
-// history.
-pub fn Comparison.advance(edit self, budget: Int, edit findings: List<Finding>) -> Bool
-    uses nothing {
-  // The rules of each stopped chain are named, with the right side and time, and no others are.
-  claim @has_every_loop(findings) and @has_only_real_loops(findings, old findings)
-
-  limit = @work() + budget
-  loop {
-    invariant @has_every_loop(findings) and @has_only_real_loops(findings, old findings)
-
-    now = @next_moment()
-    if now == @end { break }
-    if @work() >= limit { return false }
-    @play(now, edit findings)
-  }
-
-  for device in @trackers.keys().sorted() {
-    invariant @has_every_loop(findings) and @has_only_real_loops(findings, old findings)
-
-    if @tracker(device).period_until(@end) is some(period) {
-      findings.push(:difference(device, period, true))
-    }
-  }
-
-  true
-}
-
-fn Comparison.work(self) -> Int { @current.home.work + @draft.home.work }
-
-fn Comparison.tracker(self, device: Str) -> edit Tracker {
-  @trackers.get(device) else panic("every declared device has a tracker")
-}
-
-fn Comparison.play(edit self, now: Moment, edit findings: List<Finding>) {
-  proved require now == @next_moment() and now < @end
-  claim @has_every_loop(findings) and @has_only_real_loops(findings, old findings)
-  claim (old findings).is_prefix_of(findings)
-  claim every side: Side { identical(@rules_of(side), (old self).rules_of(side)) }
-
-  var changed = play_side(edit @current, :current, now, edit findings)
-  changed.add_all(play_side(edit @draft, :draft, now, edit findings))
-  for device in changed.keys().sorted() {
-    invariant @has_every_loop(findings) and @has_only_real_loops(findings, old findings)
-    invariant (old findings).is_prefix_of(findings)
-
-    before = @tracker(device).pair
-    pair = Pair {
-      current: @current.home.device_value(device) else before.current,
-      draft: @draft.home.device_value(device) else before.draft,
-    }
-
-    if @tracker(device).observe(now, pair) is some(period) {
-      findings.push(:difference(device, period, false))
-    }
-  }
-}
-
-// Returns the devices that may have changed.
-fn play_side(
-  edit playback: Playback,
-  side: Side,
-  now: Moment,
-  edit findings: List<Finding>,
-) -> Set<Text> {
-  proved require now < playback.history.end
-  claim identical(playback.history, old playback.history)
-  claim identical(playback.home.rule_set, old playback.home.rule_set)
-  claim (old findings).is_prefix_of(findings) and findings.size <= old findings.size + 1
-  claim if findings.size > old findings.size {
-    any Playback.step(_) returned outcome { not outcome.looping.is_empty() }
-  }
-
-  claim every Playback.step(played) returned outcome {
-    identical(played.home.rule_set, playback.home.rule_set)
-      and played.home.now == now
-      and (outcome.looping.is_empty()
-        or (findings.get(old findings.size) is some(:endless_loop(its_side, at, names))
-          and its_side == side
-          and at == now
-          and are_names_of(names, outcome.looping, played.home.rule_set)))
-  }
-
-  if playback.next_moment() != now { return Set() }
-  Outcome { changed, looping } = playback.step()
-  if not looping.is_empty() {
-    names = looping.keys().sorted().map(rule => playback.home.rule_set.rules[rule].name)
-    findings.push(:endless_loop(side, now, names))
-  }
-
-  changed
 }

@@ -11,7 +11,7 @@ data Sample { at: Moment, pair: Pair }
 // The device's values have been `pair` ever since `since`.
 pub type Tracker {
   pub readonly pair: Pair,
-  since: Moment,
+  pub readonly since: Moment,
   earlier: ProofOnly<List<Sample>>,  // all that was observed before the present stretch
   stretch: ProofOnly<List<Sample>>,
 }
@@ -29,6 +29,7 @@ pub fn Tracker.new(at: Moment, pair: Pair) -> Tracker {
 pub fn Tracker.observe(edit self, at: Moment, pair: Pair) -> Period? {
   claim @earlier + @stretch == old @earlier + old @stretch + [Sample { at, pair }]
   claim result == if pair == old @pair { none } else { (old self).period_until(at) }
+  claim @pair == pair and @since == if pair == old @pair { old @since } else { at }
 
   if pair == @pair {
     @stretch = proof_only(@stretch + [Sample { at, pair }])
