@@ -76,6 +76,7 @@ pub fn Comparison.advance(edit self, budget: Int, edit findings: List<Finding>) 
 
   // Each difference is found once it has ended, with its exact times and values.
   claim adds_differences(findings, old findings, @timeline(), (old self).next_moment(), result)
+  claim adds_in_order(findings, old findings)
 
   // The rules of each stopped chain are named, with the right side and time, and no others are.
   claim @has_every_loop(findings) and @has_only_real_loops(findings, old findings)
@@ -85,22 +86,28 @@ pub fn Comparison.advance(edit self, budget: Int, edit findings: List<Finding>) 
     invariant @has_every_loop(findings) and @has_only_real_loops(findings, old findings)
     invariant @timeline().extends((old self).timeline())
     invariant adds_differences(findings, old findings, @timeline(), (old self).next_moment(), false)
+    invariant adds_in_order(findings, old findings)
+    invariant adds_before(findings, old findings, @next_moment())
 
     now = @next_moment()
     if now == @end { break }
     if @work() >= limit { return false }
-    spec before = @timeline()
+    spec (played, found) = (@timeline(), findings)
     @play(now, edit findings)
-    prove every device: Text, period: Period {
-      if period.end < now {
-        @timeline().is_difference(device, period) == before.is_difference(device, period)
-      }
-    } by {
-      timeline.past_stays(before, @timeline(), device, period)
-    }
+    proof differences_join(
+      findings,
+      found,
+      old findings,
+      @timeline(),
+      played,
+      (old self).next_moment(),
+    )
+    proof orders_join(findings, found, old findings, now, @next_moment())
   }
 
+  spec found = findings
   @add_ongoing(edit findings)
+  proof orders_join(findings, found, old findings, @end, @end)
   true
 }
 
@@ -114,12 +121,14 @@ fn Comparison.add_ongoing(self, edit findings: List<Finding>) {
   proved require @next_moment() == @end
   claim keeps_loops(findings, old findings)
   claim adds_differences(findings, old findings, @timeline(), @end, true)
+  claim adds_in_order(findings, old findings) and adds_at(findings, old findings, @end)
 
   proof trackers_hold_ongoing(self)
   devices = @trackers.keys().sorted()
   for index, device in devices {
     invariant keeps_loops(findings, old findings)
     invariant @adds_ongoing(findings, old findings, devices[..index])
+    invariant adds_by_name(findings, old findings, @end, devices[index..])
 
     if tracker_of(@trackers, device).period_until(@end) is some(period) {
       findings.push(:difference(device, period, true))
@@ -131,6 +140,7 @@ fn Comparison.play(edit self, now: Moment, edit findings: List<Finding>) {
   proved require now == @next_moment() and now < @end
   claim @timeline().extends((old self).timeline()) and @next_moment() > now
   claim adds_differences(findings, old findings, @timeline(), now, false)
+  claim adds_in_order(findings, old findings) and adds_at(findings, old findings, now)
   claim (old self).has_every_loop(findings)
     and (old self).has_only_real_loops(findings, old findings)
   claim (old findings).is_prefix_of(findings)
@@ -138,25 +148,25 @@ fn Comparison.play(edit self, now: Moment, edit findings: List<Finding>) {
 
   var changed = play_side(edit @current, :current, now, edit findings)
   changed.add_all(play_side(edit @draft, :draft, now, edit findings))
+  spec with_loops = findings
   prove (old self).has_every_loop(findings)
     and (old self).has_only_real_loops(findings, old findings)
-  prove every device: Text, period: Period, is_open: Bool {
-    finding = Finding.difference(device, period, is_open)
-    findings.has(finding) == (old findings).has(finding)
-  }
+  prove adds_only_loops(findings, old findings)
 
   devices = changed.keys().sorted()
   prove every device: Text { devices.has(device) == changed.has(device) }
   observe(edit @trackers, devices, @current.home, @draft.home, now, edit findings)
-  proof trackers_follow_moment(
-    old self,
-    Timeline { current: @current, draft: @draft },
+  spec after = Timeline { current: @current, draft: @draft }
+  proof trackers_follow_moment(old self, after, @trackers, devices, now)
+  proof loops_change_nothing(
+    findings,
+    with_loops,
+    old findings,
     @trackers,
-    devices,
+    old @trackers,
+    after,
     now,
   )
-  prove @next_moment() <= @end
-  prove adds_ended(findings, old findings, @trackers, old @trackers, now)
 }
 
 fn pair_of(device: Str, current: Home, draft: Home, before: Pair) -> Pair {
@@ -175,12 +185,15 @@ fn observe(
   now: Moment,
   edit findings: List<Finding>,
 ) {
+  proved require devices.strictly_sorted((a, b) => a < b)
+  claim adds_by_name(findings, old findings, now, [])
   claim keeps_loops(findings, old findings)
   claim has_observed(trackers, old trackers, devices, current, draft, now)
   claim adds_ended(findings, old findings, trackers, old trackers, now)
 
   for index, device in devices {
     invariant keeps_loops(findings, old findings)
+    invariant adds_by_name(findings, old findings, now, devices[index..])
     invariant has_observed(trackers, old trackers, devices[..index], current, draft, now)
     invariant adds_ended(findings, old findings, trackers, old trackers, now)
 
@@ -205,11 +218,7 @@ fn play_side(
       or playback.home.device_value(device) == (old playback.home).device_value(device)
   }
 
-  claim every finding in findings {
-    finding is :endless_loop(_, _, _) or (old findings).has(finding)
-  }
-
-  claim (old findings).is_prefix_of(findings) and findings.size <= old findings.size + 1
+  claim adds_only_loops(findings, old findings) and findings.size <= old findings.size + 1
   claim if findings.size > old findings.size {
     any Playback.step(_) returned outcome { not outcome.looping.is_empty() }
   }
@@ -247,6 +256,7 @@ spec fn adds_differences(
   from: Moment,
   is_done: Bool,
 ) -> Bool {
+  opaque
   every device: Text, period: Period, is_open: Bool {
     finding = Finding.difference(device, period, is_open)
     has_ended = from <= period.end and (period.end < played.next_moment() or is_done)
@@ -256,12 +266,27 @@ spec fn adds_differences(
   }
 }
 
+// True if the added differences are in order of their ends and then their devices, with no repeats.
+spec fn adds_in_order(findings: [Finding], earlier: [Finding]) -> Bool {
+  opaque
+  earlier.is_prefix_of(findings) and every j in earlier.size..findings.size {
+    every i in earlier.size..j { is_sent_before(findings[i], findings[j]) }
+  }
+}
+
+spec fn is_sent_before(a: Finding, b: Finding) -> Bool {
+  if a is :difference(device, period, _) and b is :difference(next_device, next_period, _) {
+    period.end < next_period.end or (period.end == next_period.end and device < next_device)
+  }
+}
+
 spec fn Comparison.rules_of(self, side: Side) -> Frozen<RuleSet> {
   if side == :current { @current.home.rule_set } else { @draft.home.rule_set }
 }
 
 // True if `names` has the name of each rule in `looping`, and no other.
 spec fn are_names_of(names: [Text], looping: Set<RuleId>, rule_set: RuleSet) -> Bool {
+  opaque
   (every rule in looping {
     any name in names { rule_set.rules.get(rule)?.name == name }
   })

@@ -29,6 +29,7 @@ spec fn Timeline.begins_at(self, device: Str, pair: Pair, at: Moment) -> Bool {
 // True if the device had these two different values all through the period, and neither just before
 // it nor at its end.
 pub spec fn Timeline.is_difference(self, device: Str, period: Period) -> Bool {
+  opaque
   Period { start, end, pair } = period
   pair.current != pair.draft
     and start < end <= @end()

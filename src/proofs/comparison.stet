@@ -24,6 +24,32 @@ spec fn keeps_loops(findings: [Finding], earlier: [Finding]) -> Bool {
     and every finding in findings { finding is :difference(_, _, _) or earlier.has(finding) }
 }
 
+spec fn adds_only_loops(findings: [Finding], earlier: [Finding]) -> Bool {
+  earlier.is_prefix_of(findings)
+    and every i in earlier.size..findings.size { findings[i] is :endless_loop(_, _, _) }
+}
+
+spec fn adds_before(findings: [Finding], earlier: [Finding], now: Moment) -> Bool {
+  every i in earlier.size..findings.size {
+    if findings[i] is :difference(_, period, _) { period.end < now }
+  }
+}
+
+spec fn adds_at(findings: [Finding], earlier: [Finding], now: Moment) -> Bool {
+  every i in earlier.size..findings.size {
+    if findings[i] is :difference(_, period, _) { period.end == now }
+  }
+}
+
+// True if the added differences end at `now`, in order, and go before those of the devices `left`.
+spec fn adds_by_name(findings: [Finding], earlier: [Finding], now: Moment, left: [Text]) -> Bool {
+  adds_in_order(findings, earlier) and every i in earlier.size..findings.size {
+    findings[i] is :difference(device, period, _)
+      and period.end == now
+      and (left.is_empty() or device < left[0])
+  }
+}
+
 spec fn has_observed(
   trackers: Map<Text, Tracker>,
   earlier: Map<Text, Tracker>,
@@ -32,6 +58,7 @@ spec fn has_observed(
   draft: Home,
   now: Moment,
 ) -> Bool {
+  opaque
   every device: Text {
     match (earlier.get(device), trackers.get(device)) {
       (some(before), some(after)) => {
@@ -67,6 +94,7 @@ spec fn adds_ended(
   old_trackers: Map<Text, Tracker>,
   now: Moment,
 ) -> Bool {
+  opaque
   every device: Text, period: Period, is_open: Bool {
     finding = Finding.difference(device, period, is_open)
     is_due = not is_open and ends_period(trackers, old_trackers, now, device, period)
@@ -162,4 +190,68 @@ spec fn plays_moment(before: Playback, after: Playback, now: Moment) -> Bool {
     and identical(after.home.rule_set, before.home.rule_set)
     and after.home.now <= now < after.next_moment()
     and after.continues(before, now)
+}
+
+// A moment's loops come before its differences, and don't disturb them.
+proof fn loops_change_nothing(
+  findings: [Finding],
+  with_loops: [Finding],
+  earlier: [Finding],
+  trackers: Map<Text, Tracker>,
+  old_trackers: Map<Text, Tracker>,
+  played: Timeline,
+  now: Moment,
+) {
+  require adds_only_loops(with_loops, earlier), adds_by_name(findings, with_loops, now, [])
+  require adds_ended(findings, with_loops, trackers, old_trackers, now)
+  require played.next_moment() <= played.end()
+  require every device: Text, period: Period {
+    ends_period(trackers, old_trackers, now, device, period)
+      == (played.is_difference(device, period) and now <= period.end < played.next_moment())
+  }
+
+  claim adds_in_order(findings, earlier) and adds_at(findings, earlier, now)
+  claim adds_differences(findings, earlier, played, now, false)
+
+  prove every device: Text, period: Period, is_open: Bool {
+    finding = Finding.difference(device, period, is_open)
+    with_loops.has(finding) == earlier.has(finding)
+  }
+}
+
+proof fn differences_join(
+  findings: [Finding],
+  found: [Finding],
+  earlier: [Finding],
+  later: Timeline,
+  played: Timeline,
+  from: Moment,
+) {
+  require later.extends(played), from <= played.next_moment() <= played.end()
+  require adds_differences(found, earlier, played, from, false)
+  require adds_differences(findings, found, later, played.next_moment(), false)
+
+  claim adds_differences(findings, earlier, later, from, false)
+
+  prove every device: Text, period: Period {
+    if period.end < played.next_moment() {
+      later.is_difference(device, period) == played.is_difference(device, period)
+    }
+  } by {
+    timeline.past_stays(played, later, device, period)
+  }
+}
+
+proof fn orders_join(
+  findings: [Finding],
+  found: [Finding],
+  earlier: [Finding],
+  now: Moment,
+  next: Moment,
+) {
+  require adds_in_order(found, earlier), adds_before(found, earlier, now)
+  require adds_in_order(findings, found), adds_at(findings, found, now)
+
+  claim adds_in_order(findings, earlier)
+  claim if now < next { adds_before(findings, earlier, next) }
 }
