@@ -15,6 +15,12 @@ pub type Job = replay(Comparison) | why(Inquiry)
 
 // Adds the next lines of the reply, and returns true if they're its last.
 fn Job.advance(edit self, edit lines: List<Text>) -> Bool {
+  // Each finding gets its line, in order, and a replay isn't over until its history is.
+  claim if old self is :replay(_) { Comparison.advance.calls.size == 1 }
+  claim every Comparison.advance(_, _, findings) returned is_done {
+    result == is_done and lines == old lines + findings.map(report.finding_line)
+  }
+
   match edit self {
     :replay(comparison) => {
       var findings = List<Finding>()
