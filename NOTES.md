@@ -24,6 +24,7 @@
   moment. A repeated line counts once.
 - A time or a number with too many decimals is refused, and never rounded. A delay is rounded down to
   the microsecond, and has to be longer than zero.
+- A leap second counts as the second that follows it.
 - Until its first reading, a sensor passes no test, not even `is not`. That reading counts as a change.
 - A device's starting value triggers nothing. Nor does a reading or a `set` that repeats the present
   value, and `WHY` goes back to the change that made the value what it is.

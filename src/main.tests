@@ -2,7 +2,8 @@
 import random
 import tasks
 import server/scenarios {
-  checkpoint, close, kill, power_loss, send_sigterm, set_disk_fault, start, write_bytes,
+  checkpoint, close, kill, power_loss, send_sigterm, set_disk_fault, start, wait, write_bytes,
+  write_bytes_until,
 }
 import ./model { stamp }
 
@@ -179,6 +180,26 @@ test "a running replay isn't changed by uploads or deletions" {
   })
 }
 
+test "calls that wait for their client to read keep the uploads that they began with" {
+  with_server(() => {
+    upload_years()
+    requests = "a REPLAY years dark daily\nw WHY years daily lamp 2019-12-31T18:30:00Z"
+    undisturbed = send("client", requests)
+    first = write_bytes_until("slow", "{requests}\n", 0s, _ => true)
+
+    upload("HISTORY years {period}", visit)
+    upload("RULES daily", timer("2m"))
+    upload("RULES dark", timer("5m"))
+    expect send("client", "b REPLAY years dark daily") == replay_reply("b", 2)
+
+    rest = write_bytes("slow", "", 10s).bytes().utf8_lossy()
+    expect rest.contains("a OK\n") and rest.contains("w OK\n")
+    for tag in ["a", "w"] {
+      expect lines_tagged(tag, first.bytes().utf8_lossy() + rest) == lines_tagged(tag, undisturbed)
+    }
+  })
+}
+
 test "a replay that races with an upload sees the old draft or the new one" {
   with_server(() => {
     upload_home()
@@ -203,6 +224,15 @@ test "a call holds its tag until it ends or is canceled" {
       b OK
       a ERR missing no running call has the tag a
       """
+  })
+}
+
+test "canceling a call leaves the others running" {
+  with_server(() => {
+    upload_home()
+    reply = send("client", "a REPLAY day m5 m2\nb REPLAY day m5 m3\nc CANCEL a")
+    expect lines_tagged("a", reply) == "a BEGIN {period}\na ERR canceled by c"
+    expect lines_tagged("b", reply) == replay_reply("b", 3)
   })
 }
 
@@ -388,6 +418,37 @@ test "a line that isn't a request closes the connection, and the lines after it 
     expect reply.bytes() == "* BYE a request is a tag and then a command\n"
     expect reply.is_closed()
     expect send("talker", "a".repeat(1_025)) == "* BYE that line or upload is too long"
+  })
+}
+
+test "commands and END can be in either case, but names can't" {
+  with_server(() => {
+    expect send("client", "\r\na rules Day\r\ndevice lamp off\r\n end \r")
+      == "a OK devices=1 rules=0"
+    expect send("client", "b delete rules day") == "b ERR missing there's no rule set called day"
+    expect send("client", "c Delete Rules Day") == "c OK"
+    expect send("client", "d/ LIST") == "* BYE a request is a tag and then a command"
+  })
+}
+
+test "a line and a rule set may reach their limits, but not pass them" {
+  with_server(() => {
+    expect send("client", "a LIST".pad_end(1_024)) == "a OK"
+    mebibyte = "{"#".repeat(1_023)}\n".repeat(1_024)
+    expect send("client", "b RULES big\n{mebibyte}END") == "b OK devices=0 rules=0"
+    expect send("client", "c RULES bigger\n{mebibyte}\nEND")
+      == "* BYE that line or upload is too long"
+    expect send("other", "d LIST") == "d RULES big\nd OK"
+  })
+}
+
+test "a connection ends after 30 idle minutes" {
+  with_server(() => {
+    expect send("client", "a LIST") == "a OK"
+    wait(29m)
+    expect send("client", "b LIST") == "b OK"
+    wait(31m)
+    expect write_bytes("client", "", 1s).bytes() == "* BYE nothing was sent for too long\n"
   })
 }
 

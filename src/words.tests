@@ -18,3 +18,12 @@ test "times are exact to the microsecond, and are printed in UTC" {
   expect parse_time("2026-12-01T18:30:00.0000001Z") fails Invalid { .. }
   expect parse_time("2026-12-01T18:30:00") fails Invalid { .. }
 }
+
+test "a leap second is never moved to before it happened" {
+  expect parse_time("2016-12-31T23:59:60.5Z") == parse_time("2017-01-01T00:00:00.5Z")
+}
+
+test "a name has up to 100 characters" {
+  expect parse_name("a".repeat(100)).size == 100
+  expect parse_name(each("a".repeat(101), "a/b", "é")) fails Invalid { .. }
+}
