@@ -1,5 +1,6 @@
 #!/usr/bin/env python3
 """Runs the largest inputs through the built server, which is in PROGRAM, on the port in PORT."""
+import contextlib
 import datetime
 import os
 import socket
@@ -63,11 +64,15 @@ def upload_rules(client, name, text):
     assert reply.startswith("u OK"), reply
 
 
-def replay_drafts_at_once():
+def upload_drafts():
     client = Client()
     for delay in (1000, 250, 500):
         rule = f"rule hall;when {SENSOR} is on;set lamp on;wait {delay}ms;set lamp off"
         upload_rules(client, f"ms{delay}", "device lamp off;" + rule)
+
+
+def replay_drafts_at_once():
+    client = Client()
 
     # The replies have to go on after the client has closed its sending side.
     client.send("25 REPLAY month ms1000 ms250\n5 REPLAY month ms1000 ms500")
@@ -126,18 +131,30 @@ def interrupt_long_replays(server):
     check(client.receive(), "* BYE the server is stopping")
 
 
-def main():
+@contextlib.contextmanager
+def running_server():
     server = subprocess.Popen([os.environ["PROGRAM"], "--port", str(PORT)], stdout=subprocess.PIPE)
     try:
         check(server.stdout.readline().decode(), f"listening on 127.0.0.1:{PORT}\n")
+        yield server
+    finally:
+        server.kill()
+        server.wait()
+
+
+def main():
+    with running_server():
         upload_largest_history()
+        upload_drafts()
+        replay_drafts_at_once()
+
+    # The first server was killed, so this one has only what reached its files.
+    with running_server() as server:
         replay_drafts_at_once()
         ask_about_the_last_reading()
         replay_largest_tangle()
         interrupt_long_replays(server)
         check(server.wait(30), 0)
-    finally:
-        server.kill()
 
 
 main()
