@@ -34,6 +34,9 @@ pub fn Inquiry.next_moment(self) -> Moment { @playback.next_moment() }
 
 // Plays whole moments until it has done about `budget` work. Returns the answer once it gets there.
 pub fn Inquiry.advance(edit self, budget: Int) -> List<Text>? uses nothing {
+  // It answers only once everything up to and including that moment has been played.
+  claim (result is not none) == (@playback.next_moment() > @at)
+
   limit = @playback.home.work + budget
   while @playback.next_moment() <= @at {
     if @playback.home.work >= limit { return none }
