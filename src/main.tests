@@ -57,6 +57,14 @@ test "an upload that's wrong, cut off or can't be written saves nothing" {
   })
 }
 
+test "an upload that was written but not synced is neither confirmed nor said to be lost" {
+  with_server(() => {
+    set_disk_fault(:error)
+    expect send("client", "a HISTORY day {period}\n{visit}END")
+      == "a ERR down it may have been saved"
+  })
+}
+
 test "when there's no room for another history, one can still be replaced" {
   with_server(() => {
     for n in 0..24 {

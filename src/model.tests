@@ -143,7 +143,7 @@ fn Home.random_question(self, edit rng: Rng) -> Question {
 }
 
 fn Home.random_rule(self, edit rng: Rng, declared: [Text]) -> Rule {
-  (when_count, step_count) = (1 + rng.below(2), 1 + rng.below(4))
+  (when_count, step_count) = (1 + rng.below(2), 1 + rng.below(pick(edit rng, [4, 7])))
   whens = List.filled_by(when_count, _ => match rng.below(5) {
     0 => When.clock(@random_clock_time(edit rng))
     1 | 2 => When.changes(pick(edit rng, devices + sensors))

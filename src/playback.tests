@@ -34,6 +34,12 @@ test "a trigger restarts a delay only if the opening conditions hold" {
   expect play(timer, "0 lux 5; 10 door open; 11 lux 90; 40 door shut") == "10 on, 70 off"
 }
 
+test "a rule that starts over drops its old delay, even if it stops short of a new one" {
+  halfway = "rule r; when door changes; set lamp on; if lux < 30; wait 60s; set lamp off"
+  expect play(halfway, "0 lux 5; 10 door open; 11 lux 90") == "10 on, 70 off"
+  expect play(halfway, "0 lux 5; 10 door open; 11 lux 90; 40 door shut") == "10 on"
+}
+
 test "a reading that repeats the last one sets nothing off" {
   expect play(timer, "0 lux 5; 10 door open; 40 door open") == "10 on, 70 off"
 }
