@@ -34,6 +34,9 @@ pub fn Comparison.new(
   proved require current.keeps_names_apart() and draft.keeps_names_apart()
   claim identical(result.current.history, history)
   claim identical(result.rules_of(:current), current) and identical(result.rules_of(:draft), draft)
+  claim every device: Text, period: Period {
+    if result.timeline().is_difference(device, period) { period.end == history.end }
+  }
 
   // Under rules that don't declare it, a device keeps the starting value that the other rules give
   // it.
