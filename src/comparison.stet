@@ -89,6 +89,8 @@ pub fn Comparison.advance(edit self, budget: Int, edit findings: List<Finding>) 
     invariant @has_every_loop(findings) and @has_only_real_loops(findings, old findings)
     invariant @timeline().extends((old self).timeline())
     invariant adds_differences(findings, old findings, @timeline(), (old self).next_moment(), false)
+
+    // The order holds because all that's been found so far ended before the next moment.
     invariant adds_in_order(findings, old findings)
     invariant adds_before(findings, old findings, @next_moment())
 

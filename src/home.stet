@@ -68,13 +68,7 @@ pub fn Home.next_due(self) -> Moment? {
   claim every at: Moment { @is_idle_before(at) == ((result else at) >= at) }
 
   var earliest = @waiting.next_due()
-  for index, next in @alarms_due {
-    invariant every at: Moment {
-      ((earliest else at) >= at)
-        == ((every run in @waiting.runs { run.due >= at })
-          and every i in 0..index { (@alarms_due[i] else at) >= at })
-    }
-
+  for next in @alarms_due {
     if next is some(due) { earliest = min(earliest else due, due) }
   }
 
@@ -119,11 +113,7 @@ pub fn Home.live_through(edit self, now: Moment, readings: [Reading]) -> Outcome
   }
 
   @ring_alarms()
-  for run in take @waiting.take_due(now) {
-    invariant @follows(began)
-
-    @carry_on(run)
-  }
+  for run in take @waiting.take_due(now) { @carry_on(run) }
 
   @settle()
   replace(edit @outcome, Outcome {})
@@ -171,12 +161,6 @@ fn Home.ring_alarms(edit self) {
 
   rule_set = copy @rule_set
   for index, alarm in rule_set.alarms {
-    invariant every i, next in @alarms_due {
-      if next is some(due) { due > @now or (i >= index and due == @now) }
-    }
-
-    invariant @follows(old self)
-
     if @alarms_due[index] != @now { continue }
     @alarms_due[index] = alarm.next_ring(rule_set.zone, @now)
     @set_off(alarm.rule, alarm.text, none, Chain())
@@ -240,8 +224,6 @@ fn Home.carry_on(edit self, take run: Run) {
 
   rule_set = copy @rule_set
   for step in rule_set.rules[run.rule].steps[run.next_step..] {
-    invariant @follows(old self)
-
     if not @take_step(edit run, step) { return }
   }
 }
@@ -296,8 +278,6 @@ fn Home.change(edit self, name: Str, value: Value, cause: Frozen<Event>, so_far:
   triggers = rule_set.triggers.get(name) else return
   @work += triggers.size
   for trigger in triggers {
-    invariant @follows(old self)
-
     if trigger.fires(before, value) { @set_off(trigger.rule, trigger.text, cause, so_far) }
   }
 }

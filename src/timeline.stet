@@ -70,12 +70,6 @@ pub spec fn Timeline.settles_on(self, earlier: Timeline, device: Str, pair: Pair
 
 // ## Lemmas
 
-pub proof fn past_stays(earlier: Timeline, later: Timeline, device: Text, period: Period) {
-  require later.extends(earlier), period.end < earlier.next_moment() <= earlier.end()
-
-  claim later.is_difference(device, period) == earlier.is_difference(device, period)
-}
-
 pub proof fn tracker_keeps_up(
   earlier: Timeline,
   later: Timeline,

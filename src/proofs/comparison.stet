@@ -237,8 +237,6 @@ proof fn differences_join(
     if period.end < played.next_moment() {
       later.is_difference(device, period) == played.is_difference(device, period)
     }
-  } by {
-    timeline.past_stays(played, later, device, period)
   }
 }
 
