@@ -103,17 +103,35 @@ that's contrived to be as tangled as the limits allow holds up its connection fo
 ## What's proved, and what's tested
 
 Proved, for all histories and rules:
-- A reading reaches the rules at no moment but its own, and `WHY` plays nothing that's later than
-  the moment you ask about.
-- The rules of a round, and those whose delays end together, are lined up in the order that they're
-  written, whatever order they were triggered in. A replay's work uses no clock, randomness or shared
-  state.
-- Every moment's rounds come to an end, and no chain has more than 1,200 runs. A chain is stopped only
-  after 1,000, and only at a circle that it really went round.
-- Given a device's values under both rule sets, a period runs from one change of them to the next, and
-  is reported exactly if they differ for any time at all. Feeding in those values is only tested.
+- **Histories.** Given an upload's readings, the history has all of them and no others, and is the same
+  however they were ordered or repeated. They're refused only if the period is empty, one is outside it,
+  or a sensor has two values at once. Reading them from their lines is only tested.
+- **Time.** Each reading reaches the rules at its own moment, and at no other. Time only goes forward,
+  and no moment is played twice. `WHY` plays all of the history up to the moment you ask about, and
+  nothing later. Which causes and delays it then lists is only tested.
+- **Order.** The rules of a round, and those whose delays end together, are lined up in the order that
+  they're written, whatever order they were triggered in. A replay's work uses no clock, randomness or
+  shared state. That the rules then run as the language says, in that order, is only tested.
+- **Loops.** Every moment's rounds come to an end, and no chain has more than 1,200 runs. A chain is
+  stopped only after 1,000, and only at a circle that it really went round. The replay reports the rules
+  of each stopped circle, with their side and time, and no other rule. That a run is counted in the
+  chain that set it off is only tested.
+- **Differences.** Given the values that the devices take under each rule set, a replay reports every
+  period in which they differ and no other, with its exact times and values. Each comes once, in order of
+  its end and then its device, and is `ongoing` only if it lasts to the end of the history.
+  src/timeline.stet has the definition.
+- **Room.** An upload is refused for room only if it has a new name and all the places of its kind are
+  taken. Saving or deleting one changes no other. This takes the store's word for what its tables do.
 
-That a replay's time never goes back is checked as it runs. The rest is only tested. Differences, named
-loops and chains of causes are compared with a separate, plain model on random homes. Parsing and time
-zones have examples. Concurrent clients, crashes and disk faults are simulated, and test/largest.py
-runs the largest history through the built server.
+A replay's proofs stop where each difference or loop becomes a line of the reply. The wording of those
+lines, and sending them, are only tested. The proofs are about calls that finish, so they don't rule out
+a panic. That the library's schedules give a later time for a clock trigger is checked on every call.
+
+The rest is only tested:
+- Whole replies to `REPLAY` and `WHY` are compared, line by line, with a separate, plain model on random
+  homes. Those have words and decimals, times to the microsecond, changes of the clocks, and different
+  devices on each side, but at most three devices, five rules and three days. Parsing and the limits have
+  examples.
+- Concurrent and slow clients, crashes and disk faults are simulated. After a restart or a fault,
+  uploads are replayed to see that they came back as they were.
+- test/largest.py runs the largest history through the built server, before and after killing it.
