@@ -105,7 +105,8 @@ that's contrived to be as tangled as the limits allow holds up its connection fo
 Proved, for all histories and rules:
 - **Histories.** Given an upload's readings, the history has all of them and no others, and is the same
   however they were ordered or repeated. They're refused only if the period is empty, one is outside it,
-  or a sensor has two values at once. Reading them from their lines is only tested.
+  or a sensor has two values at once. Reading them from their lines, and the limits on an upload's
+  size, are only tested.
 - **Time.** Each reading reaches the rules at its own moment, and at no other. Time only goes forward,
   and no moment is played twice. `WHY` plays all of the history up to the moment you ask about, and
   nothing later. Which causes and delays it then lists is only tested.
