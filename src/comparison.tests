@@ -63,3 +63,27 @@ test "a loop is reported with its side and its rules" {
   quarrel = "device lamp off; rule up; when door changes; when lamp is off; set lamp on; rule down; when lamp is on; set lamp off"
   expect compare("device lamp off", quarrel, "10 door open") == ["draft loops at 10s: up down"]
 }
+
+test "a rule that a loop only sets off isn't named, even if it answers its own change once" {
+  capped = """
+    device fan off; device heating 18
+    rule begin; when door changes; set fan low
+    rule faster; when fan is low; set fan high
+    rule slower; when fan is high; set fan low
+    rule boost; when fan is high; set heating 25
+    rule cap; when heating changes; if heating > 22; set heating 22
+    """
+  expect compare("", capped, "10 door open").filter(line => line.contains("loops"))
+    == ["draft loops at 10s: faster slower"]
+}
+
+test "rules that take turns to keep a loop going are all named" {
+  thermostat = """
+    device heating off; device check done
+    rule notice; when door changes; when heating changes; set check due
+    rule cool; when check is due; if heating is on; set check done; set heating off
+    rule warm; when check is due; if check is due; set check done; set heating on
+    """
+  expect compare("", thermostat, "10 door open").filter(line => line.contains("loops"))
+    == ["draft loops at 10s: notice cool warm"]
+}
