@@ -37,6 +37,18 @@ pub fn Chain.followed_by(self, rule: RuleId) -> Verdict {
       and circle == @path[@length - circle.size..]
   }
 
+  // Nor is a rule that has only gone round a few times, unless the chain is as long as it can be.
+  claim if result is :stopped(_) {
+    @length >= 2_000 or @path[1_000..].count(each => each == rule) >= 50
+  }
+
+  // The rules that it has been going round with are all named, and not just those of one lap.
+  claim if result is :stopped(circle) {
+    every first in 1_000..@length, run in first..@length {
+      if @path[first] == rule { circle.has(@path[run]) }
+    }
+  }
+
   if @watched.find(rule) is some(position) { return :stopped(copy @watched[position..]) }
 
   var watched = @watched

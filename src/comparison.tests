@@ -87,3 +87,44 @@ test "rules that take turns to keep a loop going are all named" {
   expect compare("", thermostat, "10 door open").filter(line => line.contains("loops"))
     == ["draft loops at 10s: notice cool warm"]
 }
+
+// ## Loops that are built from a known answer
+
+type Worker = Int where 0 <= it < 8
+type Blinks = Int where 1 <= it <= 40
+
+// A loop in which a manager hands each worker its turn, and has to be told when that's done.
+fn rota(last: Worker, is_slow: Bool) -> Text {
+  pause = if is_slow { "wait 1ms;" } else { "" }
+  workers = List.filled_by(last + 1, n => """
+    rule worker-{n}; when job is open; if job is open; if turn is {n}
+    set job taken; {pause} set turn {(n + 1) % (last + 1)}; set bell 1; set bell 0
+
+    """)
+
+  """
+    device job taken; device turn 0; device bell 0
+    rule manager; when door changes; when bell is 1; set job open
+    {workers.join("")}
+    """
+}
+
+// A circle that the rota sets off, and that ends by itself, having no effect on the rota.
+fn blinker(blinks: Blinks) -> Text {
+  """
+    device signal off; device lamp off
+    rule alert; when bell is 1; set signal on; wait {blinks}s; set signal off
+    rule blink; when bell is 1; when lamp is on; if signal is on; wait 1s; set lamp on; set lamp off
+    """
+}
+
+test "a loop's rules are all named, and a short circle that it sets off isn't" (
+  last: Worker,
+  is_slow: Bool,
+  blinks: Blinks,
+) {
+  names = ["manager"] + List.filled_by(last + 1, n => "worker-{n}")
+  loops = compare("", rota(last, is_slow) + blinker(blinks), "10 door open")
+    .filter(line => line.contains("loops"))
+  expect loops.size == 1 and loops[0].ends_with(": {names.join(" ")}")
+}
