@@ -3,7 +3,14 @@
 ## Open questions
 - **When is a loop with delays in it endless?** A replay can't look ahead to see whether a reading
   would end it. So every chain of rules gets 1,000 runs from the reading or clock time that began it,
-  delays or not. A lamp that's meant to blink for longer than that is reported as a loop.
+  delays or not, and then 50 laps. A pump that's meant to cycle every hour is reported as a loop, and
+  stopped, after 23 days, while one that cycles every two hours runs all month and is never named. The
+  alternative is to let any loop run whose laps take more than, say, a minute.
+- **Which rules does a loop's line name?** Those in the chain that was stopped, which falls short of
+  rule 3 in two ways. A rule is left out if it keeps the loop going only through another's condition, or
+  only ever sets off one that's already lined up. And a circle that would have ended by itself is named
+  too, if a loop sets it off and it needs over 50 laps, or that loop has 20 rules or more. The
+  alternative is to name every rule that ran during the laps, bystanders and all.
 - **What follows a stopped loop?** Only that chain is cut. Its devices stay as they were at the cut,
   its rules can be set off again later, and the replay goes on, so the rest of the month still counts.
 - **Who may connect?** The brief has one user and no sign-in, so the server listens on loopback only.

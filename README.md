@@ -88,8 +88,9 @@ Each moment resolves in the same order:
    what the earlier ones did, so the last to set a device wins. The rules that they trigger run in
    another such round, and so on.
 
-A chain of rules that set each other off gets 1,000 runs, with delays or without. After those, a rule
-that comes round a second time is stopped, and is named along with the rules in between.
+A chain of rules that set each other off gets 1,000 runs, with delays or without. After those, each
+rule can run 50 more times in it. One that comes round again is stopped, and is named along with the
+rules that ran in between. From the chain's 2,000th run on, a rule is stopped after a single lap.
 
 ## Limits
 
@@ -113,10 +114,10 @@ Proved, for all histories and rules:
 - **Order.** The rules of a round, and those whose delays end together, are lined up in the order that
   they're written, whatever order they were triggered in. A replay's work uses no clock, randomness or
   shared state. That the rules then run as the language says, in that order, is only tested.
-- **Loops.** Every moment's rounds come to an end, and no chain has more than 1,200 runs. A chain is
-  stopped only after 1,000, and only at a circle that it really went round. The replay reports the rules
-  of each stopped circle, with their side and time, and no other rule. That a run is counted in the
-  chain that set it off is only tested.
+- **Loops.** Every moment's rounds come to an end, and no chain has more than 2,200 runs. A rule is
+  stopped only if it has run 50 times since its chain's 1,000th run, or at least once if the chain has
+  reached 2,000. The replay names that rule and all that the chain ran between those runs, with their
+  side and time, and no other rule. That a run is counted in the chain that set it off is only tested.
 - **Differences.** Given the values that the devices take under each rule set, a replay reports every
   period in which they differ and no other, with its exact times and values. Each comes once, in order of
   its end and then its device, and is `ongoing` only if it lasts to the end of the history.

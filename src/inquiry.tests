@@ -63,7 +63,7 @@ test "a loop is folded, and what began it is still shown" {
     CAUSE 01:00 rule spin: when lamp is 1
     CAUSE 01:00 rule spin: set lamp 1
     CAUSE 01:00 rule spin: when lamp is 1
-    SKIPPED 1997 earlier steps of the same rules
+    SKIPPED 2095 earlier steps of the same rules
     CAUSE 01:00 rule spin: when time is 00:01
     """
 }

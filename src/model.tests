@@ -269,8 +269,10 @@ fn Question.holds_for(self, known: Value?) -> Bool {
 
 fn World.trigger(edit self, rule: Int, when: When, trace: Trace) {
   if @next_round.has(rule) { return }
-  if trace.path.find_last_where(each => each == rule) is some(last) and last >= 1_000 {
-    for each in trace.path[last..] { @looping.push_unique(each) }
+  late = trace.path[min(trace.path.size, 1_000)..]
+  if late.find(rule) is some(first)
+      and (late.count(each => each == rule) == 50 or trace.path.size >= 2_000) {
+    for each in late[first..] { @looping.push_unique(each) }
     return
   }
 

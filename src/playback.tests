@@ -92,7 +92,7 @@ test "rules that all set each other off are named once" {
 test "a loop with a delay in it is stopped too" {
   ticker =
     "device tick 0; rule r; when door changes; when tick is 1; wait 1s; set tick 0; set tick 1"
-  expect play(ticker, "10 door open") == "1011 loop [0]"
+  expect play(ticker, "10 door open") == "1060 loop [0]"
 }
 
 test "a circle that ends by itself isn't stopped" {
