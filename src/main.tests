@@ -470,3 +470,16 @@ test "a shutdown doesn't wait for an idle client" {
     expect elapsed_ms < 1000
   })
 }
+
+// Starts a replay and reads none of it for a while, as `less` does.
+fn expect_whole_replay_after(pause: Duration) {
+  upload_years()
+  _ = write_bytes_until("pager", "a REPLAY years dark daily\n", 0s, _ => true)
+  wait(pause)
+  reply = write_bytes("pager", "", 10s).bytes().utf8_lossy()
+  expect reply.count("a DIFF") == days_in_years and reply.ends_with("a OK\n")
+}
+
+test "a replay waits for a client that stops reading" {
+  with_server(() => expect_whole_replay_after(each(61s, 6m, 29m)))
+}
