@@ -13,6 +13,7 @@ pub const options: listener.Options = listener.Options {
   idle_timeout: 30m,
   read_timeout: 5m,
   request_read_timeout: 30m,
+  write_timeout: 24h,  // Someone may be reading a replay a page at a time.
   shutdown_timeout: 4s,
   files_per_connection: 0,
   memory_per_connection: 1 << 20,
