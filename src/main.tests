@@ -483,3 +483,14 @@ fn expect_whole_replay_after(pause: Duration) {
 test "a replay waits for a client that stops reading" {
   with_server(() => expect_whole_replay_after(each(61s, 6m, 29m)))
 }
+
+// Work takes no time here, so it's the pause in reading that makes this call a long one.
+test "a connection isn't idle until its calls have ended, however long they take" {
+  with_server(() => {
+    expect_whole_replay_after(each(31m, 23h))
+    wait(29m)
+    expect send("pager", "b DELETE RULES dark") == "b OK"
+    wait(31m)
+    expect write_bytes("pager", "", 1s).bytes() == "* BYE nothing was sent for too long\n"
+  })
+}
