@@ -47,4 +47,5 @@
 - A connection's calls pause while it sends an upload or doesn't read. They go on if it closes only its
   sending side, and end if it disconnects, it reads nothing for a day, or the server stops.
 - Commands and `END` can be in either case, but names, values and the rule language are case-sensitive.
-- A line that isn't a tag and a known command ends the connection, and so do 30 idle minutes.
+- A line that isn't a tag and a known command ends the connection, and so do 30 minutes with no
+  request or running call. A request has 30 minutes to arrive, with no pause of over 5.

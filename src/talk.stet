@@ -48,11 +48,13 @@ fn serve_requests(edit connection: Connection, edit calls: Calls) {
 // Works on the running calls until a whole line has arrived.
 fn next_line(edit connection: Connection, edit calls: Calls) -> List<u8> {
   connection.mark_idle()  // A shutdown doesn't wait for a connection that is between requests.
+  connection.idle_timeout = forever  // A client that's waiting for its calls has nothing to say.
   while not calls.is_empty() {
     if connection.read_line_or(max_line_size, never_woken, () => true) is some(line) { return line }
     advance(edit connection, edit calls)
   }
 
+  connection.idle_timeout = options.idle_timeout
   connection.read_line(max_line_size)
 }
 
