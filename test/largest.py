@@ -5,12 +5,14 @@ import datetime
 import os
 import socket
 import subprocess
+import time
 
 PORT = int(os.environ["PORT"])
 START = datetime.datetime(2026, 12, 1)
 PERIOD = "2026-12-01T00:00:00Z 2027-01-01T00:00:00Z"
 MAX_READINGS = 1_000_000
 SENSOR = "binary_sensor.upper_hall_motion"  # This brings a history close to its limit in bytes.
+LARGEST_BODY = ("#" * 1023 + "\n") * (56 << 10)
 
 
 def stamp(seconds):
@@ -54,9 +56,8 @@ def upload_largest_history():
         client.ask(f"b HISTORY month {PERIOD}\n{readings}{stamp(1)} lux 1\nEND"),
         "b ERR invalid line 1000001: a history has at most 1000000 readings",
     )
-    comments = ("#" * 1023 + "\n") * (56 << 10)
-    check(client.ask(f"c HISTORY empty {PERIOD}\n{comments}END"), "c OK readings=0")
-    check(client.ask(f"d HISTORY empty {PERIOD}\n{comments}\nEND"), "* BYE that line or upload is too long")
+    check(client.ask(f"c HISTORY empty {PERIOD}\n{LARGEST_BODY}END"), "c OK readings=0")
+    check(client.ask(f"d HISTORY empty {PERIOD}\n{LARGEST_BODY}\nEND"), "* BYE that line or upload is too long")
 
 
 def upload_rules(client, name, text):
@@ -89,6 +90,18 @@ def replay_drafts_at_once():
             finished.append(tag)
     check(counts, {"25": MAX_READINGS // 2, "5": MAX_READINGS // 2})
     check(sorted(finished), ["25", "5"])
+
+
+def upload_while_a_replay_streams():
+    """Like most clients, this one reads nothing until it has sent all of its upload."""
+    client = Client()
+    check(client.ask("a REPLAY month ms1000 ms500"), f"a BEGIN {PERIOD}")
+    time.sleep(2)  # The replay fills the connection's buffers.
+    client.send(f"u HISTORY empty {PERIOD}\n{LARGEST_BODY}END")
+    client.socket.shutdown(socket.SHUT_WR)
+    lines = [line for line in client.lines if not line.startswith("a AT ")]
+    check(sum(line.startswith("a DIFF ") for line in lines), MAX_READINGS // 2)
+    check(sorted(line for line in lines if " DIFF " not in line), ["a OK\n", "u OK readings=0\n"])
 
 
 def ask_about_the_last_reading():
@@ -147,6 +160,7 @@ def main():
         upload_largest_history()
         upload_drafts()
         replay_drafts_at_once()
+        upload_while_a_replay_streams()
 
     # The first server was killed, so this one has only what reached its files.
     with running_server() as server:
