@@ -7,6 +7,7 @@ import ./commands
 import ./protocol
 
 const max_line_size = 1_024
+const max_unread_requests = 128 << 20  // This is room for two of the largest uploads.
 const never_woken = tasks.Notify.new()
 
 pub const options: listener.Options = listener.Options {
@@ -34,14 +35,14 @@ fn serve_requests(edit connection: Connection, edit calls: Calls) {
 
     // The client may be speaking another protocol, so its later lines mustn't run as requests.
     request = protocol.parse_request(line)
-      else return connection.send("* BYE a request is a tag and then a command\n")
+      else return send(edit connection, "* BYE a request is a tag and then a command\n")
     body = if request.verb.max_body_size is some(size) {
       read_body(edit connection, size)
     } else {
       ""
     }
 
-    connection.send(commands.respond(request, body, edit calls))
+    send(edit connection, commands.respond(request, body, edit calls))
   }
 }
 
@@ -60,10 +61,14 @@ fn next_line(edit connection: Connection, edit calls: Calls) -> List<u8> {
 
 // Sending waits for a slow client, so its calls pause and their output doesn't pile up.
 fn advance(edit connection: Connection, edit calls: Calls) {
-  connection.flush()
   if listener.is_draining() or not tasks.yield_now() { fail EndReason.draining }
-  connection.send(calls.advance())
+  send(edit connection, calls.advance())
   connection.mark_idle()
+}
+
+// Every reply goes through here, since the client may read nothing until its upload has been sent.
+fn send(edit connection: Connection, text: Str) {
+  connection.send_while_reading(text, max_unread_requests)
 }
 
 fn read_body(edit connection: Connection, max_size: Int) -> Text {
