@@ -22,8 +22,22 @@ def check(text, expected):
 
 
 def cut_requests_short():
-    check("a RULES draft\ndevice lamp off\nEND", CUT_SHORT)
-    check("b LIST\n", "b OK\n")
+    """Wherever it's cut, a request is reported, and the calls before it are still answered."""
+    period = "2026-12-01T00:00:00Z 2026-12-02T00:00:00Z"
+    check(f"a HISTORY day {period}\nEND\nb RULES draft\nEND\n", "a OK readings=0\nb OK devices=0 rules=0\n")
+    listing = reply_to("a LIST\n")
+
+    replay, replayed = "r REPLAY day draft draft\n", f"r BEGIN {period}\nr OK\n"
+    for request in (
+        "a RULES new\ndevice lamp off\nEND\n",
+        f"a HISTORY day {period}\n2026-12-01T18:00:00Z lux 12\nEND\r\n",
+        "a DELETE RULES draft2\n",
+    ):
+        for size in range(1, len(request)):
+            check(replay + request[:size], replayed + CUT_SHORT)
+
+    for ending in ("", "\n", " \r"):
+        check("a LIST\n" + ending, listing)
 
 
 def main():
