@@ -47,6 +47,8 @@
 - A connection's calls pause while it sends an upload or doesn't read. They go on if it closes only its
   sending side, and end if it disconnects, it reads nothing for a day, or the server stops.
 - A client can send 128 MiB of requests while it's behind with its replies, and then has to read.
+- Every line needs its newline, even the last. A request that's cut short isn't carried out, and gets a
+  `* BYE` once the calls before it have ended.
 - Commands and `END` can be in either case, but names, values and the rule language are case-sensitive.
 - A line that isn't a tag and a known command ends the connection, and so do 30 minutes with no
   request or running call. A request has 30 minutes to arrive, with no pause of over 5.

@@ -20,24 +20,33 @@ pub const options: listener.Options = listener.Options {
   memory_per_connection: 1 << 20,
 }
 
+// The client has closed the connection, or only its sending side, as `nc -N` does.
+data InputEnded { is_mid_request: Bool }
+
 pub fn handle_connection(edit connection: Connection) {
   var calls = Calls()
-  serve_requests(edit connection, edit calls) catch :closed {
-    // The client may have closed only its sending side, as `nc -N` does.
+  serve_requests(edit connection, edit calls) catch InputEnded(ended) {
     while not calls.is_empty() { advance(edit connection, edit calls) }
+    if ended.is_mid_request {
+      why = "the last request had no END or no final newline, and wasn't carried out"
+      send(edit connection, "* BYE {why}\n")
+    }
   }
 }
 
 fn serve_requests(edit connection: Connection, edit calls: Calls) {
   loop {
-    line = next_line(edit connection, edit calls).utf8_lossy()
+    line = next_line(edit connection, edit calls).utf8_lossy() catch :closed {
+      fail InputEnded { is_mid_request: not connection.buffered().trim().is_empty() }
+    }
+
     if line.is_blank() { continue }
 
     // The client may be speaking another protocol, so its later lines mustn't run as requests.
     request = protocol.parse_request(line)
       else return send(edit connection, "* BYE a request is a tag and then a command\n")
     body = if request.verb.max_body_size is some(size) {
-      read_body(edit connection, size)
+      read_body(edit connection, size) catch :closed { fail InputEnded { is_mid_request: true } }
     } else {
       ""
     }
