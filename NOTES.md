@@ -13,6 +13,7 @@
   alternative is to name every rule that ran during the laps, bystanders and all.
 - **What follows a stopped loop?** Only that chain is cut. Its devices stay as they were at the cut,
   its rules can be set off again later, and the replay goes on, so the rest of the month still counts.
+  `WHY` gives the causes up to the cut, but doesn't say that there was one. Only `REPLAY` does.
 - **Who may connect?** The brief has one user and no sign-in, so the server listens on loopback only.
 
 ## What must always hold

@@ -118,6 +118,7 @@ Proved, for all histories and rules:
   stopped only if it has run 50 times since its chain's 1,000th run, or at least once if the chain has
   reached 2,000. The replay names that rule and all that the chain ran between those runs, with their
   side and time, and no other rule. That a run is counted in the chain that set it off is only tested.
+  The rules that are named aren't always just the ones to blame, and NOTES.md says when.
 - **Differences.** Given the values that the devices take under each rule set, a replay reports every
   period in which they differ and no other, with its exact times and values. Each comes once, in order of
   its end and then its device, and is `ongoing` only if it lasts to the end of the history.
@@ -125,15 +126,18 @@ Proved, for all histories and rules:
 - **Room.** An upload is refused for room only if it has a new name and all the places of its kind are
   taken. Saving or deleting one changes no other. This takes the store's word for what its tables do.
 
-A replay's proofs stop where each difference or loop becomes a line of the reply. The wording of those
-lines, and sending them, are only tested. The proofs are about calls that finish, so they don't rule out
-a panic. That the library's schedules give a later time for a clock trigger is checked on every call.
+A replay's proofs begin with a history and two rule sets, and stop where each difference or loop becomes
+a line of the reply. Picking the uploads that you named, wording those lines and sending them are only
+tested. The proofs are about calls that finish, so they don't rule out a panic, or a replay that never
+ends. That the library's schedules give a later time for a clock trigger is checked on every call.
 
 The rest is only tested:
 - Whole replies to `REPLAY` and `WHY` are compared, line by line, with a separate, plain model on random
   homes. Those have words and decimals, times to the microsecond, changes of the clocks, and different
   devices on each side, but at most three devices, five rules and three days. Parsing and the limits have
   examples.
+- Loops of up to nine rules are built with a known answer, beside a circle that ends by itself.
 - Concurrent and slow clients, crashes and disk faults are simulated. After a restart or a fault,
   uploads are replayed to see that they came back as they were.
 - test/largest.py runs the largest history through the built server, before and after killing it.
+  test/cut_short.py cuts requests off at every byte.
