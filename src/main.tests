@@ -418,6 +418,59 @@ test "why is answered while replays run, even about a moment that they haven't r
   })
 }
 
+// ## A pump that runs through the winter
+
+fn upload_rules(name: Str, text: Str) { upload("RULES {name}", "{text.replace(";", "\n")}\n") }
+
+fn upload_october() {
+  upload(
+    "HISTORY oct 2026-10-01T00:00:00Z 2026-11-01T00:00:00Z",
+    "2026-10-01T00:00:00Z season winter\n2026-10-26T00:00:00Z season summer\n",
+  )
+  upload_rules("idle", "device pump off")
+}
+
+fn replayed(kind: Str, request: Str) -> List<Text> {
+  send("client", "a REPLAY {request}")
+    .lines()
+    .filter_map(line => Text(try line.strip_prefix("a {kind} ")))
+}
+
+// Returns what an answer says before its causes.
+fn answer_heading(question: Str) -> Text {
+  send("client", "w WHY {question}").cut_text("\nw CAUSE ").0
+}
+
+const cycle = """
+  device pump off; device led off; device lamp off
+  rule start; when season is winter; when pump is off
+    wait 20m; if season is winter; set pump on; set led on
+  rule stop; when pump is on; wait 10m; set pump off
+  rule dim; when pump is off; wait 1m; set led off
+  rule dusk; when time is 18:00; set lamp on
+  """
+
+test "why tells of the loop that was stopped among a device's causes, from that moment on" {
+  with_server(() => {
+    upload_october()
+    upload_rules("cycle", cycle)
+    cut = "2026-10-12T11:00:00Z"
+    expect replayed("LOOP", "oct idle cycle") == ["draft {cut} start stop"]
+
+    stopped = "w STOPPED {cut} start stop"
+    for at in ["2026-10-20T12:00:00Z", cut] {
+      expect answer_heading("oct cycle pump {at}") == "w STATE pump off since {cut}\n{stopped}"
+    }
+
+    expect answer_heading("oct cycle pump 2026-10-12T10:59:59Z")
+      == "w STATE pump on since 2026-10-12T10:50:00Z"
+    expect answer_heading("oct cycle led 2026-10-20T12:00:00Z")
+      == "w STATE led off since 2026-10-12T11:01:00Z\n{stopped}"
+    expect answer_heading("oct cycle lamp 2026-10-20T12:00:00Z")
+      == "w STATE lamp on since 2026-10-01T18:00:00Z"
+  })
+}
+
 // ## Connections
 
 test "a line that isn't a request closes the connection, and the lines after it aren't run" {
