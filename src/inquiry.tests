@@ -1,4 +1,7 @@
+import random
+import ./comparison { Comparison, Finding }
 import ./helpers { hour_of, rules_of }
+import ./report
 import ./words { Invalid }
 
 // Returns the answer with its times cut down to minutes and seconds.
@@ -6,9 +9,11 @@ fn why_lamp(rule_text: Str, readings: Str, second: Int) -> Text {
   var inquiry = Inquiry(hour_of(readings), rules_of(rule_text), "lamp", Moment.from_seconds(second))
   loop {
     lines = inquiry.advance(1) else continue
-    return lines.join("\n").replace("1970-01-01T00:", "").replace("Z", "")
+    return shorten_times(lines.join("\n"))
   }
 }
+
+fn shorten_times(text: Str) -> Text { text.replace("1970-01-01T00:", "").replace("Z", "") }
 
 const welcome = """
   device lamp off; device mode away
@@ -59,6 +64,7 @@ test "a loop is folded, and what began it is still shown" {
   spin = "device lamp 0; rule spin; when time is 00:01; when lamp is 1; set lamp 1; set lamp 2"
   expect why_lamp(spin, arrival, 60) == """
     STATE lamp 2 since 01:00
+    STOPPED 01:00 spin
     CAUSE 01:00 rule spin: set lamp 2
     CAUSE 01:00 rule spin: when lamp is 1
     CAUSE 01:00 rule spin: set lamp 1
@@ -66,4 +72,54 @@ test "a loop is folded, and what began it is still shown" {
     SKIPPED 2095 earlier steps of the same rules
     CAUSE 01:00 rule spin: when time is 00:01
     """
+}
+
+// ## Answers in homes that are full of loops, judged by a replay's own LOOP lines
+
+// The same rules loop if the device's switch reads `spin`, and end by themselves if it's `once`.
+fn quarrel(device: Str, delay: Str) -> Text {
+  """
+    device {device} off
+    rule {device}-low; when {device}-switch changes; when {device} is high; set {device} low
+    rule {device}-high; when {device} is low; if {device}-switch is spin; set {device} high
+    rule {device}-rest; when {device}-switch is rest; set {device} off
+    rule {device}-shown; when {device} is low; wait {delay}; set lamp {device}
+
+    """
+}
+
+const quarrels = "device lamp off;" + quarrel("pump", "2s") + quarrel("fan", "3s")
+
+// Returns the time and then the rules of each loop.
+fn replayed_loops(rule_text: Str, readings: Str) -> List<Text> {
+  var replay = Comparison(hour_of(readings), rules_of(""), rules_of(rule_text))
+  var findings = List<Finding>()
+  while not replay.advance(1_000_000, edit findings) {}
+  findings.map(report.finding_line)
+    .filter_map(line => shorten_times(try line.strip_prefix("LOOP draft ")))
+}
+
+test "an answer tells of the latest loop that names one of its causes' rules, in their time" (
+  seed: u32,
+) {
+  var rng = random.new(seed), flips = List<Text>()
+  for device in ["fan", "pump"] {
+    for second in Set.of(List.filled_by(3, _ => rng.below(8))) {
+      flips.push("{second} {device}-switch {["spin", "spin", "once", "rest"][rng.below(4)]}")
+    }
+  }
+
+  (readings, asked) = (flips.join(";"), rng.below(12))
+  answer = why_lamp(quarrels, readings, asked).lines().map(line => Text(line))
+  causes = answer.filter(line => line.starts_with("CAUSE "))
+  earliest = causes[causes.size - 1].words().list()[1]
+  loops = replayed_loops(quarrels, readings).filter(line => {
+    parts = line.words().list()
+    earliest <= parts[0] <= "00:{asked.zero_pad(2)}"
+      and parts[1..].any(rule => causes.any(cause => cause.contains(" rule {rule}: ")))
+  })
+
+  stopped = loops.last_items(1).map(line => "STOPPED {line}")
+  expect answer.filter(line => line.starts_with("STOPPED")) == stopped
+  expect answer[1..1 + stopped.size] == stopped
 }

@@ -413,6 +413,8 @@ pub fn warning_lines(readings: [Reading], rule_sets: [RuleSet]) -> List<Text> {
   unread + ignored
 }
 
+fn names_of(looping: [Int]) -> Text { looping.sorted().map(rule => "r{rule}").join(" ") }
+
 // Returns a replay's lines in the order that they're sent.
 pub fn Home.replay_lines(
   self,
@@ -424,8 +426,9 @@ pub fn Home.replay_lines(
   var lines = List<(Moment, Text)>()
   for (side, past) in [("current", was.past[..]), ("draft", would_be.past[..])] {
     for Snapshot { at, looping, .. } in past {
-      names = looping.sorted().map(rule => "r{rule}").join(" ")
-      if names != "" { lines.push((at, "LOOP {side} {stamp(at)} {names}")) }
+      if not looping.is_empty() {
+        lines.push((at, "LOOP {side} {stamp(at)} {names_of(looping)}"))
+      }
     }
   }
 
@@ -467,7 +470,9 @@ pub fn Home.why_lines(
 ) -> List<Text> {
   world = replay(rule_set, readings, @start, at + 1us)
   known = world.known[device]
-  var lines = ["STATE {device} {known.value.text} since {stamp(known.since)}"] + known.trace.lines()
+  var lines = ["STATE {device} {known.value.text} since {stamp(known.since)}"]
+    + world.stopped_lines(known.trace)
+    + known.trace.lines()
   for n, rule in rule_set.rules {
     sleeper = world.sleepers.get(n) else continue
     last_set = rule.steps.find_last_where(step => step is :set(name, _) and name == device)
@@ -477,6 +482,20 @@ pub fn Home.why_lines(
   }
 
   lines
+}
+
+// Tells of the latest loop since the trace began that names one of its rules.
+fn World.stopped_lines(self, trace: Trace) -> List<Text> {
+  var began = @now, next = copy trace.latest
+  while next.take() is some(cause) {
+    began = cause.at
+    next = copy cause.earlier
+  }
+
+  @past
+    .filter(each => each.at >= began and each.looping.any(rule => trace.path.has(rule)))
+    .last_items(1)
+    .map(each => "STOPPED {stamp(each.at)} {names_of(each.looping)}")
 }
 
 // Shows each rule's last two runs, and whatever began the chain.
