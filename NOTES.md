@@ -13,7 +13,6 @@
   alternative is to name every rule that ran during the laps, bystanders and all.
 - **What follows a stopped loop?** Only that chain is cut. Its devices stay as they were at the cut,
   its rules can be set off again later, and the replay goes on, so the rest of the month still counts.
-  `WHY` gives the causes up to the cut, but doesn't say that there was one. Only `REPLAY` does.
 - **Who may connect?** The brief has one user and no sign-in, so the server listens on loopback only.
 
 ## What must always hold
@@ -22,7 +21,9 @@
    whatever else the server is doing.
 3. Rules that set each other off endlessly are stopped and named, and no other rule is.
 4. A reported difference starts and ends exactly when the device differed, and none is left out.
-5. When I ask why, I get the causes that really led to that state in the replay.
+5. When I ask why, I get the causes that really led to that state in the replay. I'm told of the latest
+   loop that names one of their rules and was stopped since the earliest of them, if there is one, and
+   never of a loop later than the time that I asked about.
 6. An upload is saved whole or not at all, a confirmed one isn't lost, and it never changes a replay
    that's already running.
 

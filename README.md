@@ -57,6 +57,7 @@ the next: replays and questions run side by side, on one connection or on severa
 | `DIFF device start end current=… draft=…` | The device had these values from `start` until just before `end`. It ends with `ongoing` if the history ran out first. |
 | `LOOP side time rule…` | These rules of the `current` or `draft` set kept setting each other off, and were stopped. |
 | `WARN …` | A sensor has no readings, or a device has readings that are ignored. |
+| `STOPPED time rule…` | A loop was stopped, so the causes may have been cut short. It follows `STATE`, and is the latest `LOOP` that names a rule among the causes, from the time of the earliest cause to the time that you asked about, both included. |
 | `WAITING time rule …` | Since then, a rule has been in a delay that may end in setting the device. |
 | `SKIPPED n …` | The causes went in circles, and only each rule's last two runs are shown. |
 | `AT time` | How far a long call has got. It comes about once a second. |

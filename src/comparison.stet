@@ -241,8 +241,7 @@ fn play_side(
   if playback.next_moment() != now { return Set() }
   Outcome { changed, looping } = playback.step()
   if not looping.is_empty() {
-    names = looping.keys().sorted().map(rule => playback.home.rule_set.rules[rule].name)
-    findings.push(:endless_loop(side, now, names))
+    findings.push(:endless_loop(side, now, playback.home.rule_set.names_of(looping)))
   }
 
   changed

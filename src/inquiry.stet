@@ -5,12 +5,13 @@ import ./history { History }
 import ./home { Home }
 import ./playback { Playback }
 import ./rules { RuleId, RuleSet }
+import ./stops { Stop, Stops }
 import ./words { format_time, invalid }
 
 // A chain that goes in circles is shown for this many of each rule's latest runs.
 const max_runs_shown = 2
 
-pub type Inquiry { playback: Playback, device: Text, at: Moment }
+pub type Inquiry { playback: Playback, device: Text, at: Moment, stops: Stops = Stops() }
   // Nothing that came after the moment in question is ever played.
   claim @playback.home.now <= @at < @playback.history.end
 
@@ -40,16 +41,38 @@ pub fn Inquiry.advance(edit self, budget: Int) -> List<Text>? uses nothing {
   limit = @playback.home.work + budget
   while @playback.next_moment() <= @at {
     if @playback.home.work >= limit { return none }
-    _ = @playback.step()
+    outcome = @playback.step()
+    if not outcome.looping.is_empty() {
+      @stops.add(Stop { at: @playback.home.now, rules: outcome.looping })
+    }
   }
 
-  explain(@playback.home, @device)
+  explain(@playback.home, @stops, @device)
 }
 
-fn explain(played: Home, device: Str) -> List<Text> {
+fn explain(played: Home, stops: Stops, device: Str) -> List<Text> {
   status = played.statuses.get(device) else panic("a declared device always has a value")
   state = "STATE {device} {status.value} since {format_time(status.event.at)}"
-  [state] + cause_lines(status.event, played.rule_set) + waiting_lines(played, device)
+  var lines: List<Text> = [state]
+  if stop_among_causes(status.event, stops) is some(stop) {
+    lines.push("STOPPED {format_time(stop.at)} {played.rule_set.names_of(stop.rules).join(" ")}")
+  }
+
+  lines + cause_lines(status.event, played.rule_set) + waiting_lines(played, device)
+}
+
+// Folding a chain hides neither its earliest cause nor any of its rules, so this looks at all of
+// it.
+fn stop_among_causes(last: Frozen<Event>, stops: Stops) -> Frozen<Stop>? {
+  var involved = Set<RuleId>(), earliest = last.at
+  var next: Frozen<Event>? = last
+  while next.take() is some(link) {
+    next = copy link.cause
+    earliest = link.at
+    if link.kind.rule() is some(rule) { involved.add(rule) }
+  }
+
+  stops.latest_naming(involved, earliest)
 }
 
 // Goes back from an event to the reading, clock time or starting value that it comes from.

@@ -70,6 +70,11 @@ pub data RuleSet {
   zone: Zone = Zone.new_utc(),
 }
 
+// Returns the names in the order that the rules are written.
+pub fn RuleSet.names_of(self, chosen: Set<RuleId>) -> List<Text> {
+  chosen.keys().sorted().map(rule => @rules[rule].name)
+}
+
 // So a reading can't change a device.
 pub spec fn RuleSet.keeps_names_apart(self) -> Bool {
   every name in @sensors { not @devices.has(name) }
