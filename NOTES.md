@@ -1,38 +1,34 @@
 # Notes
 
-## Open questions
-- **When is a loop with delays in it endless?** A replay can't look ahead to see whether a reading
-  would end it. So every chain of rules gets 1,000 runs from the reading or clock time that began it,
-  delays or not, and then 50 laps. A pump that's meant to cycle every hour is reported as a loop, and
-  stopped, after 23 days, while one that cycles every two hours runs all month and is never named. The
-  alternative is to let any loop run whose laps take more than, say, a minute.
-- **Which rules does a loop's line name?** Those in the chain that was stopped, which falls short of
-  rule 3 in two ways. A rule is left out if it keeps the loop going only through another's condition, or
-  only ever sets off one that's already lined up. And a circle that would have ended by itself is named
-  too, if a loop sets it off and it needs over 50 laps, or that loop has 20 rules or more. The
-  alternative is to name every rule that ran during the laps, bystanders and all.
-- **What follows a stopped loop?** Only that chain is cut. Its devices stay as they were at the cut,
-  its rules can be set off again later, and the replay goes on, so the rest of the month still counts.
-- **Who may connect?** The brief has one user and no sign-in, so the server listens on loopback only.
-
 ## What must always hold
 1. A replay never uses a reading from its own future.
 2. Triggers at the same moment always resolve in the same order, however I ordered my upload and
    whatever else the server is doing.
-3. Rules that set each other off endlessly are stopped and named, and no other rule is.
+3. A chain of rules that set each other off is stopped when its count of runs is used up, and never
+   sooner. The `LOOP` line names the rule that was stopped and those that ran in its last laps of that
+   chain. README.md gives the count, and says when those aren't just the rules to blame.
 4. A reported difference starts and ends exactly when the device differed, and none is left out.
 5. When I ask why, I get the causes that really led to that state in the replay. I'm told of the latest
    loop that names one of their rules and was stopped since the earliest of them, if there is one, and
    never of a loop later than the time that I asked about.
 6. An upload is saved whole or not at all, a confirmed one isn't lost, and it never changes a replay
    that's already running.
+7. `when every` fires at each of its times in the history, once, and at no other. Repeating in this way
+   never makes a rule a loop.
 
 ## Other rules
+- A loop with delays is still a loop, and has the same count. A replay can't know whether I meant one,
+  or whether a later reading will end it.
+- The replay goes on after a stopped loop, with its devices as they were at the cut. Only that chain is
+  cut, and its rules can be set off again later.
+- The server listens on loopback only, and has no sign-in.
+- A call can't be canceled within one moment of its history, however tangled that moment is.
 - A history's period includes its start but not its end, and so does `if time between`.
 - A history is refused if a reading is outside its period, or a sensor has two different values at one
   moment. A repeated line counts once.
 - A time or a number with too many decimals is refused, and never rounded. A delay is rounded down to
-  the microsecond, and has to be longer than zero.
+  the microsecond, and has to be longer than zero. An interval is rounded in the same way before it's
+  checked.
 - A leap second counts as the second that follows it.
 - Until its first reading, a sensor passes no test, not even `is not`. That reading counts as a change.
 - A device's starting value triggers nothing. Nor does a reading or a `set` that repeats the present

@@ -91,7 +91,18 @@ Each moment resolves in the same order:
 
 A chain of rules that set each other off gets 1,000 runs, with delays or without. After those, each
 rule can run 50 more times in it. One that comes round again is stopped, and is named along with the
-rules that ran in between. From the chain's 2,000th run on, a rule is stopped after a single lap.
+rules that ran in between. From the chain's 2,000th run on, a rule is stopped after a single lap. The
+replay then goes on, with the devices as they were at the cut.
+
+A slow loop is stopped only if the history lasts long enough for its count to run out. Two rules that
+cycle a pump every hour are stopped after three weeks, but at two hours they run all month and are
+never named.
+
+The rules that a `LOOP` line names aren't always just the ones to blame:
+- A rule is left out if it keeps the loop going only through another's condition, or only ever sets off
+  one that's already lined up.
+- A circle that would have ended by itself is named too, if a loop sets it off and it needs over 50
+  laps, or that loop has 20 rules or more.
 
 ## Limits
 
@@ -119,7 +130,7 @@ Proved, for all histories and rules:
   stopped only if it has run 50 times since its chain's 1,000th run, or at least once if the chain has
   reached 2,000. The replay names that rule and all that the chain ran between those runs, with their
   side and time, and no other rule. That a run is counted in the chain that set it off is only tested.
-  The rules that are named aren't always just the ones to blame, and NOTES.md says when.
+  The rules that are named aren't always just the ones to blame, and the section on rules says when.
 - **Differences.** Given the values that the devices take under each rule set, a replay reports every
   period in which they differ and no other, with its exact times and values. Each comes once, in order of
   its end and then its device, and is `ongoing` only if it lasts to the end of the history.
