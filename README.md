@@ -77,7 +77,8 @@ six decimals. In an upload, `#` begins a comment.
 | `device lamp off` | A device that later rules may set, and its starting value. Any other name is a sensor. |
 | `rule name` | Begins a rule, which has triggers and then steps, and ends with a `set`. |
 | `when lux < 30` | A trigger, as the test becomes true. The tests are `is`, `is not`, `<`, `<=`, `>` and `>=`. |
-| `when door changes`, `when time is 07:00` | The other triggers. Any one trigger starts the rule. |
+| `when door changes`, `when time is 07:00` | Two more triggers. Any one trigger starts the rule. |
+| `when every 30m` | A clock trigger that fires at midnight UTC and at each such interval after, whatever the zone. The interval is written as a delay is, and is a whole number of minutes that divides 24 hours evenly. |
 | `if lux < 30`, `if time between 22:00 and 06:00`, `if day is sat sun` | A condition. The run ends here unless it holds. |
 | `wait 1m30s` | A delay. A new trigger starts the rule over, if the conditions that it opens with hold. |
 | `set lamp on` | An action, which can trigger other rules. |
@@ -95,8 +96,8 @@ rules that ran in between. From the chain's 2,000th run on, a rule is stopped af
 replay then goes on, with the devices as they were at the cut.
 
 A slow loop is stopped only if the history lasts long enough for its count to run out. Two rules that
-cycle a pump every hour are stopped after three weeks, but at two hours they run all month and are
-never named.
+cycle a pump every hour are stopped after 23 days, but at two hours they run all month and are
+never named. To repeat something on purpose, use `when every`, since each firing begins a new chain.
 
 The rules that a `LOOP` line names aren't always just the ones to blame:
 - A rule is left out if it keeps the loop going only through another's condition, or only ever sets off

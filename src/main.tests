@@ -6,6 +6,7 @@ import server/scenarios {
   write_bytes_until,
 }
 import ./model { stamp }
+import ./words { parse_time }
 
 with scenarios
 
@@ -468,6 +469,74 @@ test "why tells of the loop that was stopped among a device's causes, from that 
       == "w STATE led off since 2026-10-12T11:01:00Z\n{stopped}"
     expect answer_heading("oct cycle lamp 2026-10-20T12:00:00Z")
       == "w STATE lamp on since 2026-10-01T18:00:00Z"
+  })
+}
+
+const timed = """
+  zone Europe/Berlin; device pump off
+  rule run; when every 30m; if season is winter; set pump on; wait 10m; set pump off
+  """
+
+test "a rule that repeats on purpose is no loop, and why shows its trigger" {
+  with_server(() => {
+    upload_october()
+    upload_rules("timed", timed)
+    expect replayed("LOOP", "oct idle timed") == []
+    expect replayed("DIFF", "oct idle timed") == List.filled_by(1_200, n => {
+      from = parse_time("2026-10-01T00:00:00Z") + 30m * n
+      "pump {stamp(from)} {stamp(from + 10m)} current=off draft=on"
+    })
+
+    expect send("client", "w WHY oct timed pump 2026-10-20T12:05:00Z") == """
+      w STATE pump on since 2026-10-20T12:00:00Z
+      w CAUSE 2026-10-20T12:00:00Z rule run: set pump on
+      w CAUSE 2026-10-20T12:00:00Z rule run: if season is winter (winter since 2026-10-01T00:00:00Z)
+      w CAUSE 2026-10-20T12:00:00Z rule run: when every 30m
+      w WAITING 2026-10-20T12:00:00Z rule run: wait 10m
+      w OK
+      """
+  })
+}
+
+test "an interval ignores the zone and the history's start, and takes its turn with other triggers" {
+  (draft, from, until) = each(
+    (
+      "zone Asia/Kolkata; device pump off; rule run; when every 1h30m; set pump on; wait 10m; set pump off",
+      "01:30",
+      "01:40",
+    ),
+    (
+      "device pump off; rule a; when every 1h; set pump on; rule b; when time is 02:00; set pump off",
+      "01:00",
+      "02:00",
+    ),
+  )
+
+  with_server(() => {
+    upload("HISTORY night 2026-10-01T00:10:00Z 2026-10-01T03:00:00Z", "")
+    upload_rules("idle", "device pump off")
+    upload_rules("draft", draft)
+    expect replayed("DIFF", "night idle draft")
+      == ["pump 2026-10-01T{from}:00Z 2026-10-01T{until}:00Z current=off draft=on"]
+  })
+}
+
+test "a loop that an interval sets off is stopped each time, and why tells of the latest" {
+  with_server(() => {
+    upload("HISTORY hour 2026-10-01T00:00:00Z 2026-10-01T01:00:00Z", "")
+    upload_rules("idle", "device pump off")
+    upload_rules(
+      "spin",
+      """
+        device pump off
+        rule a; when every 30m; when pump is off; set pump on
+        rule b; when pump is on; set pump off
+        """,
+    )
+    expect replayed("LOOP", "hour idle spin")
+      == ["draft 2026-10-01T00:00:00Z a b", "draft 2026-10-01T00:30:00Z a b"]
+    expect answer_heading("hour spin pump 2026-10-01T00:45:00Z")
+      == "w STATE pump off since 2026-10-01T00:30:00Z\nw STOPPED 2026-10-01T00:30:00Z a b"
   })
 }
 

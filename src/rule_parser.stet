@@ -2,7 +2,7 @@
 import time
 import tzdata
 import ./rules { Action, Alarm, Delay, max_rules, Rule, RuleId, RuleSet, Step, Test, Trigger }
-import ./schedule
+import ./schedule { Schedule }
 import ./words { invalid, Number, parse_name, parse_value }
 
 // With `max_rules`, this limits the work that one moment of a replay can take.
@@ -35,8 +35,9 @@ fn Parser.add_line(edit self, line: [Str]) {
     ["zone", name] => @set_zone(name)
     ["device", name, value] => @add_device(name, value)
     ["rule", name] => @begin_rule(name)
-    ["when", "time", "is", at] => @add_alarm(line, at)
-    ["when", name, "changes"] => @add_trigger(line, name, none)
+    ["when", "time", "is", at] => @add_alarm(line, at, schedule.parse_daily)
+    ["when", name, "changes"] => @add_trigger(line, name, none)  // The name may be `every`.
+    ["when", "every", interval] => @add_alarm(line, interval, schedule.parse_repeating)
     ["when", name, ..] => @add_trigger(line, name, parse_test(line[2..]))
     ["if", "time", "between", from, "and", until] =>
       @add_step(line, :check_clock(schedule.parse_hours(from, until)))
@@ -96,8 +97,13 @@ fn Parser.add_trigger(edit self, line: [Str], name: Str, take test: Test?) {
   @names_read.add(name)
 }
 
-fn Parser.add_alarm(edit self, line: [Str], at: Str) {
-  alarm = Alarm { rule: @begin_trigger(), schedule: schedule.parse_daily(at), text: quote(line) }
+fn Parser.add_alarm(
+  edit self,
+  line: [Str],
+  word: Str,
+  parse_times: fn(Str) -> Schedule fails words.Invalid,
+) {
+  alarm = Alarm { rule: @begin_trigger(), schedule: parse_times(word), text: quote(line) }
   @parsed.alarms.push(alarm)
 }
 

@@ -24,6 +24,7 @@ test "a rule has triggers and then steps" {
 test "a mistake is refused with its line" {
   (text, problem) = each(
     ("when a changes", "line 1: a trigger goes at the start of a rule"),
+    ("when every 1h", "line 1: a trigger goes at the start of a rule"),
     ("rule r;wait 1s", "line 2: a step goes in a rule, after its triggers"),
     (
       "rule r;when a changes;wait 1s;when b changes",
@@ -55,6 +56,37 @@ test "a mistake is refused with its line" {
 test "a delay has to move time forward" {
   expect problem_with("rule r;when a changes;wait {each("0s", "-1s", "1ns", "soon")}")
     == "line 3: a delay is longer than zero, and looks like 500ms, 90s or 1h30m"
+}
+
+const bad_interval =
+  "line 3: an interval is a whole number of minutes that divides 24h evenly, such as 30m"
+
+fn problem_with_interval(interval: Str) -> Text {
+  problem_with("device a 0; rule r; when every {interval}; set a 1")
+}
+
+test "an interval is a whole number of minutes that divides a day" {
+  for interval in ["7m", "90s", "30s", "0m", "48h", "-30m", "1m1us", "9000y", "30", "soon"] {
+    expect problem_with_interval(interval) == bad_interval
+  }
+
+  for interval in ["1m", "120s", "24h", "1d", "1.5h", "PT30M", "1m1ns"] {
+    expect problem_with_interval(interval) == "none"
+  }
+
+  for minutes in 1..=2_880 {
+    expect problem_with_interval("{minutes}m")
+      == if 1_440 % minutes == 0 { "none" } else { bad_interval }
+  }
+}
+
+test "a sensor or a device can be called every" {
+  parsed = parse("device a 0\nrule r\nwhen every {each("changes", "is on", "< 30")}\nset a 1")
+  expect parsed.sensors.keys() == ["every"] and parsed.triggers.keys() == ["every"]
+  expect parsed.alarms.is_empty()
+
+  timed = parse("device {each("every", "a")} 0\ndevice b 0\nrule r\nwhen every 1h\nset b 1")
+  expect timed.alarms.size == 1 and timed.sensors.is_empty() and timed.triggers.is_empty()
 }
 
 test "a rule set may reach its limits, but not pass them" {

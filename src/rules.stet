@@ -1,6 +1,6 @@
 // A set of automation rules, as rule_parser reads it from an upload.
-import zone { Cron, Zone }
-import ./schedule { Window }
+import zone { Zone }
+import ./schedule { Schedule, Window }
 import ./words { Value }
 
 pub const max_rules = 200
@@ -48,8 +48,8 @@ pub fn Trigger.fires(self, before: Value?, after: Value) -> Bool {
   test.is_met_by(after) and not test.is_met_by(before)
 }
 
-// Starts a rule at the same time every day.
-pub data Alarm { rule: RuleId, schedule: Cron, text: Frozen<Text> }
+// Starts a rule at the same time every day, or at every interval.
+pub data Alarm { rule: RuleId, schedule: Schedule, text: Frozen<Text> }
 
 pub fn Alarm.next_ring(self, zone: Zone, after: Moment) -> Moment? {
   claim if result is some(ring) { ring > after }

@@ -1,6 +1,6 @@
-// The parts of a rule that go by the clock on the home's wall.
+// The parts of a rule that go by the clock.
 import time { TimeOfDay }
-import zone { LocalTime }
+import zone { Cron, LocalTime, Zone }
 import ./words { invalid }
 
 pub type Weekday = mon | tue | wed | thu | fri | sat | sun
@@ -29,9 +29,35 @@ pub fn parse_days(names: [Str]) -> Window {
   )
 }
 
-pub fn parse_daily(word: Str) -> zone.Cron {
+// A whole number of minutes that divides a day evenly.
+pub type Interval = Duration
+  where 1m <= it <= 24h and it.micros() % 1m.micros() == 0 and 24h.micros() % it.micros() == 0
+
+// A daily time is on the home's wall clock, but intervals are counted from midnight UTC.
+pub type Schedule = daily(Cron) | repeating(Interval)
+
+pub fn Schedule.next(self, local: Zone, after: Moment) -> Moment? {
+  match self {
+    :daily(cron) => cron.next(local, after)
+    :repeating(interval) => after.round_down(interval) + interval
+  }
+}
+
+pub fn parse_daily(word: Str) -> Schedule {
   at = parse_time_of_day(word)
-  zone.parse_cron("{at.minute} {at.hour} * * *") catch _ { panic("any time of day is a schedule") }
+  cron = zone.parse_cron("{at.minute} {at.hour} * * *") catch _ {
+    panic("any time of day is a schedule")
+  }
+
+  :daily(cron)
+}
+
+pub fn parse_repeating(word: Str) -> Schedule {
+  if time.parse_duration(word) is some(length) and Interval.of(length) is some(interval) {
+    return :repeating(interval)
+  }
+
+  fail invalid("an interval is a whole number of minutes that divides 24h evenly, such as 30m")
 }
 
 fn parse_time_of_day(word: Str) -> TimeOfDay {

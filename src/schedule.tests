@@ -71,3 +71,22 @@ test "the clock works at both ends of the calendar" {
   expect runs_in_berlin("when time is 12:00", "9999-12-31T00:00:00Z", "9999-12-31T23:59:59Z")
     == ["9999-12-31T11:00:00Z"]
 }
+
+test "an interval is counted from midnight UTC, whenever the history starts and whatever the clocks do" {
+  // The clocks go forward and back on the first two of these days.
+  day = each("2026-03-29", "2026-10-25", "1969-12-31", "0000-01-01", "9999-12-30")
+  midnight = parse_time("{day}T00:00:00Z")
+  start = midnight + each(0s, 1us, 10m)
+  for minutes in 1..=1_440 {
+    if 1_440 % minutes != 0 { continue }
+    times = List.filled_by(1_440 / minutes, n => midnight + 1m * minutes * n)
+    expect runs_in_berlin("when every {minutes}m", format_time(start), format_time(midnight + 24h))
+      == times.filter(at => at >= start).map(format_time)
+  }
+}
+
+test "a rule runs once at a moment that several of its clock triggers share" {
+  opening = "when every 12h; when every 8h; when time is 09:00; when time is 10:00"
+  expect runs_in_berlin(opening, "2026-12-01T00:00:00Z", "2026-12-02T00:00:00Z")
+    == ["00", "08", "09", "12", "16"].map(hour => "2026-12-01T{hour}:00:00Z")
+}
