@@ -7,7 +7,7 @@ const sensors: List<Text> = ["door", "lux"]
 
 // ## Time
 
-// Every clock time in a rule, and every zone's offset, is a multiple of this.
+// Every clock time and interval in a rule, and every zone's offset, is a multiple of this.
 const tick = 15m
 
 // A zone, in the days around one change of its clocks.
@@ -57,6 +57,9 @@ fn Zone.strikes(self, at: Moment, minute: Int) -> Bool {
   false
 }
 
+// True if a whole number of these intervals have passed since midnight UTC.
+fn is_on_beat(at: Moment, minutes: Int) -> Bool { is_tick(at) and minute_of_day(at) % minutes == 0 }
+
 pub fn stamp(at: Moment) -> Text {
   (second, micros) = (at.micros().floor_div(1_000_000), at.micros().floor_mod(1_000_000))
   var digits = micros.zero_pad(6)
@@ -75,7 +78,7 @@ const numbers: List<Text> = ["-10", "-1.5", "0", "0.000001", "2", "10", "9000000
 const words: List<Text> = ["on", "On", "off", "inf", "unavailable"]
 
 data Question { name: Text, operator: Text, value: Value }
-type When = changes(Text) | becomes(Question) | clock(Int)
+type When = changes(Text) | becomes(Question) | clock(Int) | repeat(minutes: Int)
 
 type Step =
   | check(Question)
@@ -123,6 +126,11 @@ fn Home.random_clock_time(self, edit rng: Rng) -> Int {
   minute_of_day(@origin + @stride * rng.below(13) + offset)
 }
 
+// None is shorter than a stride, or a loop that it sets off would make the model too slow.
+fn Home.random_interval(self, edit rng: Rng) -> Int {
+  pick(edit rng, [15, 30, 45, 60, 90, 360, 480, 1_440].filter(minutes => 1m * minutes >= @stride))
+}
+
 fn Home.random_window(self, edit rng: Rng) -> Step {
   (from, until) = (@random_clock_time(edit rng), @random_clock_time(edit rng))
   if from != until and rng.below(3) > 0 { return :between(from, until) }
@@ -144,9 +152,10 @@ fn Home.random_question(self, edit rng: Rng) -> Question {
 
 fn Home.random_rule(self, edit rng: Rng, declared: [Text]) -> Rule {
   (when_count, step_count) = (1 + rng.below(2), 1 + rng.below(pick(edit rng, [4, 7])))
-  whens = List.filled_by(when_count, _ => match rng.below(5) {
+  whens = List.filled_by(when_count, _ => match rng.below(6) {
     0 => When.clock(@random_clock_time(edit rng))
-    1 | 2 => When.changes(pick(edit rng, devices + sensors))
+    1 => When.repeat(@random_interval(edit rng))
+    2 | 3 => When.changes(pick(edit rng, devices + sensors))
     else => When.becomes(@random_question(edit rng))
   })
 
@@ -202,6 +211,7 @@ fn When.line(self) -> Text {
     :changes(name) => "when {name} changes"
     :becomes(question) => "when {question.line()}"
     :clock(minute) => "when time is {clock_text(minute)}"
+    :repeat(minutes) => "when every {minutes}m"
   }
 }
 
@@ -290,7 +300,7 @@ fn World.assign(edit self, name: Str, value: Value, trace: Trace) {
         :changes(watched) => watched == name
         :becomes(asked) =>
           asked.name == name and asked.holds_for(value) and not asked.holds_for(before)
-        :clock(_) => false
+        :clock(_) | :repeat(_) => false
       }
 
       if fires { @trigger(n, when, trace) }
@@ -343,6 +353,7 @@ fn World.live_through(edit self, readings: [Reading]) {
   for n, rule in copy @rules {
     for when in rule.whens {
       if when is :clock(minute) and @zone.strikes(@now, minute) { @trigger(n, when, Trace {}) }
+      if when is :repeat(minutes) and is_on_beat(@now, minutes) { @trigger(n, when, Trace {}) }
     }
   }
 

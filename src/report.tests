@@ -88,6 +88,7 @@ test "answers to why are the model's, with delays that are pending and chains th
   expect lines.count(line => line.starts_with("WAITING")) > 50
   expect lines.count(line => line.starts_with("SKIPPED")) > 10
   expect lines.count(line => line.starts_with("STOPPED")) > 10
+  expect lines.count(line => line.contains("when every")) > 50
 }
 
 test "a different future never changes the past" (seed: u32) {
