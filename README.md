@@ -132,6 +132,13 @@ Proved, for all histories and rules:
   reached 2,000. The replay names that rule and all that the chain ran between those runs, with their
   side and time, and no other rule. That a run is counted in the chain that set it off is only tested.
   The rules that are named aren't always just the ones to blame, and the section on rules says when.
+- **Stopped loops in `WHY`.** It learns of every loop that's stopped up to the moment you ask about, and
+  of no other. Given the rules among its causes and the time of the earliest, it picks the latest of
+  those loops that names one of the rules since then, and picks none only if there is none. Finding
+  those rules and that time, and wording the `STOPPED` line, are only tested.
+- **Intervals.** After any moment, the next time of a `when every` is the first that's a whole number of
+  intervals from midnight UTC. Reading the interval, and that each of those times starts the rule once
+  and in a new chain, are only tested.
 - **Differences.** Given the values that the devices take under each rule set, a replay reports every
   period in which they differ and no other, with its exact times and values. Each comes once, in order of
   its end and then its device, and is `ongoing` only if it lasts to the end of the history.
@@ -142,7 +149,7 @@ Proved, for all histories and rules:
 A replay's proofs begin with a history and two rule sets, and stop where each difference or loop becomes
 a line of the reply. Picking the uploads that you named, wording those lines and sending them are only
 tested. The proofs are about calls that finish, so they don't rule out a panic, or a replay that never
-ends. That the library's schedules give a later time for a clock trigger is checked on every call.
+ends. That the library's schedules give a later time for a daily trigger is checked on every call.
 
 The rest is only tested:
 - Whole replies to `REPLAY` and `WHY` are compared, line by line, with a separate, plain model on random
@@ -150,6 +157,8 @@ The rest is only tested:
   devices on each side, but at most three devices, five rules and three days. Parsing and the limits have
   examples.
 - Loops of up to nine rules are built with a known answer, beside a circle that ends by itself.
+- In homes with many loops, `STOPPED` is checked against a replay's own `LOOP` lines.
+- Every interval is played for a whole day, on five dates that include both changes of the clocks.
 - Concurrent and slow clients, crashes and disk faults are simulated. After a restart or a fault,
   uploads are replayed to see that they came back as they were.
 - test/largest.py runs the largest history through the built server, before and after killing it.

@@ -14,6 +14,8 @@ const max_runs_shown = 2
 pub type Inquiry { playback: Playback, device: Text, at: Moment, stops: Stops = Stops() }
   // Nothing that came after the moment in question is ever played.
   claim @playback.home.now <= @at < @playback.history.end
+  // So no later loop is known of.
+  claim every stop in @stops.all { stop.at <= @playback.home.now }
 
 pub fn Inquiry.new(
   history: Frozen<History>,
@@ -38,8 +40,13 @@ pub fn Inquiry.advance(edit self, budget: Int) -> List<Text>? uses nothing {
   // It answers only once everything up to and including that moment has been played.
   claim (result is not none) == (@playback.next_moment() > @at)
 
+  // It remembers every loop that's stopped on the way, and makes none up.
+  claim adds_loops(@stops, old @stops)
+
   limit = @playback.home.work + budget
   while @playback.next_moment() <= @at {
+    invariant adds_loops(@stops, old @stops)
+
     if @playback.home.work >= limit { return none }
     outcome = @playback.step()
     if not outcome.looping.is_empty() {
@@ -48,6 +55,22 @@ pub fn Inquiry.advance(edit self, budget: Int) -> List<Text>? uses nothing {
   }
 
   explain(@playback.home, @stops, @device)
+}
+
+// True if the stops that were added to `earlier` are just those of the moments that were played.
+spec fn adds_loops(stops: Stops, earlier: Stops) -> Bool {
+  has_every_loop = every Playback.step(played) returned outcome {
+    outcome.looping.is_empty() or stops.has(Stop { at: played.home.now, rules: outcome.looping })
+  }
+
+  has_only_real_loops = every stop in stops.all {
+    earlier.has(stop)
+      or any Playback.step(played) returned outcome {
+        stop.at == played.home.now and identical(stop.rules, outcome.looping)
+      }
+  }
+
+  (every stop in earlier.all { stops.has(stop) }) and has_every_loop and has_only_real_loops
 }
 
 fn explain(played: Home, stops: Stops, device: Str) -> List<Text> {

@@ -36,11 +36,50 @@ pub type Interval = Duration
 // A daily time is on the home's wall clock, but intervals are counted from midnight UTC.
 pub type Schedule = daily(Cron) | repeating(Interval)
 
+// True at midnight UTC, and at each interval after.
+spec fn is_on_beat(at: Moment, interval: Interval) -> Bool {
+  at.micros().floor_mod(24h.micros()) % interval.micros() == 0
+}
+
 pub fn Schedule.next(self, local: Zone, after: Moment) -> Moment? {
+  // An interval's next time is one of its own, and none of them is passed over.
+  claim if self is :repeating(interval) {
+    (if result is some(next) { next > after and is_on_beat(next, interval) }) and every at: Moment {
+      if at > after and is_on_beat(at, interval) { result is some(next) and next <= at }
+    }
+  }
+
   match self {
     :daily(cron) => cron.next(local, after)
-    :repeating(interval) => after.round_down(interval) + interval
+    :repeating(interval) => {
+      step = interval.micros()
+      prove every at: Moment {
+        is_on_beat(at, interval) == (at.micros().floor_mod(step) == 0)
+      } by {
+        days_hold_whole_steps(at.micros(), step)
+      }
+
+      prove every at: Moment {
+        if at > after and at.micros().floor_mod(step) == 0 {
+          at.micros() >= (after.micros().floor_div(step) + 1) * step
+        }
+      } by {
+        next_multiple(after.micros(), at.micros(), step)
+      }
+
+      Moment.checked_from_micros((after.micros().floor_div(step) + 1) * step)
+    }
   }
+}
+
+proof fn days_hold_whole_steps(micros: Int, step: Int) {
+  require step > 0 and 24h.micros() % step == 0
+  claim micros.floor_mod(24h.micros()) % step == micros.floor_mod(step)
+}
+
+proof fn next_multiple(after: Int, at: Int, step: Int) {
+  require step > 0 and at > after and at.floor_mod(step) == 0
+  claim at >= (after.floor_div(step) + 1) * step
 }
 
 pub fn parse_daily(word: Str) -> Schedule {
