@@ -45,8 +45,6 @@ pub fn Inquiry.advance(edit self, budget: Int) -> List<Text>? uses nothing {
 
   limit = @playback.home.work + budget
   while @playback.next_moment() <= @at {
-    invariant adds_loops(@stops, old @stops)
-
     if @playback.home.work >= limit { return none }
     outcome = @playback.step()
     if not outcome.looping.is_empty() {

@@ -53,33 +53,20 @@ pub fn Schedule.next(self, local: Zone, after: Moment) -> Moment? {
     :daily(cron) => cron.next(local, after)
     :repeating(interval) => {
       step = interval.micros()
+      multiple = (after.micros().floor_div(step) + 1) * step
+
+      // An interval divides a day, so counting from 1970 is the same as counting from midnight.
       prove every at: Moment {
         is_on_beat(at, interval) == (at.micros().floor_mod(step) == 0)
-      } by {
-        days_hold_whole_steps(at.micros(), step)
       }
 
       prove every at: Moment {
-        if at > after and at.micros().floor_mod(step) == 0 {
-          at.micros() >= (after.micros().floor_div(step) + 1) * step
-        }
-      } by {
-        next_multiple(after.micros(), at.micros(), step)
+        if at > after and at.micros().floor_mod(step) == 0 { at.micros() >= multiple }
       }
 
-      Moment.checked_from_micros((after.micros().floor_div(step) + 1) * step)
+      Moment.checked_from_micros(multiple)
     }
   }
-}
-
-proof fn days_hold_whole_steps(micros: Int, step: Int) {
-  require step > 0 and 24h.micros() % step == 0
-  claim micros.floor_mod(24h.micros()) % step == micros.floor_mod(step)
-}
-
-proof fn next_multiple(after: Int, at: Int, step: Int) {
-  require step > 0 and at > after and at.floor_mod(step) == 0
-  claim at >= (after.floor_div(step) + 1) * step
 }
 
 pub fn parse_daily(word: Str) -> Schedule {

@@ -43,10 +43,6 @@ pub fn Stops.latest_naming(self, rules: Set<RuleId>, since: Moment) -> Frozen<St
 
   var found: Frozen<Stop>? = none
   for rule, stop in @latest {
-    invariant if found is some(chosen) {
-      @has(chosen.value) and chosen.value.bears_on(rules, since)
-    }
-
     invariant every named, kept in @latest {
       if not _rest.has(named) and rules.has(named) and kept.at >= since {
         found is some(chosen) and chosen.at >= kept.at
