@@ -113,6 +113,8 @@ There's room for 24 histories of up to 1,000,000 readings and 56 MiB, and for 50
 The largest history takes about 100 MB of memory and a few seconds to replay, and saving it can pause
 the server for a second. A call can't be interrupted within one moment of its history, and a loop
 that's contrived to be as tangled as the limits allow holds up its connection for tens of seconds.
+A loop takes about a millisecond each time it's stopped, so one that `when every 1m` sets off takes most
+of a minute to replay for a month.
 
 ## What's proved, and what's tested
 
@@ -161,5 +163,6 @@ The rest is only tested:
 - Every interval is played for a whole day, on five dates that include both changes of the clocks.
 - Concurrent and slow clients, crashes and disk faults are simulated. After a restart or a fault,
   uploads are replayed to see that they came back as they were.
-- test/largest.py runs the largest history through the built server, before and after killing it.
+- test/largest.py runs the largest history through the built server, before and after killing it,
+  and a month of the shortest interval.
   test/cut_short.py cuts requests off at every byte.

@@ -110,6 +110,27 @@ def ask_about_the_last_reading():
     check(client.ask(f"w WHY month ms500 lamp {last_on}"), f"w STATE lamp on since {last_on}")
 
 
+def repeat_every_minute():
+    """Each of 200 rules fires at every minute of the month."""
+    client = Client()
+    rules = "".join(f"rule r{n};when every 1m;set lamp on;wait 1s;set lamp off;" for n in range(200))
+    upload_rules(client, "minutely", "device lamp off;" + rules)
+    upload_rules(client, "dark", "device lamp off")
+    check(client.ask("a REPLAY month dark minutely"), f"a BEGIN {PERIOD}")
+    for second in range(0, 31 * 86_400, 60):
+        check(client.receive(), f"a DIFF lamp {stamp(second)} {stamp(second + 1)} current=off draft=on")
+    check(client.receive(), "a OK")
+
+
+def ask_after_a_month_of_loops():
+    client = Client()
+    rules = "rule a;when every 30m;when pump is off;set pump on;rule b;when pump is on;set pump off"
+    upload_rules(client, "spin", "device pump off;" + rules)
+    last_cut = "2026-12-31T23:30:00Z"
+    check(client.ask("w WHY month spin pump 2026-12-31T23:59:59Z"), f"w STATE pump off since {last_cut}")
+    check(client.receive(), f"w STOPPED {last_cut} a b")
+
+
 def replay_largest_tangle():
     """Each of 200 rules sets off all of them."""
     client = Client()
@@ -166,6 +187,8 @@ def main():
     with running_server() as server:
         replay_drafts_at_once()
         ask_about_the_last_reading()
+        repeat_every_minute()
+        ask_after_a_month_of_loops()
         replay_largest_tangle()
         interrupt_long_replays(server)
         check(server.wait(30), 0)
