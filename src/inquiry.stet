@@ -24,6 +24,7 @@ pub fn Inquiry.new(
   at: Moment,
 ) -> Inquiry {
   proved require rule_set.keeps_names_apart()
+  claim if succeeds { result.stops.all.is_empty() }
 
   if not rule_set.devices.has(device) { fail invalid("those rules have no device called {device}") }
   if not history.start <= at < history.end {
