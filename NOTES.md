@@ -7,7 +7,9 @@
 3. A chain of rules that set each other off is stopped when its count of runs is used up, and never
    sooner. The `LOOP` line names the rule that was stopped and those that ran in its last laps of that
    chain. README.md gives the count, and says when those aren't just the rules to blame.
-4. A reported difference starts and ends exactly when the device differed, and none is left out.
+4. A reported difference starts and ends exactly when the device differed, even if that's outside the
+   window. None is left out, unless it's of a device that I didn't ask for or shares no time with the
+   window.
 5. When I ask why, I get the causes that really led to that state in the replay. I'm told of the latest
    loop that names one of their rules and was stopped since the earliest of them, if there is one, and
    never of a loop later than the time that I asked about.
@@ -15,6 +17,11 @@
    that's already running.
 7. `when every` fires at each of its times in the history, once, and at no other. Repeating in this way
    never makes a rule a loop.
+8. Totals agree with the replay to the microsecond. On each side, a device's `TIME` lines add up to the
+   span, and `APART` is just the time within the span that its `DIFF` lines cover.
+9. Narrowing or splitting never changes what happened. The days' lengths and changes add up to the
+   window's, and nothing at or after `to` affects a total.
+10. `LOOP` and `LOOPS` cover every loop that's stopped before `to`, whatever `from` and `device` say.
 
 ## Other rules
 - A loop with delays is still a loop, and has the same count. A replay can't know whether I meant one,
@@ -40,6 +47,11 @@
   first time.
 - A `DIFF` is sent when its period ends, and a change in either value begins a new period. Those that
   end together are in order of device name, after that moment's `LOOP` lines, `current` first.
+- A change at the very start of a window counts in its `CHANGES`, and one at its end doesn't.
+- A narrowed `REPLAY` plays on past `to` until the differences that it has to send have ended, so its
+  `AT` lines can be outside the window. So can those of any call that hasn't reached `from` yet.
+- An option that can't be read is `invalid` even if an upload is `missing` too. Devices and the window
+  are checked once the uploads are found.
 - An upload replaces any of the same kind and name. Every call, including `WHY`, uses what was saved
   when that call began.
 - A connection's calls pause while it sends an upload or doesn't read. They go on if it closes only its
@@ -47,6 +59,7 @@
 - A client can send 128 MiB of requests while it's behind with its replies, and then has to read.
 - Every line needs its newline, even the last. A request that's cut short isn't carried out, and gets a
   `* BYE` once the calls before it have ended.
-- Commands and `END` can be in either case, but names, values and the rule language are case-sensitive.
+- Commands and `END` can be in either case, but names, values, options and the rule language are
+  case-sensitive.
 - A line that isn't a tag and a known command ends the connection, and so do 30 minutes with no
   request or running call. A request has 30 minutes to arrive, with no pause of over 5.
