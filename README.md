@@ -47,7 +47,7 @@ the next: replays and questions run side by side, on one connection or on severa
 |-|-|
 | `HISTORY name start end` | Saves the `time sensor value` lines that follow, up to `END`. They can be in any order. |
 | `RULES name` | Saves the rules that follow, up to `END`. Any rule set can be the current one or a draft. |
-| `REPLAY history current draft` | Streams where the two rule sets differ. |
+| `REPLAY history current draft option…` | Streams where the two rule sets differ. |
 | `WHY history rules device time` | Gives the device's value at that time, and its causes, latest first. |
 | `CANCEL tag` | Ends one of this connection's calls. |
 | `LIST`, `DELETE HISTORY name`, `DELETE RULES name` | Lists and deletes uploads. |
@@ -68,6 +68,23 @@ The error codes are `invalid`, `missing`, `full`, `canceled`, and `down` if the 
 Times are in RFC 3339, exact to the microsecond, and replies give them in UTC. A name has ASCII
 letters, digits, `_`, `-` and `.`. A value is a name that begins with a letter, or a number with up to
 six decimals. In an upload, `#` begins a comment.
+
+## Options
+
+These can follow a replay's three names, in any order:
+
+| Option | What it does |
+|-|-|
+| `device=lamp,boiler` | Reports only those devices. One that's listed twice counts once. |
+| `from=time`, `to=time` | Gives a window, which includes its start but not its end. They default to the history's own, and `BEGIN` gives the window. |
+
+The rules still run from the history's start, with all their devices, and `WARN` lines are unchanged.
+`REPLAY` sends the `DIFF` lines that share some time with the window, whole, with their true starts and
+ends. It names every loop before `to`, whatever `from` and `device` say, since an earlier cut shapes
+what follows.
+
+A call is `invalid` if an option is unknown, malformed or repeated, if neither rule set declares one of
+its devices, or if its window is empty, backwards or reaches outside the history.
 
 ## Rules
 

@@ -1,9 +1,10 @@
 // The long requests that one connection has running. They take turns, each on a helper thread, so
 // none waits for another to finish and the connection can go on reading.
 import cores
-import ./comparison { Comparison, Finding }
+import ./comparison { Finding }
 import ./inquiry { Inquiry }
 import ./protocol { Refusal, tagged }
+import ./replay { Replay }
 import ./report
 import ./words { format_time }
 
@@ -11,20 +12,20 @@ const max_calls = 32
 const work_per_turn = 20_000  // This takes a few milliseconds.
 const progress_interval = 1s
 
-pub type Job = replay(Comparison) | why(Inquiry)
+pub type Job = replay(Replay) | why(Inquiry)
 
 // Adds the next lines of the reply, and returns true if they're its last.
 fn Job.advance(edit self, edit lines: List<Text>) -> Bool {
-  // Each finding gets its line, in order, and a replay isn't over until its history is.
-  claim if old self is :replay(_) { Comparison.advance.calls.size == 1 }
-  claim every Comparison.advance(_, _, findings) returned is_done {
+  // Each finding gets its line, in order, and a replay isn't over until it has no more to report.
+  claim if old self is :replay(_) { Replay.advance.calls.size == 1 }
+  claim every Replay.advance(_, _, findings) returned is_done {
     result == is_done and lines == old lines + findings.map(report.finding_line)
   }
 
   match edit self {
-    :replay(comparison) => {
+    :replay(replay) => {
       var findings = List<Finding>()
-      is_done = comparison.advance(work_per_turn, edit findings)
+      is_done = replay.advance(work_per_turn, edit findings)
       lines.append(findings.map(report.finding_line))
       is_done
     }
@@ -37,7 +38,7 @@ fn Job.advance(edit self, edit lines: List<Text>) -> Bool {
 
 fn Job.progress(self) -> Moment {
   match self {
-    :replay(comparison) => comparison.next_moment()
+    :replay(replay) => replay.next_moment()
     :why(inquiry) => inquiry.next_moment()
   }
 }

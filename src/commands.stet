@@ -2,14 +2,16 @@
 import cores
 import error
 import server/rules as store_rules
-import ./calls { Calls }
+import ./calls { Calls, Job }
 import ./comparison { Comparison }
 import ./history
 import ./inquiry { Inquiry }
-import ./protocol { Refusal, Request, tagged }
+import ./protocol { Refusal, Rehearsal, Request, tagged }
+import ./replay { Replay }
 import ./report
 import ./rule_parser
 import ./rules { RuleSet }
+import ./scope { Scope }
 import ./state { database, State }
 import ./words { format_time, Invalid }
 
@@ -44,15 +46,8 @@ fn run(request: Request, body: Str, edit calls: Calls) -> Text {
       save(state => state.put_rules(name, body))
       tagged(tag, ["OK devices={parsed.devices.size} rules={parsed.rules.size}"])
     }
-    :replay(name, current_name, draft_name) => {
-      saved = database.state()
-      recorded = saved.history(name)
-      (current, draft) = (load_rules(saved, current_name), load_rules(saved, draft_name))
-      warnings = cores.compute(() => report.warnings(recorded, current, draft))
-        else fail Refusal(:down, "the replay didn't start")
-      calls.start(tag, :replay(Comparison(recorded, current, draft)))
-      tagged(tag, ["BEGIN {format_time(recorded.start)} {format_time(recorded.end)}"] + warnings)
-    }
+    :replay(asked) =>
+      rehearse(tag, asked, edit calls, (comparison, scope) => :replay(Replay(comparison, scope)))
     :why(name, rules_name, device, at) => {
       saved = database.state()
       calls.start(
@@ -75,6 +70,23 @@ fn run(request: Request, body: Str, edit calls: Calls) -> Text {
     }
     :list => tagged(tag, database.state().listing() + ["OK"])
   }
+}
+
+// Starts a call that compares two rule sets, and returns the opening lines of its reply.
+fn rehearse(
+  tag: Str,
+  asked: Rehearsal,
+  edit calls: Calls,
+  make_job: fn(Comparison, Scope) -> Job,
+) -> Text {
+  saved = database.state()
+  recorded = saved.history(asked.history)
+  (current, draft) = (load_rules(saved, asked.current), load_rules(saved, asked.draft))
+  scope = Scope(asked.options, recorded, current, draft)
+  warnings = cores.compute(() => report.warnings(recorded, current, draft))
+    else fail Refusal(:down, "the replay didn't start")
+  calls.start(tag, make_job(Comparison(recorded, current, draft), scope))
+  tagged(tag, ["BEGIN {format_time(scope.from)} {format_time(scope.to)}"] + warnings)
 }
 
 fn load_rules(saved: State, name: Str) -> Frozen<RuleSet> {

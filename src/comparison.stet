@@ -20,7 +20,7 @@ pub type Comparison {
   end: Moment,
   current: Playback,
   draft: Playback,
-  trackers: Map<Text, Tracker>,
+  pub readonly trackers: Map<Text, Tracker>,
 }
   claim @end == @current.history.end and identical(@current.history, @draft.history)
   claim max(@current.home.now, @draft.home.now) <= min(@current.next_moment(), @draft.next_moment())

@@ -540,6 +540,156 @@ test "a loop that an interval sets off is stopped each time, and why tells of th
   })
 }
 
+// ## Narrowing a replay
+
+fn evening(time: Str) -> Text { "2026-12-01T{time}Z" }
+
+// These are the uploads of README.md's example.
+fn upload_evening() {
+  upload(
+    "HISTORY evening {evening("17:00:00")} {evening("23:00:00")}",
+    """
+      2026-12-01T17:00:00Z lux 12
+      2026-12-01T18:00:00Z motion on
+      2026-12-01T18:00:40Z motion off
+      2026-12-01T18:04:00Z motion on
+      2026-12-01T18:04:30Z motion off
+
+      """,
+  )
+  hall =
+    "device lamp off; device heating 20; rule hall-on; when motion is on; if lux < 30; set lamp on"
+  upload_rules(
+    "today",
+    """
+      zone Europe/London; {hall}
+      rule hall-off; when motion is off; wait 5m; if motion is off; set lamp off
+      rule night; when time is 22:00; set heating 16
+      """,
+  )
+  upload_rules(
+    "thrifty",
+    """
+      {hall}
+      rule hall-off; when motion is off; wait 2m; if motion is off; set lamp off
+      rule nobody-about; when lamp is off; wait 1h; if lamp is off; set heating 16
+      """,
+  )
+}
+
+// Returns the lines of a reply, without their tag.
+fn ask(request: Str) -> List<Text> {
+  send("client", "a {request}").lines().map(line => Text(line.trim_prefix("a ")))
+}
+
+test "a narrowed replay has the differences that share time with its window, whole" {
+  with_server(() => {
+    upload_evening()
+    (from, to) = (evening("18:03:00"), evening("18:06:30"))
+    expect ask("REPLAY evening today thrifty to={to} device=lamp from={from}") == [
+      "BEGIN {from} {to}",
+      "DIFF lamp 2026-12-01T18:02:40Z 2026-12-01T18:04:00Z current=on draft=off",
+      "OK",
+    ]
+
+    request = "REPLAY evening today thrifty from=2026-12-01T18:04:00Z to=2026-12-01T20:00:00Z"
+    begin = "BEGIN 2026-12-01T18:04:00Z 2026-12-01T20:00:00Z"
+    lamp = "DIFF lamp 2026-12-01T18:06:30Z 2026-12-01T18:09:30Z current=on draft=off"
+    heating = "DIFF heating 2026-12-01T19:06:30Z 2026-12-01T22:00:00Z current=20 draft=16"
+    expect ask(request) == [begin, lamp, heating, "OK"]
+    expect ask("{request} device=heating,heating") == [begin, heating, "OK"]
+  })
+}
+
+const winter_cycle = """
+  device pump off; device lamp off
+  rule start; when season is winter; when pump is off; wait 20m; if season is winter; set pump on
+  rule stop; when pump is on; wait 10m; set pump off
+  """
+
+test "a narrowed replay names every loop before its window's end, and no later one" {
+  with_server(() => {
+    upload_october()
+    upload_rules("cycle", winter_cycle)
+    expect ask("REPLAY oct idle cycle device=lamp from=2026-10-20T00:00:00Z") == [
+      "BEGIN 2026-10-20T00:00:00Z 2026-11-01T00:00:00Z",
+      "LOOP draft 2026-10-12T11:00:00Z start stop",
+      "OK",
+    ]
+    expect replayed("LOOP", "oct idle cycle to=2026-10-12T11:00:00Z") == []
+  })
+}
+
+test "a difference is followed to its true end, however long after the window that is" {
+  with_server(() => {
+    upload(
+      "HISTORY years 2000-01-01T00:00:00Z 2020-01-01T00:00:00Z",
+      "2019-01-01T00:00:00Z door open\n",
+    )
+    upload_rules("idle", "device fan off; device pump off")
+    upload_rules(
+      "busy",
+      """
+        device fan on; device pump on; device lamp off
+        rule daily; when time is 18:00; set lamp on; wait 1h; set lamp off
+        rule once; when door is open; set pump off
+        """,
+    )
+    request = "years idle busy to=2000-01-01T00:00:00.000001Z"
+    pump = "pump 2000-01-01T00:00:00Z 2019-01-01T00:00:00Z current=off draft=on"
+    fan = "fan 2000-01-01T00:00:00Z 2020-01-01T00:00:00Z current=off draft=on ongoing"
+    expect replayed("DIFF", request) == [pump, fan]
+    expect replayed("DIFF", "{request} device=pump,lamp") == [pump]
+  })
+}
+
+test "a narrowed replay doesn't play the rest of a long history" {
+  with_server(() => {
+    upload("HISTORY ages 2000-01-01T00:00:00Z 9000-01-01T00:00:00Z", "")
+    upload_rules("idle", "device fan off")
+    upload_rules(
+      "busy",
+      "device fan on; device lamp off; rule r; when every 1m; set lamp on; wait 1s; set lamp off",
+    )
+    expect replayed("DIFF", "ages idle busy device=lamp to=2000-01-01T00:01:00Z")
+      == ["lamp 2000-01-01T00:00:00Z 2000-01-01T00:00:01Z current=off draft=on"]
+  })
+}
+
+test "a bad option is refused, with no other line" {
+  with_server(() => {
+    upload_evening()
+    for options in [
+      "device=motion",
+      "device=",
+      "device=lamp,",
+      "device=lamp device=heating",
+      "by=week",
+      "lamp",
+      "from=18:00",
+      "from=2026-12-01T23:00:00Z",
+      "to=2026-12-01T23:00:01Z",
+      "device",
+      "=lamp",
+      "DEVICE=lamp",
+      "device=lamp,motion",
+      "device=lamp device=lamp",
+      "to=",
+      "by=day",
+      "from=2026-12-01T16:59:59.999999Z",
+      "to=2026-12-01T17:00:00Z",
+      "from=2026-12-01T19:00:00Z to=2026-12-01T18:00:00Z",
+      "from=2026-12-01T18:00:00.0000001Z",
+      "to=2026-12-01T18:00:00Z to=2026-12-01T18:00:00Z",
+    ] {
+      reply = ask("REPLAY evening today thrifty {options}")
+      expect reply.size == 1 and reply[0].starts_with("ERR invalid ")
+    }
+
+    expect ask("REPLAY evening today") == ["ERR invalid expected REPLAY history current draft"]
+  })
+}
+
 // ## Connections
 
 test "a line that isn't a request closes the connection, and the lines after it aren't run" {

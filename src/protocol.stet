@@ -1,6 +1,7 @@
 // The lines that go over a connection. Each request begins with a tag of the client's choosing, and
 // so does every line of its reply.
 import ./history { History }
+import ./scope { Options, parse_options }
 import ./words { format_time, invalid, parse_name, parse_time }
 
 // A verb with `max_body_size` is followed by that many bytes of lines at most, and then by END.
@@ -16,10 +17,13 @@ pub table Verb | usage: Str                                 | max_body_size: Int
 
 pub data Request { tag: Text, verb: Verb, arguments: List<Text> }
 
+// The uploads that a call compares, and its options.
+pub data Rehearsal { history: Text, current: Text, draft: Text, options: Options }
+
 pub type Command =
   | put_history(name: Text, start: Moment, end: Moment)
   | put_rules(name: Text)
-  | replay(history: Text, current: Text, draft: Text)
+  | replay(Rehearsal)
   | why(history: Text, rules: Text, device: Text, at: Moment)
   | cancel(tag: Text)
   | delete_history(name: Text)
@@ -53,8 +57,7 @@ pub fn Request.command(self) -> Command {
     (:history, [name, start, end]) =>
       :put_history(parse_name(name), parse_time(start), parse_time(end))
     (:rules, [name]) => :put_rules(parse_name(name))
-    (:replay, [name, current, draft]) =>
-      :replay(parse_name(name), parse_name(current), parse_name(draft))
+    (:replay, [_, _, _, ..]) => :replay(parse_rehearsal(@arguments))
     (:why, [name, rules, device, at]) =>
       :why(parse_name(name), parse_name(rules), parse_name(device), parse_time(at))
     (:cancel, [tag]) => :cancel(parse_name(tag))
@@ -63,6 +66,17 @@ pub fn Request.command(self) -> Command {
     (:delete, [kind, name]) if kind.equals_no_case_ascii("RULES") => :delete_rules(parse_name(name))
     (:list, []) => :list
     else => fail invalid("expected {@verb.usage}")
+  }
+}
+
+fn parse_rehearsal(arguments: [Text]) -> Rehearsal {
+  require arguments.size >= 3
+
+  Rehearsal {
+    history: parse_name(arguments[0]),
+    current: parse_name(arguments[1]),
+    draft: parse_name(arguments[2]),
+    options: parse_options(arguments[3..]),
   }
 }
 
