@@ -65,6 +65,19 @@ pub fn parse_time(word: Str) -> Moment {
 
 pub fn format_time(moment: Moment) -> Text { "{time.Timestamp.of(moment)}" }
 
+// Writes a length exactly, in hours, minutes and seconds, as in `288h` or `1h0.25s`.
+pub fn format_length(length: Duration) -> Text {
+  require length >= 0s
+
+  (hours, minutes) = (length / 1h, length / 1m % 60)
+  seconds = Number.units(length.micros() % 1m.micros())
+  var text = ""
+  if hours > 0 { text.add("{hours}h") }
+  if minutes > 0 { text.add("{minutes}m") }
+  if seconds > 0 or text.is_empty() { text.add("{Value.number(seconds)}s") }
+  text
+}
+
 // Calls `visit` with the words of each line of an upload, apart from comments and blank lines, and
 // adds the line's number to any problem that it finds.
 pub fn for_each_line(text: Str, visit: fn([Str]) fails Invalid) {

@@ -27,3 +27,13 @@ test "a name has up to 100 characters" {
   expect parse_name("a".repeat(100)).size == 100
   expect parse_name(each("a".repeat(101), "a/b", "é")) fails Invalid { .. }
 }
+
+test "a length has no zero parts or trailing zeros, and no unit but hours, minutes and seconds" {
+  expect [0s, 1us, 10s, 1m, 288h, 1h + 250ms, 3h + 53m + 30s, 1h - 1us].map(format_length)
+    == ["0s", "0.000001s", "10s", "1m", "288h", "1h0.25s", "3h53m30s", "59m59.999999s"]
+}
+
+test "a length reads back as it's printed" (micros: u32, scale: u16) {
+  length = 1us * Int(micros) * Int(scale)
+  expect time.parse_duration(format_length(length)) == length
+}
