@@ -2,7 +2,8 @@
 
 Try new rules for your lights and heating on last month, before you live with them. This TCP server
 replays a home's sensor history under draft rules, streams the periods in which a device would have
-differed from the current rules, and tells you why a device was as it was at any moment.
+differed from the current rules, adds up what changed, and tells you why a device was as it was at any
+moment.
 
 ## Try it
 
@@ -24,6 +25,16 @@ terminal, upload a history and two rule sets, replay the draft, and ask about wh
     a DIFF heating 2026-12-01T19:06:30Z 2026-12-01T22:00:00Z current=20 draft=16
     a OK
 
+    $ echo 't TOTALS evening today thrifty device=heating' | nc -N 127.0.0.1 7000
+    t BEGIN 2026-12-01T17:00:00Z 2026-12-01T23:00:00Z
+    t SPAN 2026-12-01T17:00:00Z 2026-12-01T23:00:00Z
+    t TIME heating 16 current=1h draft=3h53m30s
+    t TIME heating 20 current=5h draft=2h6m30s
+    t MEAN heating current=19.333333 draft=17.405556
+    t CHANGES heating current=1 draft=1
+    t APART heating 2h53m30s
+    t OK
+
     $ echo 'w WHY evening thrifty heating 2026-12-01T20:00:00Z' | nc -N 127.0.0.1 7000
     w STATE heating 16 since 2026-12-01T19:06:30Z
     w CAUSE 2026-12-01T19:06:30Z rule nobody-about: set heating 16
@@ -41,13 +52,14 @@ terminal, upload a history and two rule sets, replay the draft, and ask about wh
 
 A request is a line with a tag of your choosing and then a command. Each line of its reply has that
 tag, and the last is `OK …` or `ERR code reason`. You needn't wait for one call to end before you send
-the next: replays and questions run side by side, on one connection or on several.
+the next: replays, totals and questions run side by side, on one connection or on several.
 
 | Command | What it does |
 |-|-|
 | `HISTORY name start end` | Saves the `time sensor value` lines that follow, up to `END`. They can be in any order. |
 | `RULES name` | Saves the rules that follow, up to `END`. Any rule set can be the current one or a draft. |
 | `REPLAY history current draft option…` | Streams where the two rule sets differ. |
+| `TOTALS history current draft option…` | Adds up what each device did under the two rule sets. It's a call like `REPLAY`, with the same errors and `BEGIN`, `WARN` and `AT` lines. |
 | `WHY history rules device time` | Gives the device's value at that time, and its causes, latest first. |
 | `CANCEL tag` | Ends one of this connection's calls. |
 | `LIST`, `DELETE HISTORY name`, `DELETE RULES name` | Lists and deletes uploads. |
@@ -69,9 +81,23 @@ Times are in RFC 3339, exact to the microsecond, and replies give them in UTC. A
 letters, digits, `_`, `-` and `.`. A value is a name that begins with a letter, or a number with up to
 six decimals. In an upload, `#` begins a comment.
 
+## Totals
+
+`TOTALS` sends no `DIFF` or `LOOP` lines. It sends `SPAN start end`, which is the window, and then these
+for each device of either set, in order of name:
+
+| Reply line | What it means |
+|-|-|
+| `TIME device value current=… draft=…` | How long it had that value. There's one for each value that either side held for some time: numbers first, ascending, and then words. |
+| `MEAN device current=… draft=…` | The average, weighted by time, if all those values are numbers. It's rounded to six decimals, with halves away from zero. |
+| `CHANGES device current=… draft=…` | How many moments left it with a different value than they found. A flip and back within one moment doesn't count, but leaving its starting value in the history's first moment does. |
+| `APART device length` | How long the two sides differed. |
+
+A length is exact, in hours, minutes and seconds, as in `288h`, `1h0.25s` or `0s`.
+
 ## Options
 
-These can follow a replay's three names, in any order:
+These can follow the three names of `REPLAY` or `TOTALS`, in any order:
 
 | Option | What it does |
 |-|-|

@@ -6,13 +6,14 @@ import ./inquiry { Inquiry }
 import ./protocol { Refusal, tagged }
 import ./replay { Replay }
 import ./report
+import ./totals { Span, Totals }
 import ./words { format_time }
 
 const max_calls = 32
 const work_per_turn = 20_000  // This takes a few milliseconds.
 const progress_interval = 1s
 
-pub type Job = replay(Replay) | why(Inquiry)
+pub type Job = replay(Replay) | totals(Totals) | why(Inquiry)
 
 // Adds the next lines of the reply, and returns true if they're its last.
 fn Job.advance(edit self, edit lines: List<Text>) -> Bool {
@@ -29,6 +30,12 @@ fn Job.advance(edit self, edit lines: List<Text>) -> Bool {
       lines.append(findings.map(report.finding_line))
       is_done
     }
+    :totals(totals) => {
+      var spans = List<Span>()
+      is_done = totals.advance(work_per_turn, edit spans)
+      lines.append(spans.flat_map(report.span_lines))
+      is_done
+    }
     :why(inquiry) => {
       lines.append(inquiry.advance(work_per_turn) else return false)
       true
@@ -39,6 +46,7 @@ fn Job.advance(edit self, edit lines: List<Text>) -> Bool {
 fn Job.progress(self) -> Moment {
   match self {
     :replay(replay) => replay.next_moment()
+    :totals(totals) => totals.next_moment()
     :why(inquiry) => inquiry.next_moment()
   }
 }

@@ -13,6 +13,7 @@ import ./rule_parser
 import ./rules { RuleSet }
 import ./scope { Scope }
 import ./state { database, State }
+import ./totals { Totals }
 import ./words { format_time, Invalid }
 
 // Returns what to send now. A long request joins `calls`, which produces the rest of its reply.
@@ -48,6 +49,8 @@ fn run(request: Request, body: Str, edit calls: Calls) -> Text {
     }
     :replay(asked) =>
       rehearse(tag, asked, edit calls, (comparison, scope) => :replay(Replay(comparison, scope)))
+    :totals(asked) =>
+      rehearse(tag, asked, edit calls, (comparison, scope) => :totals(Totals(comparison, scope)))
     :why(name, rules_name, device, at) => {
       saved = database.state()
       calls.start(

@@ -68,6 +68,8 @@ pub fn Comparison.new(
   }
 }
 
+pub fn Comparison.start(self) -> Moment { @current.history.start }
+
 // Every moment before this one has been played.
 pub fn Comparison.next_moment(self) -> Moment { min(@current.next_moment(), @draft.next_moment()) }
 
@@ -98,7 +100,7 @@ pub fn Comparison.advance(edit self, budget: Int, edit findings: List<Finding>) 
     if now == @end { break }
     if @work() >= limit { return false }
     spec (played, found) = (@timeline(), findings)
-    @play(now, edit findings)
+    _ = @play(now, edit findings)
     proof differences_join(
       findings,
       found,
@@ -116,7 +118,7 @@ pub fn Comparison.advance(edit self, budget: Int, edit findings: List<Finding>) 
   true
 }
 
-fn Comparison.work(self) -> Int { @current.home.work + @draft.home.work }
+pub fn Comparison.work(self) -> Int { @current.home.work + @draft.home.work }
 
 fn tracker_of(trackers: Map<Text, Tracker>, device: Str) -> edit Tracker {
   trackers.get(device) else panic("every declared device has a tracker")
@@ -141,7 +143,8 @@ fn Comparison.add_ongoing(self, edit findings: List<Finding>) {
   }
 }
 
-fn Comparison.play(edit self, now: Moment, edit findings: List<Finding>) {
+// Plays one moment, and returns the devices that may have changed in it.
+pub fn Comparison.play(edit self, now: Moment, edit findings: List<Finding>) -> List<Text> {
   proved require now == @next_moment() and now < @end
   claim @timeline().extends((old self).timeline()) and @next_moment() > now
   claim adds_differences(findings, old findings, @timeline(), now, false)
@@ -172,6 +175,7 @@ fn Comparison.play(edit self, now: Moment, edit findings: List<Finding>) {
     after,
     now,
   )
+  devices
 }
 
 fn pair_of(device: Str, current: Home, draft: Home, before: Pair) -> Pair {

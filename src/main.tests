@@ -682,11 +682,129 @@ test "a bad option is refused, with no other line" {
       "from=2026-12-01T18:00:00.0000001Z",
       "to=2026-12-01T18:00:00Z to=2026-12-01T18:00:00Z",
     ] {
-      reply = ask("REPLAY evening today thrifty {options}")
-      expect reply.size == 1 and reply[0].starts_with("ERR invalid ")
+      for verb in ["REPLAY", "TOTALS"] {
+        reply = ask("{verb} evening today thrifty {options}")
+        expect reply.size == 1 and reply[0].starts_with("ERR invalid ")
+      }
     }
 
     expect ask("REPLAY evening today") == ["ERR invalid expected REPLAY history current draft"]
+    expect ask("TOTALS evening today") == ["ERR invalid expected TOTALS history current draft"]
+    expect ask("TOTALS evening today nothing") == ["ERR missing there's no rule set called nothing"]
+  })
+}
+
+// ## Totals
+
+const evening_totals: List<Text> = [
+  "BEGIN 2026-12-01T17:00:00Z 2026-12-01T23:00:00Z",
+  "SPAN 2026-12-01T17:00:00Z 2026-12-01T23:00:00Z",
+  "TIME heating 16 current=1h draft=3h53m30s",
+  "TIME heating 20 current=5h draft=2h6m30s",
+  "MEAN heating current=19.333333 draft=17.405556",
+  "CHANGES heating current=1 draft=1",
+  "APART heating 2h53m30s",
+  "TIME lamp off current=5h50m30s draft=5h54m50s",
+  "TIME lamp on current=9m30s draft=5m10s",
+  "CHANGES lamp current=2 draft=4",
+  "APART lamp 4m20s",
+  "OK",
+]
+
+test "totals add up each device's values and changes, and the time that the sides differed" {
+  with_server(() => {
+    upload_evening()
+    expect ask("TOTALS evening today thrifty") == evening_totals
+    expect ask("TOTALS evening today thrifty to=2026-12-01T23:00:00Z") == evening_totals
+  })
+}
+
+test "narrowed totals count a change at their window's start, but not one at its end" {
+  with_server(() => {
+    upload_evening()
+    (from, to) = (evening("18:03:00"), evening("18:06:30"))
+    expect ask("TOTALS evening today thrifty to={to} device=lamp from={from}") == [
+      "BEGIN {from} {to}",
+      "SPAN {from} {to}",
+      "TIME lamp off current=0s draft=1m",
+      "TIME lamp on current=3m30s draft=2m30s",
+      "CHANGES lamp current=0 draft=1",
+      "APART lamp 1m",
+      "OK",
+    ]
+    expect ask("TOTALS evening today thrifty from={to} device=lamp")
+      .has("CHANGES lamp current=1 draft=1")
+  })
+}
+
+const hour = "2026-10-01T00:00:00Z 2026-10-01T01:00:00Z"
+
+test "totals list numbers before words, and have a mean only if there are no words" {
+  with_server(() => {
+    upload("HISTORY hour {hour}", "")
+    upload_rules(
+      "one",
+      "device dial 0; device vent shut; rule a; when time is 00:30; set dial -0.000001",
+    )
+    upload_rules(
+      "two",
+      "device dial 0; device vent 10; rule a; when time is 00:00; set dial 2; set vent 9; wait 1.5s; set vent 10",
+    )
+    expect ask("TOTALS hour one two") == [
+      "BEGIN {hour}",
+      "SPAN {hour}",
+      "TIME dial -0.000001 current=30m draft=0s",
+      "TIME dial 0 current=30m draft=0s",
+      "TIME dial 2 current=0s draft=1h",
+      "MEAN dial current=-0.000001 draft=2",
+      "CHANGES dial current=1 draft=1",
+      "APART dial 1h",
+      "TIME vent 9 current=0s draft=1.5s",
+      "TIME vent 10 current=0s draft=59m58.5s",
+      "TIME vent shut current=1h draft=0s",
+      "CHANGES vent current=0 draft=2",
+      "APART vent 1h",
+      "OK",
+    ]
+  })
+}
+
+test "totals warn as a replay does, even with no devices to report" {
+  with_server(() => {
+    upload("HISTORY hour {hour}", "")
+    upload_rules("empty", "")
+    upload_rules("two", "device fan off; device lamp off; rule r; when moton is on; set lamp on")
+    expect ask("TOTALS hour empty empty") == ["BEGIN {hour}", "SPAN {hour}", "OK"]
+    expect ask("TOTALS hour empty two device=fan") == [
+      "BEGIN {hour}",
+      "WARN the history has no readings of moton",
+      "SPAN {hour}",
+      "TIME fan off current=1h draft=1h",
+      "CHANGES fan current=0 draft=0",
+      "APART fan 0s",
+      "OK",
+    ]
+  })
+}
+
+test "totals run beside other calls, keep the uploads that they began with, and can be canceled" {
+  with_server(() => {
+    upload_evening()
+    upload_years()
+    reply = send(
+      "client",
+      """
+        long TOTALS years dark daily
+        gone TOTALS years dark daily
+        short TOTALS evening today thrifty
+        c CANCEL gone
+        d DELETE RULES daily
+        """,
+    )
+    expect lines_tagged("short", reply) == evening_totals.map(line => "short {line}").join("\n")
+    expect lines_tagged("gone", reply)
+      == "gone BEGIN 2000-01-01T00:00:00Z 2020-01-01T00:00:00Z\ngone ERR canceled by c"
+    expect reply.contains("d OK\n") and reply.ends_with("long APART lamp {days_in_years}h\nlong OK")
   })
 }
 

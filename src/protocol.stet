@@ -9,6 +9,7 @@ pub table Verb | usage: Str                                 | max_body_size: Int
   history      | "HISTORY name start end"                   | 56 << 20
   rules        | "RULES name"                               | 1 << 20
   replay       | "REPLAY history current draft"             | none
+  totals       | "TOTALS history current draft"             | none
   why          | "WHY history rules device time"            | none
   cancel       | "CANCEL tag"                               | none
   delete       | "DELETE HISTORY name or DELETE RULES name" | none
@@ -24,6 +25,7 @@ pub type Command =
   | put_history(name: Text, start: Moment, end: Moment)
   | put_rules(name: Text)
   | replay(Rehearsal)
+  | totals(Rehearsal)
   | why(history: Text, rules: Text, device: Text, at: Moment)
   | cancel(tag: Text)
   | delete_history(name: Text)
@@ -58,6 +60,7 @@ pub fn Request.command(self) -> Command {
       :put_history(parse_name(name), parse_time(start), parse_time(end))
     (:rules, [name]) => :put_rules(parse_name(name))
     (:replay, [_, _, _, ..]) => :replay(parse_rehearsal(@arguments))
+    (:totals, [_, _, _, ..]) => :totals(parse_rehearsal(@arguments))
     (:why, [name, rules, device, at]) =>
       :why(parse_name(name), parse_name(rules), parse_name(device), parse_time(at))
     (:cancel, [tag]) => :cancel(parse_name(tag))

@@ -3,7 +3,9 @@ import ./comparison { Finding }
 import ./history { History }
 import ./periods { Period }
 import ./rules { RuleSet }
-import ./words { format_time }
+import ./tally { Tally }
+import ./totals { Span }
+import ./words { format_length, format_time, Value }
 
 pub fn finding_line(finding: Finding) -> Text {
   match finding {
@@ -13,6 +15,27 @@ pub fn finding_line(finding: Finding) -> Text {
     }
     :endless_loop(side, at, names) => "LOOP {side.name} {format_time(at)} {names.join(" ")}"
   }
+}
+
+pub fn span_lines(span: Span) -> List<Text> {
+  var lines: List<Text> = ["SPAN {format_time(span.start)} {format_time(span.end)}"]
+  for device, tally in span.tallies { lines.append(tally_lines(device, tally)) }
+  lines
+}
+
+fn tally_lines(device: Str, tally: Tally) -> List<Text> {
+  var lines = tally.values().map(value => {
+    (current, draft) = (tally.current.time_with(value), tally.draft.time_with(value))
+    "TIME {device} {value} current={format_length(current)} draft={format_length(draft)}"
+  })
+
+  if tally.current.mean() is some(current) and tally.draft.mean() is some(draft) {
+    lines.push("MEAN {device} current={Value.number(current)} draft={Value.number(draft)}")
+  }
+
+  lines.push("CHANGES {device} current={tally.current.changes} draft={tally.draft.changes}")
+  lines.push("APART {device} {format_length(tally.apart)}")
+  lines
 }
 
 // A misspelled sensor would otherwise look like a draft that changes nothing.

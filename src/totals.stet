@@ -1,0 +1,72 @@
+// Adds up a replay for a TOTALS call.
+import ./comparison { Comparison, Finding }
+import ./scope { Scope }
+import ./tally { Tally }
+
+// Wording a device's lines takes about as long as this many steps of a rule.
+const work_per_tally = 10
+
+// The tallies are in order of device name.
+pub data Span { start: Moment, end: Moment, tallies: Map<Text, Tally> }
+
+// The time before the window is added up as a span too, but isn't reported.
+pub type Totals { comparison: Comparison, scope: Scope, span: Span }
+
+pub fn Totals.new(take comparison: Comparison, take scope: Scope) -> Totals {
+  start = comparison.start()
+  var tallies = Map<Text, Tally>()
+  for device in comparison.trackers.keys().sorted() {
+    if scope.has(device) {
+      tallies[device] = Tally(start, comparison.trackers[device].pair)
+    }
+  }
+
+  span = Span { start, end: span_end(scope, start), tallies }
+  Totals { comparison, scope, span }
+}
+
+fn span_end(scope: Scope, start: Moment) -> Moment {
+  if start < scope.from { scope.from } else { scope.to }
+}
+
+// Everything before this moment has been added up.
+pub fn Totals.next_moment(self) -> Moment { min(@comparison.next_moment(), @span.end) }
+
+// Does about `budget` work, and adds the spans that end. Returns true if that finishes the window.
+pub fn Totals.advance(edit self, budget: Int, edit spans: List<Span>) -> Bool uses nothing {
+  var limit = @comparison.work() + budget
+  while @span.start < @scope.to {
+    if @comparison.work() >= limit { return false }
+    if @comparison.next_moment() < @span.end {
+      @play()
+    } else {
+      ended = @end_span()
+      limit -= work_per_tally * (1 + ended.tallies.size)
+      if ended.start >= @scope.from { spans.push(ended) }
+    }
+  }
+
+  true
+}
+
+fn Totals.play(edit self) {
+  now = @comparison.next_moment()
+  var findings = List<Finding>()
+  for device in @comparison.play(now, edit findings) {
+    if edit @span.tallies.get(device) is some(tally) {
+      tally.observe(now, @comparison.trackers[device].pair)
+    }
+  }
+}
+
+// Begins the next span, and returns the one that has ended.
+fn Totals.end_span(edit self) -> Span {
+  start = @span.end
+  var tallies = Map<Text, Tally>()
+  for device, edit tally in @span.tallies {
+    tally.count_until(start)
+    tallies[device] = Tally(start, tally.pair)
+  }
+
+  replace(edit @span, Span { start, end: span_end(@scope, start), tallies })
+}
