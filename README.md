@@ -95,6 +95,10 @@ for each device of either set, in order of name:
 
 A length is exact, in hours, minutes and seconds, as in `288h`, `1h0.25s` or `0s`.
 
+A stopped loop makes totals misleading. So just before `OK`, each side that had any gets one line,
+`current` first: `LOOPS side count first rule…`. It has the number of that side's `LOOP` lines, the time
+of the first, and every rule that they name, in written order.
+
 ## Options
 
 These can follow the three names of `REPLAY` or `TOTALS`, in any order:
@@ -106,8 +110,8 @@ These can follow the three names of `REPLAY` or `TOTALS`, in any order:
 
 The rules still run from the history's start, with all their devices, and `WARN` lines are unchanged.
 `REPLAY` sends the `DIFF` lines that share some time with the window, whole, with their true starts and
-ends. It names every loop before `to`, whatever `from` and `device` say, since an earlier cut shapes
-what follows.
+ends. `LOOP` and `LOOPS` cover every loop before `to`, whatever `from` and `device` say, since an earlier
+cut shapes what follows.
 
 A call is `invalid` if an option is unknown, malformed or repeated, if neither rule set declares one of
 its devices, or if its window is empty, backwards or reaches outside the history.

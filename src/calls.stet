@@ -34,6 +34,7 @@ fn Job.advance(edit self, edit lines: List<Text>) -> Bool {
       var spans = List<Span>()
       is_done = totals.advance(work_per_turn, edit spans)
       lines.append(spans.flat_map(report.span_lines))
+      if is_done { lines.append(report.loops_lines(totals)) }
       is_done
     }
     :why(inquiry) => {

@@ -70,6 +70,10 @@ pub fn Comparison.new(
 
 pub fn Comparison.start(self) -> Moment { @current.history.start }
 
+pub fn Comparison.rules_of(self, side: Side) -> Frozen<RuleSet> {
+  if side == :current { @current.home.rule_set } else { @draft.home.rule_set }
+}
+
 // Every moment before this one has been played.
 pub fn Comparison.next_moment(self) -> Moment { min(@current.next_moment(), @draft.next_moment()) }
 
@@ -286,10 +290,6 @@ spec fn is_sent_before(a: Finding, b: Finding) -> Bool {
   if a is :difference(device, period, _) and b is :difference(next_device, next_period, _) {
     period.end < next_period.end or (period.end == next_period.end and device < next_device)
   }
-}
-
-spec fn Comparison.rules_of(self, side: Side) -> Frozen<RuleSet> {
-  if side == :current { @current.home.rule_set } else { @draft.home.rule_set }
 }
 
 // True if `names` has the name of each rule in `looping`, and no other.

@@ -787,6 +787,64 @@ test "totals warn as a replay does, even with no devices to report" {
   })
 }
 
+test "totals tell of every loop before their window's end, and of no later one" {
+  with_server(() => {
+    upload_october()
+    upload_rules("cycle", winter_cycle)
+    expect ask("TOTALS oct idle cycle device=lamp from=2026-10-20T00:00:00Z")[2..] == [
+      "TIME lamp off current=288h draft=288h",
+      "CHANGES lamp current=0 draft=0",
+      "APART lamp 0s",
+      "LOOPS draft 1 2026-10-12T11:00:00Z start stop",
+      "OK",
+    ]
+    expect ask("TOTALS oct idle cycle device=pump to=2026-10-12T11:00:00Z").last_items(3)
+      == ["CHANGES pump current=0 draft=1099", "APART pump 91h40m", "OK"]
+  })
+}
+
+const spin = """
+  device pump off
+  rule a; when every 30m; when pump is off; set pump on
+  rule b; when pump is on; set pump off
+  """
+
+test "a loop that ends where it began is no change, but is counted each time" {
+  with_server(() => {
+    upload("HISTORY hour {hour}", "")
+    upload_rules("idle", "device pump off")
+    upload_rules("spin", spin)
+    expect ask("TOTALS hour idle spin")[2..] == [
+      "TIME pump off current=1h draft=1h",
+      "CHANGES pump current=0 draft=0",
+      "APART pump 0s",
+      "LOOPS draft 2 2026-10-01T00:00:00Z a b",
+      "OK",
+    ]
+  })
+}
+
+test "the current side's loops come first, and the rules of several loops are in written order" {
+  with_server(() => {
+    upload("HISTORY hour {hour}", "")
+    upload_rules("spin", spin)
+    upload_rules(
+      "two",
+      """
+        device x 0; device y 0
+        rule written-first; when time is 00:20; when x is 1; set x 1; set x 0
+        rule calm; when time is 00:05; set y 2
+        rule stopped-first; when time is 00:10; when y is 1; set y 1; set y 0
+        """,
+    )
+    expect ask("TOTALS hour two spin").last_items(3) == [
+      "LOOPS current 2 2026-10-01T00:10:00Z written-first stopped-first",
+      "LOOPS draft 2 2026-10-01T00:00:00Z a b",
+      "OK",
+    ]
+  })
+}
+
 test "totals run beside other calls, keep the uploads that they began with, and can be canceled" {
   with_server(() => {
     upload_evening()

@@ -1,10 +1,10 @@
 // Words what a replay finds as the lines of its reply.
-import ./comparison { Finding }
+import ./comparison { Finding, Side }
 import ./history { History }
 import ./periods { Period }
 import ./rules { RuleSet }
 import ./tally { Tally }
-import ./totals { Span }
+import ./totals { Span, Totals }
 import ./words { format_length, format_time, Value }
 
 pub fn finding_line(finding: Finding) -> Text {
@@ -36,6 +36,13 @@ fn tally_lines(device: Str, tally: Tally) -> List<Text> {
   lines.push("CHANGES {device} current={tally.current.changes} draft={tally.draft.changes}")
   lines.push("APART {device} {format_length(tally.apart)}")
   lines
+}
+
+pub fn loops_lines(totals: Totals) -> List<Text> {
+  Side.all.filter_map(side => {
+    loops = try totals.loops_of(side)
+    "LOOPS {side.name} {loops.count} {format_time(loops.first)} {loops.rules.keys().join(" ")}"
+  })
 }
 
 // A misspelled sensor would otherwise look like a draft that changes nothing.

@@ -1,5 +1,5 @@
 // Adds up a replay for a TOTALS call.
-import ./comparison { Comparison, Finding }
+import ./comparison { Comparison, Finding, Side }
 import ./scope { Scope }
 import ./tally { Tally }
 
@@ -9,8 +9,16 @@ const work_per_tally = 10
 // The tallies are in order of device name.
 pub data Span { start: Moment, end: Moment, tallies: Map<Text, Tally> }
 
+// What one side's LOOP lines come to.
+pub data Loops { count: Int = 0, first: Moment, rules: Set<Text> = Set() }
+
 // The time before the window is added up as a span too, but isn't reported.
-pub type Totals { comparison: Comparison, scope: Scope, span: Span }
+pub type Totals {
+  comparison: Comparison,
+  scope: Scope,
+  span: Span,
+  loops: Map<Side, Loops> = Map(),
+}
 
 pub fn Totals.new(take comparison: Comparison, take scope: Scope) -> Totals {
   start = comparison.start()
@@ -57,6 +65,13 @@ fn Totals.play(edit self) {
       tally.observe(now, @comparison.trackers[device].pair)
     }
   }
+
+  for finding in findings {
+    :endless_loop(side, at, names) = finding else continue
+    edit loops = @loops.get_or_insert(side, Loops { first: at })
+    loops.count += 1
+    loops.rules.extend(names)
+  }
 }
 
 // Begins the next span, and returns the one that has ended.
@@ -69,4 +84,11 @@ fn Totals.end_span(edit self) -> Span {
   }
 
   replace(edit @span, Span { start, end: span_end(@scope, start), tallies })
+}
+
+// Returns none if that side has had no loops. The rules are in the order that they're written.
+pub fn Totals.loops_of(self, side: Side) -> Loops? {
+  loops = try @loops.get(side)
+  written = @comparison.rules_of(side).rules.map(rule => rule.name)
+  Loops { ..loops, rules: Set.of(written.filter(name => loops.rules.has(name))) }
 }
