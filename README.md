@@ -83,8 +83,8 @@ six decimals. In an upload, `#` begins a comment.
 
 ## Totals
 
-`TOTALS` sends no `DIFF` or `LOOP` lines. It sends `SPAN start end`, which is the window, and then these
-for each device of either set, in order of name:
+`TOTALS` sends no `DIFF` or `LOOP` lines. For the window, or for each of its days, it sends
+`SPAN start end` and then these for each device of either set, in order of name:
 
 | Reply line | What it means |
 |-|-|
@@ -107,6 +107,7 @@ These can follow the three names of `REPLAY` or `TOTALS`, in any order:
 |-|-|
 | `device=lamp,boiler` | Reports only those devices. One that's listed twice counts once. |
 | `from=time`, `to=time` | Gives a window, which includes its start but not its end. They default to the history's own, and `BEGIN` gives the window. |
+| `by=day` | For `TOTALS` only. Splits the window into days, and sends each as it ends. A day begins when `when time is 00:00` would fire in the current set, and a change at midnight belongs to the new day. The first and last may be partial. |
 
 The rules still run from the history's start, with all their devices, and `WARN` lines are unchanged.
 `REPLAY` sends the `DIFF` lines that share some time with the window, whole, with their true starts and

@@ -675,7 +675,7 @@ test "a bad option is refused, with no other line" {
       "device=lamp,motion",
       "device=lamp device=lamp",
       "to=",
-      "by=day",
+      "by=day by=day",
       "from=2026-12-01T16:59:59.999999Z",
       "to=2026-12-01T17:00:00Z",
       "from=2026-12-01T19:00:00Z to=2026-12-01T18:00:00Z",
@@ -688,6 +688,7 @@ test "a bad option is refused, with no other line" {
       }
     }
 
+    expect ask("REPLAY evening today thrifty by=day") == ["ERR invalid only TOTALS takes by=day"]
     expect ask("REPLAY evening today") == ["ERR invalid expected REPLAY history current draft"]
     expect ask("TOTALS evening today") == ["ERR invalid expected TOTALS history current draft"]
     expect ask("TOTALS evening today nothing") == ["ERR missing there's no rule set called nothing"]
@@ -716,6 +717,7 @@ test "totals add up each device's values and changes, and the time that the side
     upload_evening()
     expect ask("TOTALS evening today thrifty") == evening_totals
     expect ask("TOTALS evening today thrifty to=2026-12-01T23:00:00Z") == evening_totals
+    expect ask("TOTALS evening today thrifty by=day") == evening_totals
   })
 }
 
@@ -863,6 +865,63 @@ test "totals run beside other calls, keep the uploads that they began with, and 
     expect lines_tagged("gone", reply)
       == "gone BEGIN 2000-01-01T00:00:00Z 2020-01-01T00:00:00Z\ngone ERR canceled by c"
     expect reply.contains("d OK\n") and reply.ends_with("long APART lamp {days_in_years}h\nlong OK")
+  })
+}
+
+// ## Totals by day
+
+test "days go by the current set's clock, and a change at midnight belongs to the new day" {
+  with_server(() => {
+    upload_october()
+    upload_rules("timed", timed)
+    options = "by=day from=2026-10-24T12:00:00Z to=2026-10-26T12:00:00Z"
+    expect ask("TOTALS oct timed idle {options}") == [
+      "BEGIN 2026-10-24T12:00:00Z 2026-10-26T12:00:00Z",
+      "SPAN 2026-10-24T12:00:00Z 2026-10-24T22:00:00Z",
+      "TIME pump off current=6h40m draft=10h",
+      "TIME pump on current=3h20m draft=0s",
+      "CHANGES pump current=40 draft=0",
+      "APART pump 3h20m",
+      "SPAN 2026-10-24T22:00:00Z 2026-10-25T23:00:00Z",
+      "TIME pump off current=16h40m draft=25h",
+      "TIME pump on current=8h20m draft=0s",
+      "CHANGES pump current=100 draft=0",
+      "APART pump 8h20m",
+      "SPAN 2026-10-25T23:00:00Z 2026-10-26T12:00:00Z",
+      "TIME pump off current=12h40m draft=13h",
+      "TIME pump on current=20m draft=0s",
+      "CHANGES pump current=4 draft=0",
+      "APART pump 20m",
+      "OK",
+    ]
+
+    swapped = ask("TOTALS oct idle timed {options}")
+    expect swapped.filter(line => line.starts_with("SPAN") or line.starts_with("APART")) == [
+      "SPAN 2026-10-24T12:00:00Z 2026-10-25T00:00:00Z",
+      "APART pump 4h",
+      "SPAN 2026-10-25T00:00:00Z 2026-10-26T00:00:00Z",
+      "APART pump 8h",
+      "SPAN 2026-10-26T00:00:00Z 2026-10-26T12:00:00Z",
+      "APART pump 0s",
+    ]
+    expect swapped.last_items(5) == [
+      "SPAN 2026-10-26T00:00:00Z 2026-10-26T12:00:00Z",
+      "TIME pump off current=12h draft=12h",
+      "CHANGES pump current=0 draft=0",
+      "APART pump 0s",
+      "OK",
+    ]
+  })
+}
+
+test "loops come once, after the last day" {
+  with_server(() => {
+    upload_october()
+    upload_rules("cycle", winter_cycle)
+    reply = ask("TOTALS oct idle cycle by=day")
+    expect reply.count(line => line.starts_with("SPAN")) == 31
+    expect reply.count(line => line.starts_with("LOOP")) == 1
+    expect reply.last_items(2) == ["LOOPS draft 1 2026-10-12T11:00:00Z start stop", "OK"]
   })
 }
 

@@ -59,7 +59,11 @@ pub fn Request.command(self) -> Command {
     (:history, [name, start, end]) =>
       :put_history(parse_name(name), parse_time(start), parse_time(end))
     (:rules, [name]) => :put_rules(parse_name(name))
-    (:replay, [_, _, _, ..]) => :replay(parse_rehearsal(@arguments))
+    (:replay, [_, _, _, ..]) => {
+      asked = parse_rehearsal(@arguments)
+      if asked.options.by_day { fail invalid("only TOTALS takes by=day") }
+      :replay(asked)
+    }
     (:totals, [_, _, _, ..]) => :totals(parse_rehearsal(@arguments))
     (:why, [name, rules, device, at]) =>
       :why(parse_name(name), parse_name(rules), parse_name(device), parse_time(at))

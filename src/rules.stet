@@ -54,9 +54,7 @@ pub data Alarm { rule: RuleId, schedule: Schedule, text: Frozen<Text> }
 pub fn Alarm.next_ring(self, zone: Zone, after: Moment) -> Moment? {
   claim if result is some(ring) { ring > after }
 
-  ring = try @schedule.next(zone, after)
-  if ring <= after { panic("a schedule's next time is a later one") }
-  ring
+  @schedule.next(zone, after)
 }
 
 pub data Rule { name: Text, steps: List<Step> = [] }

@@ -42,6 +42,8 @@ spec fn is_on_beat(at: Moment, interval: Interval) -> Bool {
 }
 
 pub fn Schedule.next(self, local: Zone, after: Moment) -> Moment? {
+  claim if result is some(next) { next > after }
+
   // An interval's next time is one of its own, and none of them is passed over.
   claim if self is :repeating(interval) {
     (if result is some(next) { next > after and is_on_beat(next, interval) }) and every at: Moment {
@@ -50,7 +52,11 @@ pub fn Schedule.next(self, local: Zone, after: Moment) -> Moment? {
   }
 
   match self {
-    :daily(cron) => cron.next(local, after)
+    :daily(cron) => {
+      next = try cron.next(local, after)
+      if next <= after { panic("a schedule's next time is a later one") }
+      next
+    }
     :repeating(interval) => {
       step = interval.micros()
       multiple = (after.micros().floor_div(step) + 1) * step
@@ -68,6 +74,8 @@ pub fn Schedule.next(self, local: Zone, after: Moment) -> Moment? {
     }
   }
 }
+
+pub const midnight = parse_daily("00:00")
 
 pub fn parse_daily(word: Str) -> Schedule {
   at = parse_time_of_day(word)

@@ -4,7 +4,12 @@ import ./rules { RuleSet }
 import ./words { invalid, parse_name, parse_time }
 
 // What follows a call's three names, before it's checked against the uploads.
-pub data Options { devices: Set<Text>? = none, from: Moment? = none, to: Moment? = none }
+pub data Options {
+  devices: Set<Text>? = none,
+  from: Moment? = none,
+  to: Moment? = none,
+  by_day: Bool = false,
+}
 
 pub fn parse_options(parts: [Text]) -> Options {
   var options = Options {}, given = Set<Text>()
@@ -14,7 +19,8 @@ pub fn parse_options(parts: [Text]) -> Options {
       ("device", some(names)) => options.devices = Set.of(names.split(',').list().map(parse_name))
       ("from", some(time)) => options.from = parse_time(time)
       ("to", some(time)) => options.to = parse_time(time)
-      else => fail invalid("the options are device=name,name from=time and to=time")
+      ("by", some("day")) => options.by_day = true
+      else => fail invalid("an option is device=name,name or from=time or to=time or by=day")
     }
 
     if not given.add(name) { fail invalid("the option {name} is given twice") }
@@ -27,6 +33,7 @@ pub fn parse_options(parts: [Text]) -> Options {
 pub type Scope {
   pub readonly from: Moment,
   pub readonly to: Moment,
+  pub readonly by_day: Bool,
   devices: Set<Text>?,  // none for all of them
 }
 
@@ -45,7 +52,7 @@ pub fn Scope.new(options: Options, recorded: History, current: RuleSet, draft: R
     }
   }
 
-  Scope { from, to, devices: options.devices }
+  Scope { from, to, by_day: options.by_day, devices: options.devices }
 }
 
 pub fn Scope.has(self, device: Str) -> Bool { @devices?.has(device) else true }

@@ -1,5 +1,7 @@
 // Adds up a replay for a TOTALS call.
 import ./comparison { Comparison, Finding, Side }
+import ./rules { RuleSet }
+import ./schedule
 import ./scope { Scope }
 import ./tally { Tally }
 
@@ -29,12 +31,18 @@ pub fn Totals.new(take comparison: Comparison, take scope: Scope) -> Totals {
     }
   }
 
-  span = Span { start, end: span_end(scope, start), tallies }
+  span = Span { start, end: span_end(scope, comparison.rules_of(:current), start), tallies }
   Totals { comparison, scope, span }
 }
 
-fn span_end(scope: Scope, start: Moment) -> Moment {
-  if start < scope.from { scope.from } else { scope.to }
+// A day begins when `when time is 00:00` would fire in the current set.
+fn span_end(scope: Scope, current: RuleSet, start: Moment) -> Moment {
+  if start < scope.from { return scope.from }
+  if scope.by_day and schedule.midnight.next(current.zone, start) is some(next) {
+    return min(next, scope.to)
+  }
+
+  scope.to
 }
 
 // Everything before this moment has been added up.
@@ -83,7 +91,8 @@ fn Totals.end_span(edit self) -> Span {
     tallies[device] = Tally(start, tally.pair)
   }
 
-  replace(edit @span, Span { start, end: span_end(@scope, start), tallies })
+  end = span_end(@scope, @comparison.rules_of(:current), start)
+  replace(edit @span, Span { start, end, tallies })
 }
 
 // Returns none if that side has had no loops. The rules are in the order that they're written.
