@@ -350,15 +350,26 @@ test "after a restart, a random home gets the model's replies" (seed: u32, stop:
   (readings, current) = (home.random_readings(edit rng), home.random_rules(edit rng))
   draft = home.random_draft(edit rng, current)
   (span, at) = ("{stamp(home.start)} {stamp(home.end)}", home.random_moment(edit rng))
+  asked = home.random_options(edit rng, current, draft)
   with_server(() => {
     upload("HISTORY h {span}", "{model.history_text(readings)}\n")
     upload("RULES current", "{current.upload()}\n")
     upload("RULES draft", "{draft.upload()}\n")
     restart(stop)
 
-    lines =
-      model.warning_lines(readings, [current, draft]) + home.replay_lines(readings, current, draft)
+    warnings = model.warning_lines(readings, [current, draft])
+    expected = home.rehearse(readings, current, draft)
+    lines = warnings + expected.replay_lines()
     expect send("after", "a REPLAY h current draft") == "a BEGIN {span}\n{reply_of("a", lines)}"
+
+    narrowed = "h current draft {asked.parts().join(" ")}"
+    window = "{stamp(asked.from else home.start)} {stamp(asked.to else home.end)}"
+    opening = ["BEGIN {window}"] + warnings
+    expect send("after", "n REPLAY {narrowed}")
+      == reply_of("n", opening + expected.replay_lines(asked))
+    expect send("after", "t TOTALS {narrowed} by=day")
+      == reply_of("t", opening + expected.totals_lines(asked, true))
+
     for device in draft.devices.keys() {
       expect send("after", "w WHY h draft {device} {stamp(at)}")
         == reply_of("w", home.why_lines(readings, draft, device, at))

@@ -204,6 +204,31 @@ pub fn Home.random_readings(self, edit rng: Rng) -> List<Reading> {
   readings
 }
 
+// With no `devices`, that option is left out.
+pub data Options { devices: List<Text> = [], from: Moment? = none, to: Moment? = none }
+
+pub fn Home.random_options(self, edit rng: Rng, current: RuleSet, draft: RuleSet) -> Options {
+  declared = current.devices.keys() + draft.devices.keys()
+  (a, b) = (@random_moment(edit rng), @random_moment(edit rng))
+  Options {
+    devices: List.filled_by(rng.below(3), _ => pick(edit rng, declared)),
+    from: if rng.below(3) > 0 { min(a, b) } else { none },
+    to: if rng.below(3) > 0 {
+      max(a, b) + if a == b { 1us } else { 0s }
+    } else {
+      none
+    },
+  }
+}
+
+pub fn Options.parts(self) -> List<Text> {
+  var parts = List<Text>()
+  if @to is some(to) { parts.push("to={stamp(to)}") }
+  if not @devices.is_empty() { parts.push("device={@devices.join(",")}") }
+  if @from is some(from) { parts.push("from={stamp(from)}") }
+  parts
+}
+
 fn Question.line(self) -> Text { "{@name} {@operator} {@value.text}" }
 
 fn When.line(self) -> Text {
@@ -426,43 +451,70 @@ pub fn warning_lines(readings: [Reading], rule_sets: [RuleSet]) -> List<Text> {
 
 fn names_of(looping: [Int]) -> Text { looping.sorted().map(rule => "r{rule}").join(" ") }
 
-// Returns a replay's lines in the order that they're sent.
-pub fn Home.replay_lines(
-  self,
-  readings: [Reading],
+// One history under both rule sets. Nothing changes except at one of `moments`.
+pub type Rehearsal {
+  start: Moment,
+  end: Moment,
   current: RuleSet,
   draft: RuleSet,
-) -> List<Text> {
+  was: World,
+  would_be: World,
+  moments: List<Moment>,
+}
+
+pub fn Home.rehearse(self, readings: [Reading], current: RuleSet, draft: RuleSet) -> Rehearsal {
   (was, would_be) = (replay(current, readings, @start, @end), replay(draft, readings, @start, @end))
+  moments = Set.of((was.past + would_be.past).map(snapshot => snapshot.at)).keys().sorted()
+  Rehearsal { start: @start, end: @end, current, draft, was, would_be, moments }
+}
+
+fn Rehearsal.values_at(self, device: Str, at: Moment) -> (Value, Value) {
+  (current, draft) = (@current.devices.get(device), @draft.devices.get(device))
+  starting = (current else draft else panic("one side declares it"))
+  if at < @start { return (starting, draft else starting) }
+  (
+    if current is none { starting } else { @was.as_of(at).values[device] },
+    if draft is none { starting } else { @would_be.as_of(at).values[device] },
+  )
+}
+
+fn Rehearsal.reported(self, asked: Options) -> List<Text> {
+  devices.sorted().filter(device => {
+    (@current.devices.has(device) or @draft.devices.has(device))
+      and (asked.devices.is_empty() or asked.devices.has(device))
+  })
+}
+
+fn Rehearsal.loops_before(self, to: Moment) -> List<(Text, List<Snapshot>)> {
+  [("current", @was.past[..]), ("draft", @would_be.past[..])].map(((side, past)) => {
+    (Text(side), past.filter(each => each.at < to and not each.looping.is_empty()))
+  })
+}
+
+// Returns a replay's lines in the order that they're sent.
+pub fn Rehearsal.replay_lines(self, asked: Options = Options {}) -> List<Text> {
+  (from, to) = (asked.from else @start, asked.to else @end)
   var lines = List<(Moment, Text)>()
-  for (side, past) in [("current", was.past[..]), ("draft", would_be.past[..])] {
-    for Snapshot { at, looping, .. } in past {
-      if not looping.is_empty() {
-        lines.push((at, "LOOP {side} {stamp(at)} {names_of(looping)}"))
-      }
+  for (side, loops) in @loops_before(to) {
+    for Snapshot { at, looping, .. } in loops {
+      lines.push((at, "LOOP {side} {stamp(at)} {names_of(looping)}"))
     }
   }
 
-  moments = Set.of((was.past + would_be.past).map(snapshot => snapshot.at)).keys().sorted()
-  for device in devices.sorted() {
-    starting = current.devices.get(device) else draft.devices.get(device) else continue
-    pairs = moments.map(
-      at => (
-        if current.devices.has(device) { was.as_of(at).values[device].text } else { starting.text },
-        if draft.devices.has(device) {
-          would_be.as_of(at).values[device].text
-        } else {
-          starting.text
-        },
-      )
-    )
-
+  for device in @reported(asked) {
+    pairs = @moments.map(at => @values_at(device, at))
     var start = @start
     for n, (a, b) in pairs {
       if pairs.get(n + 1) == (a, b) { continue }
-      (end, ending) = if moments.get(n + 1) is some(next) { (next, "") } else { (@end, " ongoing") }
-      if a != b {
-        lines.push((end, "DIFF {device} {stamp(start)} {stamp(end)} current={a} draft={b}{ending}"))
+      (end, ending) = if @moments.get(n + 1) is some(next) {
+        (next, "")
+      } else {
+        (@end, " ongoing")
+      }
+
+      if a != b and max(start, from) < min(end, to) {
+        values = "current={a.text} draft={b.text}"
+        lines.push((end, "DIFF {device} {stamp(start)} {stamp(end)} {values}{ending}"))
       }
 
       start = end
@@ -470,6 +522,87 @@ pub fn Home.replay_lines(
   }
 
   lines.sorted_by(line => line.0).map(line => line.1)
+}
+
+pub fn Rehearsal.totals_lines(self, asked: Options, is_by_day: Bool) -> List<Text> {
+  (from, to) = (asked.from else @start, asked.to else @end)
+  midnights = @moments.filter(at => is_by_day and from < at < to and @current.zone.strikes(at, 0))
+  edges = [from] + midnights + [to]
+  var lines = List<Text>()
+  for n in 1..edges.size {
+    lines.push("SPAN {stamp(edges[n - 1])} {stamp(edges[n])}")
+    for device in @reported(asked) { lines.append(@device_lines(device, edges[n - 1], edges[n])) }
+  }
+
+  for (side, loops) in @loops_before(to) {
+    first = loops.first() else continue
+    named = Set.of(loops.flat_map(each => each.looping)).keys()
+    lines.push("LOOPS {side} {loops.size} {stamp(first.at)} {names_of(named)}")
+  }
+
+  lines
+}
+
+// The time from one moment to the next. `a` and `b` are the current and the draft value.
+data Piece { micros: Int, a: Value, b: Value, a_changed: Bool, b_changed: Bool }
+
+fn Rehearsal.device_lines(self, device: Str, start: Moment, end: Moment) -> List<Text> {
+  edges = [start] + @moments.filter(at => start < at < end) + [end]
+  pieces = List.filled_by(edges.size - 1, n => {
+    ((a, b), before) = (@values_at(device, edges[n]), @values_at(device, edges[n] - 1us))
+    micros = (edges[n + 1] - edges[n]).micros()
+    Piece { micros, a, b, a_changed: a != before.0, b_changed: b != before.1 }
+  })
+
+  held = (numbers + words.sorted()).filter(
+    text => pieces.any(each => each.a.text == text or each.b.text == text)
+  )
+  var lines = held.map(text => {
+    current = length_of(pieces.filter(each => each.a.text == text))
+    "TIME {device} {text} current={current} draft={length_of(pieces.filter(each => each.b.text == text))}"
+  })
+
+  if held.all(text => numbers.has(text)) {
+    current = mean_of(pieces.map(each => (each.a, each.micros)))
+    lines.push(
+      "MEAN {device} current={current} draft={mean_of(pieces.map(each => (each.b, each.micros)))}"
+    )
+  }
+
+  changes = (pieces.count(each => each.a_changed), pieces.count(each => each.b_changed))
+  lines.push("CHANGES {device} current={changes.0} draft={changes.1}")
+  lines.push("APART {device} {length_of(pieces.filter(each => each.a != each.b))}")
+  lines
+}
+
+fn decimal_text(millionths: Int) -> Text {
+  var text = "{millionths / 1_000_000}.{(millionths % 1_000_000).zero_pad(6)}"
+  while text.ends_with("0") { _ = text.pop() }
+  text.trim_suffix(".")
+}
+
+fn length_of(pieces: [Piece]) -> Text {
+  micros = pieces.sum(piece => piece.micros)
+  if micros == 0 { return "0s" }
+  [
+    "{micros / 3_600_000_000}h",
+    "{micros / 60_000_000 % 60}m",
+    "{decimal_text(micros % 60_000_000)}s",
+  ]
+    .filter(part => part is not ("0h" | "0m" | "0s"))
+    .join("")
+}
+
+fn mean_of(weighted: [(Value, Int)]) -> Text {
+  var sum: i128 = 0, weight: i128 = 0
+  for (value, micros) in weighted {
+    (whole, fraction) = value.text.cut('.')
+    sum += i128.parse(whole + (fraction else "").pad_end(6, '0')) * micros
+    weight += micros
+  }
+
+  size = Int((2 * sum.abs() + weight) / (2 * weight))
+  if sum < 0 and size > 0 { "-{decimal_text(size)}" } else { decimal_text(size) }
 }
 
 pub fn Home.why_lines(

@@ -3,7 +3,9 @@ import random
 import ./comparison { Comparison }
 import ./inquiry { Inquiry }
 import ./model { stamp }
+import ./replay { Replay }
 import ./rule_parser
+import ./scope { parse_options, Scope }
 import ./words { parse_time }
 
 fn uploaded_history(home: model.Home, readings: [model.Reading]) -> Frozen<History> {
@@ -20,6 +22,39 @@ fn uploaded_rules(draft: model.RuleSet) -> Frozen<RuleSet> {
   Frozen.of(rule_parser.parse(draft.upload()))
 }
 
+data Uploads { recorded: Frozen<History>, current: Frozen<RuleSet>, draft: Frozen<RuleSet> }
+
+fn uploads_of(
+  home: model.Home,
+  readings: [model.Reading],
+  current: model.RuleSet,
+  draft: model.RuleSet,
+) -> Uploads {
+  Uploads {
+    recorded: uploaded_history(home, readings),
+    current: uploaded_rules(current),
+    draft: uploaded_rules(draft),
+  }
+}
+
+fn Uploads.scope(self, options: [Text]) -> Scope {
+  Scope(parse_options(options), @recorded, @current, @draft)
+}
+
+fn Uploads.replay(self, options: [Text], budget: Int) -> List<Text> {
+  var running = Replay(Comparison(@recorded, @current, @draft), @scope(options))
+  var findings = List<Finding>()
+  while not running.advance(budget, edit findings) {}
+  findings.map(finding_line)
+}
+
+fn Uploads.totals(self, options: [Text], budget: Int) -> List<Text> {
+  var running = Totals(Comparison(@recorded, @current, @draft), @scope(options))
+  var spans = List<Span>()
+  while not running.advance(budget, edit spans) {}
+  spans.flat_map(span_lines) + loops_lines(running)
+}
+
 fn replay(
   home: model.Home,
   readings: [model.Reading],
@@ -27,11 +62,7 @@ fn replay(
   draft: model.RuleSet,
   budget: Int,
 ) -> List<Text> {
-  var running =
-    Comparison(uploaded_history(home, readings), uploaded_rules(current), uploaded_rules(draft))
-  var findings = List<Finding>()
-  while not running.advance(budget, edit findings) {}
-  findings.map(finding_line)
+  uploads_of(home, readings, current, draft).replay([], budget)
 }
 
 fn why(
@@ -54,7 +85,7 @@ fn check_replay(seed: u32) -> List<Text> {
   current = home.random_rules(edit rng)
   draft = home.random_draft(edit rng, current)
   lines = replay(home, readings, current, draft, 50)
-  expect lines == home.replay_lines(readings, current, draft)
+  expect lines == home.rehearse(readings, current, draft).replay_lines()
   lines
 }
 
@@ -111,4 +142,34 @@ test "neither the order of an upload nor the length of a turn changes a replay" 
   draft = home.random_draft(edit rng, current)
   expect replay(home, readings, current, draft, 1)
     == replay(home, readings.reversed(), current, draft, 1_000_000)
+}
+
+// Narrows a replay of a random home, adds it up whole and by day, and returns all the lines.
+fn check_options(seed: u32) -> List<Text> {
+  var rng = random.new(seed)
+  home = model.random_home(edit rng)
+  (readings, current) = (home.random_readings(edit rng), home.random_rules(edit rng))
+  draft = home.random_draft(edit rng, current)
+  (asked, budget) = (home.random_options(edit rng, current, draft), [1, 50, 20_000][rng.below(3)])
+  uploads = uploads_of(home, readings, current, draft)
+  expected = home.rehearse(readings, current, draft)
+
+  narrowed = uploads.replay(asked.parts(), budget)
+  expect narrowed == expected.replay_lines(asked)
+  whole = uploads.totals(asked.parts(), budget)
+  expect whole == expected.totals_lines(asked, false)
+  days = uploads.totals(asked.parts() + ["by=day"], budget)
+  expect days == expected.totals_lines(asked, true)
+  narrowed + whole + days
+}
+
+test "totals and narrowed replays are the model's" (seed: u32) { _ = check_options(seed) }
+
+test "totals and narrowed replays are the model's, with means, loops and several days" {
+  set_time_limit(120s)
+  lines = List.filled_by(600, seed => check_options(u32(seed))).flat_map(reply => reply)
+  expect lines.count(line => line.starts_with("DIFF")) > 500
+  expect lines.count(line => line.starts_with("MEAN")) > 500
+  expect lines.count(line => line.starts_with("LOOPS")) > 20
+  expect lines.count(line => line.starts_with("SPAN")) > 2 * 600 + 200
 }
