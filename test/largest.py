@@ -194,4 +194,5 @@ def main():
         check(server.wait(30), 0)
 
 
-main()
+if __name__ == "__main__":
+    main()
