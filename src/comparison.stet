@@ -34,6 +34,7 @@ pub fn Comparison.new(
   proved require current.keeps_names_apart() and draft.keeps_names_apart()
   claim identical(result.current.history, history)
   claim identical(result.rules_of(:current), current) and identical(result.rules_of(:draft), draft)
+  claim result.is_unplayed()
   claim every device: Text, period: Period {
     if result.timeline().is_difference(device, period) { period.end == history.end }
   }
@@ -158,6 +159,15 @@ pub fn Comparison.play(edit self, now: Moment, edit findings: List<Finding>) -> 
   claim (old findings).is_prefix_of(findings)
   claim every side: Side { identical(@rules_of(side), (old self).rules_of(side)) }
 
+  // Each device has the values that its tracker has from now on, and no change is left out.
+  claim every device: Text {
+    match ((old @trackers).get(device), @trackers.get(device)) {
+      (some(before), some(after)) => @timeline().stays(device, after.pair, now)
+        and (result.has(device) or after.pair == before.pair)
+      (before, after) => before is none and after is none
+    }
+  }
+
   var changed = play_side(edit @current, :current, now, edit findings)
   changed.add_all(play_side(edit @draft, :draft, now, edit findings))
   spec with_loops = findings
@@ -257,7 +267,14 @@ fn play_side(
 
 // ## What the claims on `advance` mean
 
-spec fn Comparison.timeline(self) -> Timeline { Timeline { current: @current, draft: @draft } }
+pub spec fn Comparison.timeline(self) -> Timeline { Timeline { current: @current, draft: @draft } }
+
+// True if each device still has its starting values.
+pub spec fn Comparison.is_unplayed(self) -> Bool {
+  every device, tracker in @trackers {
+    tracker.since == @start() and @timeline().starting_pair(device) == tracker.pair
+  }
+}
 
 // True if the differences that were added to `earlier` are just those that have ended since `from`.
 // Those that last to the end of the history count once it `is_done`.

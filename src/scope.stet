@@ -36,8 +36,21 @@ pub type Scope {
   pub readonly by_day: Bool,
   devices: Set<Text>?,  // none for all of them
 }
+  claim @from < @to
 
 pub fn Scope.new(options: Options, recorded: History, current: RuleSet, draft: RuleSet) -> Scope {
+  claim if succeeds { recorded.start <= result.from and result.to <= recorded.end }
+  claim if succeeds {
+    result.from == (options.from else recorded.start)
+      and result.to == (options.to else recorded.end)
+  }
+
+  claim if succeeds {
+    every device: Text {
+      result.has(device) == (options.devices?.has(device) else true)
+    }
+  }
+
   (from, to) = (options.from else recorded.start, options.to else recorded.end)
   if from < recorded.start or to > recorded.end {
     fail invalid("the window reaches outside the history's period")

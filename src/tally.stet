@@ -1,4 +1,5 @@
 // Adds up what one device did under each rule set.
+import ./measures { Measure }
 import ./periods { Pair }
 import ./words { Number, Value }
 
@@ -32,12 +33,39 @@ pub type Tally {
   pub readonly draft: Usage = Usage {},
   pub readonly apart: Duration = 0s,
 }
+  // On each side, the times add up to all that has been counted.
+  claim @current.fills(@end - @start) and @draft.fills(@end - @start)
+  claim 0s <= @apart <= @end - @start
+
+spec fn Usage.fills(self, length: Duration) -> Bool {
+  @times.values().sum(time => time.micros()) == length.micros()
+    and every _, time in @times { 0s < time <= length }
+}
+
+// Returns the number of microseconds, or of changes.
+pub spec fn Tally.amount(self, measure: Measure) -> Int {
+  match measure {
+    :held(side, value) =>
+      (if side == :current { @current } else { @draft }).time_with(value).micros()
+    :changed(side) => if side == :current { @current.changes } else { @draft.changes }
+    :apart => @apart.micros()
+  }
+}
 
 // `pair` is what the device had just before the moment `start`.
-pub fn Tally.new(start: Moment, pair: Pair) -> Tally { Tally { start, end: start, pair } }
+pub fn Tally.new(start: Moment, pair: Pair) -> Tally {
+  claim result.start == start and result.end == start and result.pair == pair
+  claim every measure: Measure { result.amount(measure) == 0 }
+
+  Tally { start, end: start, pair }
+}
 
 pub fn Tally.count_until(edit self, end: Moment) {
   require end >= @end
+  claim @start == old @start and @end == end and @pair == old @pair
+  claim every measure: Measure {
+    @amount(measure) == (old self).amount(measure) + measure.of_keeping(@pair, end - old @end)
+  }
 
   length = end - @end
   if length == 0s { return }
@@ -50,6 +78,13 @@ pub fn Tally.count_until(edit self, end: Moment) {
 // Takes the values that the device has settled on at a moment.
 pub fn Tally.observe(edit self, at: Moment, pair: Pair) {
   require at >= @end
+  claim @start == old @start and @end == at and @pair == pair
+  claim every measure: Measure {
+    @amount(measure)
+      == (old self).amount(measure)
+        + measure.of_keeping(old @pair, at - old @end)
+        + measure.of_changing(old @pair, pair)
+  }
 
   @count_until(at)
   if pair.current != @pair.current { @current.changes += 1 }

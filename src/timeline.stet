@@ -22,6 +22,28 @@ pub spec fn Timeline.pair_at(self, device: Str, at: Moment) -> Pair? {
   }
 }
 
+pub spec fn Timeline.starting_pair(self, device: Str) -> Pair? {
+  current = @current.home.rule_set.devices.get(device)
+  draft = @draft.home.rule_set.devices.get(device)
+  Pair { current: try (current else draft), draft: try (draft else current) }
+}
+
+// Returns the values that the moment `at` found.
+pub spec fn Timeline.pair_before(self, device: Str, at: Moment) -> Pair? {
+  if at == @start() { @starting_pair(device) } else { @pair_at(device, at - 1us) }
+}
+
+pub spec fn Timeline.starts_like(self, other: Timeline) -> Bool {
+  every device: Text { @starting_pair(device) == other.starting_pair(device) }
+}
+
+// True if the device has had these values since `from`, as far as the history has been played.
+pub spec fn Timeline.stays(self, device: Str, pair: Pair, from: Moment) -> Bool {
+  every at: Moment {
+    if at >= from { @pair_at(device, at) == pair }
+  }
+}
+
 spec fn Timeline.begins_at(self, device: Str, pair: Pair, at: Moment) -> Bool {
   at == @start() or (at > @start() and @pair_at(device, at - 1us) != pair)
 }
@@ -113,5 +135,29 @@ pub proof fn end_closes_period(timeline: Timeline, device: Text, tracker: Tracke
 
   prove if timeline.is_difference(device, period) {
     timeline.pair_at(device, period.end - 1us) == period.pair
+  }
+}
+
+// A difference that has begun and not ended is the one that the tracker holds.
+pub proof fn open_difference_is_tracked(
+  played: Timeline,
+  later: Timeline,
+  device: Text,
+  tracker: Tracker,
+  period: Period,
+) {
+  require played.is_tracked_by(device, tracker), later.extends(played)
+  require later.is_difference(device, period)
+
+  claim if period.start < played.next_moment() <= period.end {
+    tracker.pair.current != tracker.pair.draft and tracker.since <= period.start
+  }
+
+  if period.start < played.next_moment() <= period.end {
+    prove played.pair_at(device, played.next_moment() - 1us) == period.pair
+    prove tracker.pair == period.pair
+    prove if tracker.since > period.start {
+      played.pair_at(device, tracker.since - 1us) == period.pair
+    }
   }
 }
