@@ -23,6 +23,12 @@ fn Job.advance(edit self, edit lines: List<Text>) -> Bool {
     result == is_done and lines == old lines + findings.map(report.finding_line)
   }
 
+  // So does each span of a TOTALS call.
+  claim if old self is :totals(_) { Totals.advance.calls.size == 1 }
+  claim every Totals.advance(_, _, spans) returned is_done {
+    result == is_done and (old lines + spans.flat_map(report.span_lines)).is_prefix_of(lines)
+  }
+
   match edit self {
     :replay(replay) => {
       var findings = List<Finding>()

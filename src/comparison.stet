@@ -158,15 +158,7 @@ pub fn Comparison.play(edit self, now: Moment, edit findings: List<Finding>) -> 
     and (old self).has_only_real_loops(findings, old findings)
   claim (old findings).is_prefix_of(findings)
   claim every side: Side { identical(@rules_of(side), (old self).rules_of(side)) }
-
-  // Each device has the values that its tracker has from now on, and no change is left out.
-  claim every device: Text {
-    match ((old @trackers).get(device), @trackers.get(device)) {
-      (some(before), some(after)) => @timeline().stays(device, after.pair, now)
-        and (result.has(device) or after.pair == before.pair)
-      (before, after) => before is none and after is none
-    }
-  }
+  claim @follows(old self, result) and result.strictly_sorted((a, b) => a < b)
 
   var changed = play_side(edit @current, :current, now, edit findings)
   changed.add_all(play_side(edit @draft, :draft, now, edit findings))
@@ -273,6 +265,18 @@ pub spec fn Comparison.timeline(self) -> Timeline { Timeline { current: @current
 pub spec fn Comparison.is_unplayed(self) -> Bool {
   every device, tracker in @trackers {
     tracker.since == @start() and @timeline().starting_pair(device) == tracker.pair
+  }
+}
+
+// True if this is `earlier` with one more moment played, which left each device as its tracker has
+// it, and changed none but these.
+pub spec fn Comparison.follows(self, earlier: Comparison, changed: [Text]) -> Bool {
+  every device: Text {
+    match (earlier.trackers.get(device), @trackers.get(device)) {
+      (some(before), some(after)) => @timeline().stays(device, after.pair, earlier.next_moment())
+        and (changed.has(device) or after.pair == before.pair)
+      (before, after) => before is none and after is none
+    }
   }
 }
 
