@@ -155,9 +155,5 @@ pub proof fn open_difference_is_tracked(
 
   if period.start < played.next_moment() <= period.end {
     prove played.pair_at(device, played.next_moment() - 1us) == period.pair
-    prove tracker.pair == period.pair
-    prove if tracker.since > period.start {
-      played.pair_at(device, tracker.since - 1us) == period.pair
-    }
   }
 }

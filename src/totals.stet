@@ -98,8 +98,6 @@ pub fn Totals.advance(edit self, budget: Int, edit spans: List<Span>) -> Bool us
 
   var limit = @comparison.work() + budget
   while @span.start < @scope.to {
-    invariant identical(@scope, old @scope) and (old spans).is_prefix_of(spans)
-    invariant are_adjoining(spans[old spans.size..], (old self).reported_until(), @reported_until())
     invariant are_settled(spans[old spans.size..], @comparison.timeline(), @scope)
 
     if @comparison.work() >= limit { return false }

@@ -85,7 +85,10 @@ proof fn keeping_is_counted(
   claim tally.amount(measure) + measure.of_keeping(tally.pair, at - tally.end)
     == measures.total(played, device, measure, tally.start, at)
 
+  // The total splits at the tally's end,
   measures.totals_add_up(played, device, measure, tally.start, tally.end, at)
+
+  // and the device has kept its values since then.
   measures.steady_total(played, device, measure, tally.pair, tally.end, at)
 }
 
@@ -106,7 +109,6 @@ proof fn observed_tally_keeps_up(
   claim is_counted(after, device, later)
 
   now = earlier.next_moment()
-  prove earlier.pair_before(device, now) == before.pair
   prove later.pair_before(device, now) == before.pair
   prove every measure: Measure {
     after.amount(measure)
@@ -116,7 +118,6 @@ proof fn observed_tally_keeps_up(
     measures.later_moments_change_nothing(earlier, later, device, measure, before.start, now)
     if before.end < now { keeping_is_counted(before, device, earlier, measure, now) }
     prove change_at(earlier, device, measure, now) == 0
-    prove change_at(later, device, measure, now) == measure.of_changing(before.pair, after.pair)
   }
 }
 
@@ -130,15 +131,12 @@ proof fn unchanged_tally_keeps_up(tally: Tally, device: Text, earlier: Timeline,
   claim is_counted(tally, device, later)
 
   prove later.stays(device, tally.pair, tally.end)
-  prove later.pair_before(device, tally.end) == earlier.pair_before(device, tally.end)
   prove every measure: Measure {
     tally.amount(measure)
       == measures.total(later, device, measure, tally.start, tally.end)
         + change_at(later, device, measure, tally.end)
   } by {
     measures.later_moments_change_nothing(earlier, later, device, measure, tally.start, tally.end)
-    prove change_at(later, device, measure, tally.end)
-      == change_at(earlier, device, measure, tally.end)
   }
 }
 
@@ -204,8 +202,6 @@ proof fn tally_ends(before: Tally, after: Tally, device: Text, played: Timeline)
   }
 
   claim is_counted(Tally(after.end, after.pair), device, played)
-
-  prove played.pair_before(device, after.end) == after.pair
 }
 
 // True if the device's tally in `ended` is exact, and it has a new one in `next` that begins there.
