@@ -164,6 +164,9 @@ that's contrived to be as tangled as the limits allow holds up its connection fo
 A loop takes about a millisecond each time it's stopped, so one that `when every 1m` sets off takes most
 of a minute to replay for a month.
 
+`TOTALS` takes about as long as `REPLAY`. An early `to` makes either quicker, but a late `from` doesn't,
+since the rules always run from the history's start.
+
 ## What's proved, and what's tested
 
 Proved, for all histories and rules:
@@ -189,23 +192,35 @@ Proved, for all histories and rules:
 - **Intervals.** After any moment, the next time of a `when every` is the first that's a whole number of
   intervals from midnight UTC. Reading the interval, and that each of those times starts the rule once
   and in a new chain, are only tested.
-- **Differences.** Given the values that the devices take under each rule set, a replay reports every
+- **Differences.** Given the values that the devices take under each rule set, a replay finds every
   period in which they differ and no other, with its exact times and values. Each comes once, in order of
   its end and then its device, and is `ongoing` only if it lasts to the end of the history.
   src/timeline.stet has the definition.
+- **Narrowing.** Of what it finds, `REPLAY` reports just the differences of the chosen devices that share
+  time with the window, whole and in the same order, and just the loops before `to`. It stops before
+  the history's end only once the window is over and all of those differences have ended. Reading the
+  options, and which of them are refused, are only tested.
+- **Totals.** Given the same values, the spans fill the window with no gap or overlap, none is empty, and
+  each has just the chosen devices. Each time, count of changes and time apart is what you'd get by
+  looking at every microsecond of its span. So a side's times add up to the span, the spans add up to
+  the window, and the time apart is just what the differences cover. Nothing at or after `to` is played.
+  src/measures.stet has the definition. Where the days begin, the order of devices and values, which
+  values get a line, `MEAN` and `LOOPS` are only tested.
 - **Room.** An upload is refused for room only if it has a new name and all the places of its kind are
   taken. Saving or deleting one changes no other. This takes the store's word for what its tables do.
 
-A replay's proofs begin with a history and two rule sets, and stop where each difference or loop becomes
-a line of the reply. Picking the uploads that you named, wording those lines and sending them are only
-tested. The proofs are about calls that finish, so they don't rule out a panic, or a replay that never
-ends. That the library's schedules give a later time for a daily trigger is checked on every call.
+A replay's proofs begin with a history and two rule sets, and stop where each difference, loop or span
+becomes lines of the reply. Picking the uploads that you named, wording those lines and sending them are
+only tested. The proofs are about calls that finish, so they don't rule out a panic, or a replay that
+never ends. That the library's schedules give a later time for a daily trigger, or for the next day, is
+checked on every call.
 
 The rest is only tested:
-- Whole replies to `REPLAY` and `WHY` are compared, line by line, with a separate, plain model on random
-  homes. Those have words and decimals, times to the microsecond, changes of the clocks, and different
-  devices on each side, but at most three devices, five rules and three days. Parsing and the limits have
-  examples.
+- Whole replies to `REPLAY`, `TOTALS` and `WHY` are compared, line by line, with a separate, plain model
+  on random homes and options. Those have words and decimals, times to the microsecond, changes of the
+  clocks, and different devices on each side, but at most three devices, five rules and three days.
+  Parsing and the limits have examples.
+- Days are checked against a rule for midnight, in zones that skip it, repeat it or leave out a whole day.
 - Loops of up to nine rules are built with a known answer, beside a circle that ends by itself.
 - In homes with many loops, `STOPPED` is checked against a replay's own `LOOP` lines.
 - Every interval is played for a whole day, on five dates that include both changes of the clocks.
@@ -213,4 +228,5 @@ The rest is only tested:
   uploads are replayed to see that they came back as they were.
 - test/largest.py runs the largest history through the built server, before and after killing it,
   and a month of the shortest interval.
+  test/largest_totals.py adds up the largest history, the most devices and a device with 999 values.
   test/cut_short.py cuts requests off at every byte.
