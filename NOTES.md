@@ -1,5 +1,10 @@
 # Notes
 
+## Open question
+- Should rules that keep setting each other off through `for` be stopped as a loop? Rule 11 alone would
+  let them run forever, but rule 3 stops any such chain, and `for` stands for a `when`, a `wait` and an
+  `if`. So for now they're stopped, with the same count as a loop with delays.
+
 ## What must always hold
 1. A replay never uses a reading from its own future.
 2. Triggers at the same moment always resolve in the same order, however I ordered my upload and
@@ -22,10 +27,15 @@
 9. Narrowing or splitting never changes what happened. The days' lengths and changes add up to the
    window's, and nothing at or after `to` affects a total.
 10. `LOOP` and `LOOPS` cover every loop that's stopped before `to`, whatever `from` and `device` say.
+11. A `for` trigger fires once for each unbroken stretch that lasts its length, at exactly that time, and
+    at no other. A stretch begins with a change that makes its test true, so never with a starting value.
+    If that firing would go past its chain's count, rule 3 stops the rule then.
+12. Adding to the rule language never changes the answers for a rule set that was already accepted, or
+    slows them down.
 
 ## Other rules
-- A loop with delays is still a loop, and has the same count. A replay can't know whether I meant one,
-  or whether a later reading will end it.
+- A loop with delays or `for` triggers is still a loop, and has the same count. A replay can't know
+  whether I meant one, or whether a later reading will end it. A timer counts as a run only if it fires.
 - The replay goes on after a stopped loop, with its devices as they were at the cut. Only that chain is
   cut, and its rules can be set off again later.
 - The server listens on loopback only, and has no sign-in.
@@ -42,6 +52,9 @@
   value, and `WHY` goes back to the change that made the value what it is.
 - A word is neither above nor below any number, so a sensor that goes from 10 to `unavailable` and back
   triggers `when lux < 30` again.
+- A timer fires before that moment's delays end and its rules run, so a `set` in that moment is too late
+  to drop it. It's used up even if the rule's conditions fail, or something else triggered the rule first.
+- `when mode is not for 5m` waits for the value `not` to last, since `when mode is not` tests for that value.
 - If only one of the two rule sets declares a device, it keeps that starting value under the other.
 - A clock trigger that daylight saving skips fires at the jump, and one that it repeats fires only the
   first time.
