@@ -125,21 +125,27 @@ its devices, or if its window is empty, backwards or reaches outside the history
 | `device lamp off` | A device that later rules may set, and its starting value. Any other name is a sensor. |
 | `rule name` | Begins a rule, which has triggers and then steps, and ends with a `set`. |
 | `when lux < 30` | A trigger, as the test becomes true. The tests are `is`, `is not`, `<`, `<=`, `>` and `>=`. |
+| `when lux < 30 for 10m` | A trigger, once the test has held for that long. The length is written as a delay is. Only a `when` with a test can have one. |
 | `when door changes`, `when time is 07:00` | Two more triggers. Any one trigger starts the rule. |
 | `when every 30m` | A clock trigger that fires at midnight UTC and at each such interval after, whatever the zone. The interval is written as a delay is, and is a whole number of minutes that divides 24 hours evenly. |
 | `if lux < 30`, `if time between 22:00 and 06:00`, `if day is sat sun` | A condition. The run ends here unless it holds. |
 | `wait 1m30s` | A delay. A new trigger starts the rule over, if the conditions that it opens with hold. |
 | `set lamp on` | An action, which can trigger other rules. |
 
+Each line with `for` has its own timer, which starts when the same line without `for` would have triggered
+the rule. A change that fails the test drops the timer, even if it's undone within the same moment, and any
+other change leaves it running. The rule checks its conditions when the timer ends.
+
 Each moment resolves in the same order:
-1. All of its readings land, in order of sensor name, and then its clock triggers fire.
+1. All of its readings land, in order of sensor name, and then its clock triggers fire. Then so do the
+   timers that end, in the order that they're written.
 2. The rules whose delays end go on, in the order that they're written.
 3. The rules that have been triggered run, once each and in the order that they're written. Each sees
    what the earlier ones did, so the last to set a device wins. The rules that they trigger run in
    another such round, and so on.
 
-A chain of rules that set each other off gets 1,000 runs, with delays or without. After those, each
-rule can run 50 more times in it. One that comes round again is stopped, and is named along with the
+A chain of rules that set each other off gets 1,000 runs, with delays and timers or without. After those,
+each rule can run 50 more times in it. One that comes round again is stopped, and is named along with the
 rules that ran in between. From the chain's 2,000th run on, a rule is stopped after a single lap. The
 replay then goes on, with the devices as they were at the cut.
 

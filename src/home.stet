@@ -5,6 +5,7 @@ import ./event { Event, Seen }
 import ./history { Reading }
 import ./lineup { Lineup, Run }
 import ./rules { RuleId, RuleSet }
+import ./timer { Origin, Timer }
 import ./words { Value }
 
 // A sensor's or a device's value, and the event that changed it to that.
@@ -19,6 +20,7 @@ pub type Home {
   pub readonly now: Moment,
   pub readonly statuses: Map<Text, Status> = Map(),
   pub readonly waiting: Lineup = Lineup(),
+  pub readonly timers: List<Timer>,
   pub readonly work: Int = 0,    // the moments, readings, triggers and steps that it has looked at
   triggered: Lineup = Lineup(),  // the runs that start in the next round
   alarms_due: List<Moment?>,     // when each of the rule set's alarms next rings
@@ -48,7 +50,8 @@ pub fn Home.new(rule_set: Frozen<RuleSet>, start: Moment) -> Home {
   }
 
   alarms_due = rule_set.alarms.map(alarm => alarm.next_ring(rule_set.zone, start - 1us))
-  Home { rule_set, now: start, statuses, alarms_due }
+  timers = rule_set.timed_triggers.map(Timer.new)
+  Home { rule_set, now: start, statuses, timers, alarms_due }
 }
 
 // Returns none if these rules don't declare the device.
@@ -56,11 +59,13 @@ pub fn Home.device_value(self, device: Str) -> Value? {
   if @rule_set.devices.has(device) { @statuses.get(device)?.value } else { none }
 }
 
-// True if no delay ends and no alarm rings before `at`.
+// True if no delay or timer ends and no alarm rings before `at`.
 pub spec fn Home.is_idle_before(self, at: Moment) -> Bool {
-  (every run in @waiting.runs { run.due >= at }) and every next in @alarms_due {
-    if next is some(due) { due >= at }
-  }
+  (every run in @waiting.runs { run.due >= at })
+    and (every timer in @timers { (timer.running?.due else at) >= at })
+    and every next in @alarms_due {
+      if next is some(due) { due >= at }
+    }
 }
 
 // Returns the next moment at which something will happen even without a reading.
@@ -70,6 +75,10 @@ pub fn Home.next_due(self) -> Moment? {
   var earliest = @waiting.next_due()
   for next in @alarms_due {
     if next is some(due) { earliest = min(earliest else due, due) }
+  }
+
+  for timer in @timers {
+    if timer.running?.due is some(due) { earliest = min(earliest else due, due) }
   }
 
   earliest
@@ -84,14 +93,14 @@ pub spec fn was_stopped(rule: RuleId) -> Bool {
 }
 
 // All of a moment's readings land first. Then the delays that end at it go on, and then the rules
-// that those or the clock set off.
+// that those, the clock or a timer set off.
 pub fn Home.live_through(edit self, now: Moment, readings: [Reading]) -> Outcome uses nothing {
   // No reading arrives before its time, or after it.
   proved require every reading in readings { reading.at == now }
   proved require @is_between_moments()
   claim @now == now and @is_between_moments() and identical(@rule_set, old @rule_set)
 
-  // No delay or alarm is passed over, and none is left to happen in this moment again.
+  // No delay, timer or alarm is passed over, and none is left to happen in this moment again.
   proved require @is_idle_before(now)
   claim @is_idle_before(now + 1us)
 
@@ -104,7 +113,7 @@ pub fn Home.live_through(edit self, now: Moment, readings: [Reading]) -> Outcome
   claim every rule: RuleId { result.looping.has(rule) == was_stopped(rule) }
 
   @now = now
-  @work += 1 + readings.size + @alarms_due.size + @waiting.runs.size
+  @work += 1 + readings.size + @alarms_due.size + @timers.size + @waiting.runs.size
   spec began = self
   for reading in readings {
     invariant @follows(began)
@@ -113,6 +122,7 @@ pub fn Home.live_through(edit self, now: Moment, readings: [Reading]) -> Outcome
   }
 
   @ring_alarms()
+  @fire_timers()
   for run in take @waiting.take_due(now) { @carry_on(run) }
 
   @settle()
@@ -120,7 +130,7 @@ pub fn Home.live_through(edit self, now: Moment, readings: [Reading]) -> Outcome
 }
 
 // True if this is `earlier` further on in the same moment, and the outcome has every device that
-// has changed since, and just the rules that have been stopped. Any new delay ends later.
+// has changed since, and just the rules that have been stopped. Any new delay or timer ends later.
 spec fn Home.follows(self, earlier: Home) -> Bool {
   has_changes = every name: Text {
     @outcome.changed.has(name)
@@ -164,6 +174,17 @@ fn Home.ring_alarms(edit self) {
     if @alarms_due[index] != @now { continue }
     @alarms_due[index] = alarm.next_ring(rule_set.zone, @now)
     @set_off(alarm.rule, alarm.text, none, Chain())
+  }
+}
+
+// A timer goes on with the chain that started it, as a delay does, so a loop can't hide behind one.
+fn Home.fire_timers(edit self) {
+  claim @follows(old self)
+
+  for index in 0..@timers.size {
+    origin = @timers[index].take_due(@now) else continue
+    trigger = copy @timers[index].trigger
+    @set_off(trigger.rule, trigger.text, origin.event, origin.chain)
   }
 }
 
@@ -265,7 +286,8 @@ fn Home.take_step(edit self, edit run: Run, step: rules.Step) -> Bool {
   }
 }
 
-// Gives a sensor or a device a new value, and lines up the rules that this sets off.
+// Gives a sensor or a device a new value, starts or drops its timers, and lines up the rules that
+// this sets off.
 fn Home.change(edit self, name: Str, value: Value, cause: Frozen<Event>, so_far: Chain) {
   proved require @outcome.changed.has(name) or not @rule_set.devices.has(name)
   claim @follows(old self)
@@ -273,6 +295,14 @@ fn Home.change(edit self, name: Str, value: Value, cause: Frozen<Event>, so_far:
 
   before = @statuses.get(name)?.value
   @statuses[name] = Status { value, event: cause }
+
+  if not @timers.is_empty() {
+    @work += @timers.size
+    origin = Frozen.of(Origin { event: cause, chain: so_far })
+    for edit timer in @timers {
+      if timer.trigger.name == name { timer.observe(before, value, origin) }
+    }
+  }
 
   rule_set = copy @rule_set
   triggers = rule_set.triggers.get(name) else return

@@ -936,6 +936,112 @@ test "loops come once, after the last day" {
   })
 }
 
+// ## Triggers that wait until their test has lasted
+
+// Writes out each time in the text, such as 18:04.
+fn in_full(text: Str) -> Text {
+  text.words()
+    .map(word => if word.size == 5 and word[2] == ':' { evening("{word}:00") } else { Text(word) })
+    .join(" ")
+}
+
+// A `;` stands for a new line.
+fn lines_of(text: Str) -> List<Text> { text.split(';').map(line => in_full(line)) }
+
+fn upload_hall() {
+  readings = lines_of("""
+    18:00 motion on; 18:01 motion off; 18:03 motion on; 18:04 motion off; 18:06 motion off;
+    18:30 motion on; 18:31 motion off; 18:36 motion on; 19:57 motion off;
+    18:00 lux 50; 18:10 lux 25; 18:15 lux 20; 18:40 lux 40; 19:00 lux 10; 19:05 lux unavailable;
+    19:06 lux 10
+    """)
+  upload(in_full("HISTORY hall 18:00 20:00"), "{readings.join("\n")}\n")
+  (light, pulse) = ("rule on; when motion is on; set lamp on", "set lamp on; wait 1m; set lamp off")
+  for (name, text) in [
+    ("idle", ""),
+    ("quiet", "{light}; rule off; when motion is off for 5m; set lamp off"),
+    ("dusk", "rule dusk; when lux < 30 for 10m; {pulse}"),
+    ("capped", "{light}; rule cap; when lamp is on for 20m; set lamp off"),
+    ("wake", "rule wake; when lamp is off for 10m; set lamp on"),
+    (
+      "blink",
+      "rule blink; when motion is off for 3m; when motion is off for 20m; if lux < 30; {pulse}",
+    ),
+  ] {
+    upload_rules(name, "device lamp off; {text}")
+  }
+}
+
+test "a trigger with for fires when its test has lasted" {
+  lit = "current=off draft=on"
+  (draft, differences) = each(
+    ("quiet", "DIFF lamp 18:00 18:09 {lit}; DIFF lamp 18:30 20:00 {lit} ongoing;"),
+    ("dusk", "DIFF lamp 18:20 18:21 {lit}; DIFF lamp 19:16 19:17 {lit};"),
+    ("capped", "DIFF lamp 18:00 18:20 {lit}; DIFF lamp 18:30 18:50 {lit};"),
+    ("wake", ""),
+    ("blink", "DIFF lamp 18:24 18:25 {lit}; DIFF lamp 18:34 18:35 {lit};"),
+  )
+
+  with_server(() => {
+    upload_hall()
+    expect ask("REPLAY hall idle {draft}") == lines_of("BEGIN 18:00 20:00; {differences} OK")
+  })
+}
+
+test "totals count what a timer did" {
+  with_server(() => {
+    upload_hall()
+    expect ask("TOTALS hall idle quiet").last_items(3)
+      == lines_of("CHANGES lamp current=0 draft=3; APART lamp 1h39m; OK")
+  })
+}
+
+test "rules that cycle a pump by timers are a loop, unless the clock begins each cycle" {
+  with_server(() => {
+    upload_october()
+    stop = "device pump off; rule stop; when pump is on for 10m; set pump off"
+    upload_rules("timed", "{stop}; rule start; when every 30m; set pump on")
+    expect replayed("LOOP", "oct idle timed") == []
+    expect replayed("DIFF", "oct idle timed").size == 31 * 48
+
+    // After 1,000 runs and 50 more of each rule, the 551st start is refused.
+    upload_rules(
+      "cycle",
+      "{stop}; rule start; when season is winter; when pump is off for 20m; set pump on",
+    )
+    cut = "2026-10-12T11:00:00Z"
+    expect replayed("LOOP", "oct idle cycle") == ["draft {cut} stop start"]
+    expect replayed("DIFF", "oct idle cycle").size == 550
+    expect answer_heading("oct cycle pump {cut}")
+      == "w STATE pump off since 2026-10-12T10:40:00Z\nw STOPPED {cut} stop start"
+  })
+}
+
+test "an upload with a misplaced for is invalid, but one with for as a name or a value isn't" {
+  with_server(() => {
+    for line in [
+      "when motion changes for 5m",
+      "when time is 07:00 for 5m",
+      "when every 30m for 5m",
+      "if motion is off for 5m",
+      "when motion is off for",
+      "when motion is off for 0s",
+      "when motion is off for soon",
+      "when motion is off for 5m for 5m",
+    ] {
+      expect upload_line(line).starts_with("u ERR invalid line 4: ")
+    }
+
+    for line in ["when mode is for", "when for is not for", "when for is not for for 1h30m"] {
+      expect upload_line(line) == "u OK devices=1 rules=1"
+    }
+  })
+}
+
+fn upload_line(line: Str) -> Text {
+  send("owner", "u RULES r\ndevice lamp off\nrule r\nwhen door changes\n{line}\nset lamp on\nEND")
+}
+
 // ## Connections
 
 test "a line that isn't a request closes the connection, and the lines after it aren't run" {

@@ -99,3 +99,83 @@ test "a circle that ends by itself isn't stopped" {
   blink = "rule blink; when door is open; when lamp is off; if door is open; wait 1s; set lamp on; wait 1s; set lamp off"
   expect play(blink, "10 door open; 13 door shut") == "11 on, 12 off, 13 on, 14 off"
 }
+
+// ## Triggers that wait until their test has lasted
+
+const pulse = "set lamp on; wait 1s; set lamp off"
+
+test "a timer fires once for a stretch, which only a change that fails its test can break" {
+  dusk = "rule r; when lux < 30 for 60s; {pulse}"
+  expect play(dusk, "10 lux 25; 20 lux 25; 30 lux 5; 200 lux 6") == "70 on, 71 off"
+  expect play(dusk, "10 lux 25; 20 lux unavailable; 30 lux 25") == "90 on, 91 off"
+  expect play(dusk, "10 lux 25; 70 lux 30") == ""
+  expect play(dusk, "10 lux 25; 70.000001 lux 30") == "70 on, 71 off"
+}
+
+test "a timer that would end with the history, or long after it, never fires" {
+  expect play("rule r; when lux < 30 for {each("1h", "9000y", "30000y")}; {pulse}", "0 lux 1") == ""
+}
+
+test "a change that's undone in the same moment starts a timer over" {
+  flicker = """
+    device fan off
+    rule flick; when door changes; set fan off; set fan on
+    rule r; when fan is on for 60s; {pulse}
+    """
+  expect play(flicker, "10 door open; 40 door shut") == "100 on, 101 off"
+}
+
+test "a starting value begins no stretch, even if later values pass the test too" {
+  dimmer =
+    "device fan 1; rule up; when door changes; set fan 2; rule r; when fan > 0 for 5s; {pulse}"
+  expect play(dimmer, "10 door open") == ""
+}
+
+test "a set in the moment that a timer ends is too late to drop it" {
+  brief = """
+    device fan off
+    rule spin; when door changes; set fan on; wait 60s; set fan off
+    rule r; when fan is on for 60s; {pulse}
+    """
+  expect play(brief, "10 door open") == "70 on, 71 off"
+}
+
+test "conditions are checked when a timer ends, and only then" {
+  dark = "rule r; when door is open for 60s; if lux < 30; {pulse}"
+  expect play(dark, "0 lux 90; 10 door open; 70 lux 5") == "70 on, 71 off"
+  expect play(dark, "0 lux 5; 10 door open; 70 lux 90; 80 lux 5") == ""
+}
+
+test "a timer starts even if the same change triggers its rule by another line" {
+  expect play("rule r; when door changes; when door is open for 60s; {pulse}", "10 door open")
+    == "10 on, 11 off, 70 on, 71 off"
+}
+
+test "a timer restarts its rule's delay when it ends, and not when it starts" {
+  hold = "rule r; when door is open for 10s; set lamp on; wait 60s; set lamp off"
+  expect play(hold, "0 door open; 20 door shut; 30 door open") == "10 on, 100 off"
+  expect play(hold, "0 door open; 20 door shut; 30 door open; 35 door shut") == "10 on, 70 off"
+}
+
+test "a loop through a timer has the same count as one through a delay" {
+  opening = each("when tick is 1; wait 1s", "when tick is 1 for 1s")
+  ticker = """
+    device tick 0
+    rule begin; when door changes; set tick 1
+    rule r; {opening}; set tick 0; set tick 1
+    """
+
+  // Its 1,050th run is refused as it's triggered, which is before a delay but after a timer.
+  expect play(ticker, "10 door open")
+    == if opening.contains("for") { "1060 loop [1]" } else { "1059 loop [1]" }
+}
+
+test "a timer that's dropped uses up none of its chain's runs" {
+  ticker = """
+    device tick 0
+    rule begin; when door is open; set tick 1
+    rule r; when tick is 1 for 1s; set tick 0; set tick 1
+    rule end; when door is shut; set tick 0
+    """
+  expect play(ticker, "10 door open; 1059.5 door shut") == ""
+}

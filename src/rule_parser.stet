@@ -1,7 +1,9 @@
 // Reads the rule language, which README.md describes.
 import time
 import tzdata
-import ./rules { Action, Alarm, Delay, max_rules, Rule, RuleId, RuleSet, Step, Test, Trigger }
+import ./rules {
+  Action, Alarm, Delay, max_rules, Rule, RuleId, RuleSet, Step, Test, TimedTrigger, Trigger,
+}
 import ./schedule { Schedule }
 import ./words { invalid, Number, parse_name, parse_value }
 
@@ -38,6 +40,7 @@ fn Parser.add_line(edit self, line: [Str]) {
     ["when", "time", "is", at] => @add_alarm(line, at, schedule.parse_daily)
     ["when", name, "changes"] => @add_trigger(line, name, none)  // The name may be `every`.
     ["when", "every", interval] => @add_alarm(line, interval, schedule.parse_repeating)
+    ["when", _, _, _, ..] if line[line.size - 2] == "for" => @add_timed_trigger(line)
     ["when", name, ..] => @add_trigger(line, name, parse_test(line[2..]))
     ["if", "time", "between", from, "and", until] =>
       @add_step(line, :check_clock(schedule.parse_hours(from, until)))
@@ -94,6 +97,26 @@ fn Parser.begin_trigger(edit self) -> RuleId {
 fn Parser.add_trigger(edit self, line: [Str], name: Str, take test: Test?) {
   trigger = Trigger { rule: @begin_trigger(), test, text: quote(line) }
   @parsed.triggers.get_or_insert(parse_subject(name), []).push(trigger)
+  @names_read.add(name)
+}
+
+// Reads `when NAME TEST for LENGTH`. No test has `for` as its last word but one, so `for` can still
+// be a name or a value.
+fn Parser.add_timed_trigger(edit self, line: [Str]) {
+  (name, test) = (line[1], line[2..line.size - 2])
+  if name == "time" or test.size < 2 {
+    fail invalid("for can only follow a test, such as lux < 30")
+  }
+
+  trigger = TimedTrigger {
+    rule: @begin_trigger(),
+    name: parse_subject(name),
+    test: parse_test(test),
+    length: parse_delay(line[line.size - 1]),
+    text: quote(line),
+  }
+
+  @parsed.timed_triggers.push(Frozen.of(trigger))
   @names_read.add(name)
 }
 

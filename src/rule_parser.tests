@@ -100,3 +100,52 @@ test "a rule set may reach its limits, but not pass them" {
   expect problem_with(many_lines + "device more 0")
     == "line 2001: a rule set has at most 2000 lines"
 }
+
+const only_after_a_test = "for can only follow a test, such as lux < 30"
+const bad_test = "expected is VALUE, is not VALUE, or one of < <= > >= and a number"
+const bad_length = "a delay is longer than zero, and looks like 500ms, 90s or 1h30m"
+
+test "for needs a when with a test before it, and one length after it" {
+  (line, problem) = each(
+    ("when motion changes for 5m", only_after_a_test),
+    ("when time is 07:00 for 5m", only_after_a_test),
+    ("when every 30m for 5m", only_after_a_test),
+    ("when motion is for 5m", only_after_a_test),
+    ("when motion for 5m", only_after_a_test),
+    ("if motion is off for 5m", bad_test),
+    ("when motion is off for", bad_test),
+    ("when motion is off FOR 5m", bad_test),
+    ("when motion is off for 1h 30m", bad_test),
+    ("when motion is off for 5m for 5m", bad_test),
+    ("when motion is off for 0s", bad_length),
+    ("when motion is off for 1ns", bad_length),
+    ("when motion is off for -5m", bad_length),
+    ("when motion is off for soon", bad_length),
+    ("when day is mon for 5m", "a sensor or a device can't be called day"),
+  )
+  expect problem_with("device a 0; rule r; when b changes; {line}; set a 1") == "line 4: {problem}"
+}
+
+test "for can still be a name or a value" {
+  (line, name, wanted) = each(
+    ("when mode is for", "mode", some(Test.equals(:word("for")))),
+    ("when for is not for", "for", some(Test.differs_from(:word("for")))),
+    ("when for changes", "for", none),
+  )
+  parsed = parse("device a 0\nrule r\n{line}\nset a 1")
+  expect parsed.triggers[name].map(trigger => trigger.test) == [wanted]
+  expect parsed.timed_triggers.is_empty()
+}
+
+test "any test can end with for and a length" {
+  (line, name, wanted, length) = each(
+    ("when lux < 30 for 10m", "lux", Test.below(30), 10m),
+    ("when for is not for for 1h30m", "for", Test.differs_from(:word("for")), 90m),
+    ("when every is for for 1us", "every", Test.equals(:word("for")), 1us),
+    ("when mode is not for 5m", "mode", Test.equals(:word("not")), 5m),
+  )
+  parsed = parse("device a 0\nrule r\n{line}\nset a 1")
+  expect parsed.timed_triggers.map(timed => (timed.name, timed.test, timed.length))
+    == [(name, wanted, length)]
+  expect parsed.sensors.keys() == [name] and parsed.triggers.is_empty()
+}

@@ -48,6 +48,9 @@ pub fn Trigger.fires(self, before: Value?, after: Value) -> Bool {
   test.is_met_by(after) and not test.is_met_by(before)
 }
 
+// Starts a rule once the sensor or device `name` has gone on meeting `test` for `length`.
+pub data TimedTrigger { rule: RuleId, name: Text, test: Test, length: Delay, text: Frozen<Text> }
+
 // Starts a rule at the same time every day, or at every interval.
 pub data Alarm { rule: RuleId, schedule: Schedule, text: Frozen<Text> }
 
@@ -63,7 +66,8 @@ pub data RuleSet {
   devices: Map<Text, Value> = Map(),  // each device's starting value
   sensors: Set<Text> = Set(),         // the other names that the rules watch or test
   rules: List<Rule> = [],
-  triggers: Map<Text, List<Trigger>> = Map(),  // by the sensor or device that they watch
+  triggers: Map<Text, List<Trigger>> = Map(),       // by the sensor or device that they watch
+  timed_triggers: List<Frozen<TimedTrigger>> = [],  // in the order that they're written
   alarms: List<Alarm> = [],
   zone: Zone = Zone.new_utc(),
 }
