@@ -70,7 +70,7 @@ the next: replays, totals and questions run side by side, on one connection or o
 | `LOOP side time rule…` | These rules of the `current` or `draft` set kept setting each other off, and were stopped. |
 | `WARN …` | A sensor has no readings, or a device has readings that are ignored. |
 | `STOPPED time rule…` | A loop was stopped, so the causes may have been cut short. It follows `STATE`, and is the latest `LOOP` that names a rule among the causes, from the time of the earliest cause to the time that you asked about, both included. |
-| `WAITING time rule …` | Since then, a rule has been in a delay that may end in setting the device. |
+| `WAITING time rule …` | Since then, a rule has been in a delay, or had a timer running, that may end in setting the device. The delays come first, and then the timers, each in written order. |
 | `SKIPPED n …` | The causes went in circles, and only each rule's last two runs are shown. |
 | `AT time` | How far a long call has got. It comes about once a second. |
 
@@ -134,7 +134,8 @@ its devices, or if its window is empty, backwards or reaches outside the history
 
 Each line with `for` has its own timer, which starts when the same line without `for` would have triggered
 the rule. A change that fails the test drops the timer, even if it's undone within the same moment, and any
-other change leaves it running. The rule checks its conditions when the timer ends.
+other change leaves it running. The rule checks its conditions when the timer ends. In `WHY`, the trigger's
+`CAUSE` line has the time that it fired, and is followed by the change that started its timer.
 
 Each moment resolves in the same order:
 1. All of its readings land, in order of sensor name, and then its clock triggers fire. Then so do the

@@ -4,7 +4,7 @@ import ./event { Event }
 import ./history { History }
 import ./home { Home }
 import ./playback { Playback }
-import ./rules { RuleId, RuleSet }
+import ./rules { RuleId, RuleSet, Step }
 import ./stops { Stop, Stops }
 import ./words { format_time, invalid }
 
@@ -137,17 +137,31 @@ fn describe(kind: event.Kind, rule_set: RuleSet) -> Text {
   }
 }
 
-// Lists the delays that hold back a change to the device, which is often why it's still as it is.
+// Lists the delays and then the timers that hold back a change to the device, which is often why
+// it's still as it is.
 fn waiting_lines(played: Home, device: Str) -> List<Text> {
   var lines = List<Text>()
   for run in played.waiting.runs {
     rule = played.rule_set.rules[run.rule]
-    if rule.steps[run.next_step..].any(step => step.action is :set(name, _) and name == device) {
+    if sets_device(rule.steps[run.next_step..], device) {
       lines.push(
         "WAITING {format_time(run.latest.at)} {describe(run.latest.kind, played.rule_set)}"
       )
     }
   }
 
+  for timer in played.timers {
+    countdown = timer.running else continue
+    trigger = timer.trigger
+    if sets_device(played.rule_set.rules[trigger.rule].steps, device) {
+      line = describe(:triggered(trigger.rule, trigger.text), played.rule_set)
+      lines.push("WAITING {format_time(countdown.origin.event.at)} {line}")
+    }
+  }
+
   lines
+}
+
+fn sets_device(steps: [Step], device: Str) -> Bool {
+  steps.any(step => step.action is :set(name, _) and name == device)
 }

@@ -55,6 +55,32 @@ test "a delay is listed only while its rule may yet set the device" {
   expect waiting == ["", "00:10 rule r: wait 10s", "00:10 rule r: wait 10s", "", ""]
 }
 
+test "timers are listed after delays, in written order, if their rules set the device" {
+  several = """
+    device lamp off; device fan off
+    rule a; when motion is on for 1m; when door is open for 1m; when lux < 30 for 1s; set lamp off
+    rule b; when door is open for 1m; set fan on
+    rule c; when door is open; when lux < 30 for 1m; set lamp off; wait 1m; set lamp on
+    """
+  expect why_lamp(several, arrival, 30).lines()[2..] == [
+    "WAITING 00:10 rule c: wait 1m",
+    "WAITING 00:30 rule a: when motion is on for 1m",
+    "WAITING 00:10 rule a: when door is open for 1m",
+    "WAITING 00:02 rule c: when lux < 30 for 1m",
+  ]
+}
+
+test "of the triggers that share a moment, a timer comes after a reading and the clock, and before a later line" {
+  (triggers, cause) = each(
+    ("when motion is on for 30s; when door is open for 50s", "when motion is on for 30s"),
+    ("when door is open for 50s; when motion is on for 30s", "when door is open for 50s"),
+    ("when door is open for 50s; when time is 00:01", "when time is 00:01"),
+    ("when door is open for 50s; when bell changes", "when bell changes"),
+  )
+  answer = why_lamp("device lamp off; rule r; {triggers}; set lamp on", "{arrival}; 60 bell 1", 60)
+  expect answer.lines()[2] == "CAUSE 01:00 rule r: {cause}" and not answer.contains("WAITING")
+}
+
 test "a question has to be about a declared device, within the history" {
   expect why_lamp(welcome, arrival, each(-1, 3_600)) fails Invalid { .. }
   expect why_lamp("device fan off", arrival, 0) fails Invalid { .. }

@@ -996,6 +996,47 @@ test "totals count what a timer did" {
   })
 }
 
+test "why shows when a timer fired and what started it, and the timers that are running" {
+  (question, answer) = each(
+    (
+      "quiet lamp 18:20",
+      """
+        STATE lamp off since 18:09; CAUSE 18:09 rule off: set lamp off;
+        CAUSE 18:09 rule off: when motion is off for 5m; CAUSE 18:04 sensor motion: read off; OK
+        """,
+    ),
+    (
+      "quiet lamp 18:08",
+      """
+        STATE lamp on since 18:00; CAUSE 18:00 rule on: set lamp on;
+        CAUSE 18:00 rule on: when motion is on; CAUSE 18:00 sensor motion: read on;
+        WAITING 18:04 rule off: when motion is off for 5m; OK
+        """,
+    ),
+    (
+      "dusk lamp 18:20",
+      """
+        STATE lamp on since 18:20; CAUSE 18:20 rule dusk: set lamp on;
+        CAUSE 18:20 rule dusk: when lux < 30 for 10m; CAUSE 18:10 sensor lux: read 25;
+        WAITING 18:20 rule dusk: wait 1m; OK
+        """,
+    ),
+    (
+      "blink lamp 18:05",
+      """
+        STATE lamp off since 18:00; CAUSE 18:00 device lamp: started as off;
+        WAITING 18:04 rule blink: when motion is off for 3m;
+        WAITING 18:04 rule blink: when motion is off for 20m; OK
+        """,
+    ),
+  )
+
+  with_server(() => {
+    upload_hall()
+    expect ask(in_full("WHY hall {question}")) == lines_of(answer)
+  })
+}
+
 test "rules that cycle a pump by timers are a loop, unless the clock begins each cycle" {
   with_server(() => {
     upload_october()
