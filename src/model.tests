@@ -78,7 +78,13 @@ const numbers: List<Text> = ["-10", "-1.5", "0", "0.000001", "2", "10", "9000000
 const words: List<Text> = ["on", "On", "off", "inf", "unavailable"]
 
 data Question { name: Text, operator: Text, value: Value }
-type When = changes(Text) | becomes(Question) | clock(Int) | repeat(minutes: Int)
+
+type When =
+  | changes(Text)
+  | becomes(Question)
+  | lasts(Question, Duration)
+  | clock(Int)
+  | repeat(minutes: Int)
 
 type Step =
   | check(Question)
@@ -152,10 +158,11 @@ fn Home.random_question(self, edit rng: Rng) -> Question {
 
 fn Home.random_rule(self, edit rng: Rng, declared: [Text]) -> Rule {
   (when_count, step_count) = (1 + rng.below(2), 1 + rng.below(pick(edit rng, [4, 7])))
-  whens = List.filled_by(when_count, _ => match rng.below(6) {
+  whens = List.filled_by(when_count, _ => match rng.below(8) {
     0 => When.clock(@random_clock_time(edit rng))
     1 => When.repeat(@random_interval(edit rng))
     2 | 3 => When.changes(pick(edit rng, devices + sensors))
+    4 | 5 => When.lasts(@random_question(edit rng), @random_delay(edit rng))
     else => When.becomes(@random_question(edit rng))
   })
 
@@ -235,6 +242,7 @@ fn When.line(self) -> Text {
   match self {
     :changes(name) => "when {name} changes"
     :becomes(question) => "when {question.line()}"
+    :lasts(question, length) => "when {question.line()} for {length.micros()}us"
     :clock(minute) => "when time is {clock_text(minute)}"
     :repeat(minutes) => "when every {minutes}m"
   }
@@ -281,6 +289,9 @@ fn Trace.plus(take self, at: Moment, what: Str) -> Trace {
 data Known { value: Value, since: Moment, trace: Trace }
 data Sleeper { since: Moment, length: Duration, next_step: Int, trace: Trace }
 
+// A test has held since this change, and the trigger fires at `until` if it goes on holding.
+data Stretch { since: Moment, until: Moment, trace: Trace }
+
 // How things stand at the end of a moment.
 data Snapshot { at: Moment, values: Map<Text, Value>, looping: List<Int> }
 
@@ -291,6 +302,7 @@ type World {
   past: List<Snapshot> = [],
   known: Map<Text, Known> = Map(),
   sleepers: Map<Int, Sleeper> = Map(),
+  stretches: Map<(Int, Int), Stretch> = Map(),  // by the rule, and the place among its triggers
   next_round: Map<Int, Trace> = Map(),
   looping: List<Int> = [],
 }
@@ -320,15 +332,23 @@ fn World.assign(edit self, name: Str, value: Value, trace: Trace) {
   if before == value { return }
   @known[name] = Known { value, since: @now, trace }
   for n, rule in copy @rules {
-    for when in rule.whens {
+    for place, when in rule.whens {
       fires = match when {
         :changes(watched) => watched == name
-        :becomes(asked) =>
+        :becomes(asked) | :lasts(asked, _) =>
           asked.name == name and asked.holds_for(value) and not asked.holds_for(before)
         :clock(_) | :repeat(_) => false
       }
 
-      if fires { @trigger(n, when, trace) }
+      if when is :lasts(asked, length) {
+        if fires {
+          @stretches[(n, place)] = Stretch { since: @now, until: @now + length, trace }
+        }
+
+        if asked.name == name and not asked.holds_for(value) { @stretches.swap_remove((n, place)) }
+      } else if fires {
+        @trigger(n, when, trace)
+      }
     }
   }
 }
@@ -382,6 +402,13 @@ fn World.live_through(edit self, readings: [Reading]) {
     }
   }
 
+  for n, rule in copy @rules {
+    for place, when in rule.whens {
+      stretch = @stretches.get((n, place)) else continue
+      if stretch.until == @now { @trigger(n, when, stretch.trace) }
+    }
+  }
+
   for n in 0..@rules.size {
     sleeper = @sleepers.get(n) else continue
     if sleeper.since + sleeper.length != @now { continue }
@@ -400,7 +427,7 @@ fn World.live_through(edit self, readings: [Reading]) {
   @past.push(Snapshot { at: @now, values, looping: replace(edit @looping, []) })
 }
 
-// Looks at every tick before `end`, and at every reading and end of a delay.
+// Looks at every tick before `end`, and at every reading and end of a delay or a timer.
 fn replay(rule_set: RuleSet, readings: [Reading], start: Moment, end: Moment) -> World {
   var world = World { rules: rule_set.rules, zone: rule_set.zone, now: start }
   for device, value in rule_set.devices {
@@ -414,7 +441,8 @@ fn replay(rule_set: RuleSet, readings: [Reading], start: Moment, end: Moment) ->
     world.live_through(heeded.filter(each => each.at == now))
     world.now = now + tick - 1us * now.micros().floor_mod(tick.micros())
     for at in heeded.map(each => each.at)
-        + world.sleepers.map((_, each) => each.since + each.length) {
+        + world.sleepers.map((_, each) => each.since + each.length)
+        + world.stretches.map((_, each) => each.until) {
       if at > now { world.now = min(world.now, at) }
     }
   }
@@ -622,6 +650,15 @@ pub fn Home.why_lines(
     last_set = rule.steps.find_last_where(step => step is :set(name, _) and name == device)
     if last_set is some(position) and position >= sleeper.next_step {
       lines.push("WAITING {stamp(sleeper.since)} rule r{n}: {Step.wait(sleeper.length).line()}")
+    }
+  }
+
+  for n, rule in rule_set.rules {
+    for place, when in rule.whens {
+      stretch = world.stretches.get((n, place)) else continue
+      if stretch.until > at and rule.steps.any(step => step is :set(name, _) and name == device) {
+        lines.push("WAITING {stamp(stretch.since)} rule r{n}: {when.line()}")
+      }
     }
   }
 

@@ -112,6 +112,31 @@ test "a timer fires once for a stretch, which only a change that fails its test 
   expect play(dusk, "10 lux 25; 70.000001 lux 30") == "70 on, 71 off"
 }
 
+type Length = Int where 1 <= it <= 5
+
+// `levels` has each second's reading, if any. The answer comes from the readings alone, with no
+// timer.
+test "a trigger fires just when its test has held for its length, and no longer" (
+  levels: [u8?; 24],
+  length: Length,
+) {
+  readings =
+    List.filled_by(24, n => n).filter_map(second => "{second} lux {(try levels[second]) % 3}")
+  is_dark = List.filled_by(30, second => {
+    levels.first_items(second + 1).filter_map(level => level).last() is some(level)
+      and level % 3 < 2
+  })
+
+  firings = List.filled_by(30 - length, n => n + length).filter(second => {
+    is_dark[second - length..second + 1].all(held => held)
+      and is_dark.get(second - length - 1) != true
+  })
+
+  dusk = "rule r; when lux < 2 for {length}s; set lamp on; wait 500ms; set lamp off"
+  expect play(dusk, (["0 door shut"] + readings).join(";"))
+    == firings.map(second => "{second} on, {second} off").join(", ")
+}
+
 test "a timer that would end with the history, or long after it, never fires" {
   expect play("rule r; when lux < 30 for {each("1h", "9000y", "30000y")}; {pulse}", "0 lux 1") == ""
 }

@@ -116,10 +116,12 @@ test "answers to why are the model's" (seed: u32) { _ = check_answers(seed) }
 test "answers to why are the model's, with delays that are pending and chains that are folded or cut" {
   set_time_limit(120s)
   lines = List.filled_by(600, seed => check_answers(u32(seed))).flat_map(answer => answer)
-  expect lines.count(line => line.starts_with("WAITING")) > 50
   expect lines.count(line => line.starts_with("SKIPPED")) > 10
   expect lines.count(line => line.starts_with("STOPPED")) > 10
   expect lines.count(line => line.contains("when every")) > 50
+  expect lines.count(line => line.starts_with("WAITING") and line.contains(": wait ")) > 50
+  expect lines.count(line => line.starts_with("WAITING") and line.contains(" for ")) > 50
+  expect lines.count(line => line.starts_with("CAUSE") and line.contains(" for ")) > 20
 }
 
 test "a different future never changes the past" (seed: u32) {
