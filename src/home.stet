@@ -5,7 +5,7 @@ import ./event { Event, Seen }
 import ./history { Reading }
 import ./lineup { Lineup, Run }
 import ./rules { RuleId, RuleSet }
-import ./timer { Origin, Timer }
+import ./timers { Firing, Origin, Timers }
 import ./words { Value }
 
 // A sensor's or a device's value, and the event that changed it to that.
@@ -20,7 +20,7 @@ pub type Home {
   pub readonly now: Moment,
   pub readonly statuses: Map<Text, Status> = Map(),
   pub readonly waiting: Lineup = Lineup(),
-  pub readonly timers: List<Timer>,
+  pub readonly timers: Timers,
   pub readonly work: Int = 0,    // the moments, readings, triggers and steps that it has looked at
   triggered: Lineup = Lineup(),  // the runs that start in the next round
   alarms_due: List<Moment?>,     // when each of the rule set's alarms next rings
@@ -50,8 +50,7 @@ pub fn Home.new(rule_set: Frozen<RuleSet>, start: Moment) -> Home {
   }
 
   alarms_due = rule_set.alarms.map(alarm => alarm.next_ring(rule_set.zone, start - 1us))
-  timers = rule_set.timed_triggers.map(Timer.new)
-  Home { rule_set, now: start, statuses, timers, alarms_due }
+  Home { rule_set, now: start, statuses, timers: Timers(rule_set.timed_triggers), alarms_due }
 }
 
 // Returns none if these rules don't declare the device.
@@ -62,7 +61,7 @@ pub fn Home.device_value(self, device: Str) -> Value? {
 // True if no delay or timer ends and no alarm rings before `at`.
 pub spec fn Home.is_idle_before(self, at: Moment) -> Bool {
   (every run in @waiting.runs { run.due >= at })
-    and (every timer in @timers { (timer.running?.due else at) >= at })
+    and (@timers.next_due else at) >= at
     and every next in @alarms_due {
       if next is some(due) { due >= at }
     }
@@ -77,10 +76,7 @@ pub fn Home.next_due(self) -> Moment? {
     if next is some(due) { earliest = min(earliest else due, due) }
   }
 
-  for timer in @timers {
-    if timer.running?.due is some(due) { earliest = min(earliest else due, due) }
-  }
-
+  if @timers.next_due is some(due) { earliest = min(earliest else due, due) }
   earliest
 }
 
@@ -113,7 +109,7 @@ pub fn Home.live_through(edit self, now: Moment, readings: [Reading]) -> Outcome
   claim every rule: RuleId { result.looping.has(rule) == was_stopped(rule) }
 
   @now = now
-  @work += 1 + readings.size + @alarms_due.size + @timers.size + @waiting.runs.size
+  @work += 1 + readings.size + @alarms_due.size + @waiting.runs.size
   spec began = self
   for reading in readings {
     invariant @follows(began)
@@ -181,9 +177,11 @@ fn Home.ring_alarms(edit self) {
 fn Home.fire_timers(edit self) {
   claim @follows(old self)
 
-  for index in 0..@timers.size {
-    origin = @timers[index].take_due(@now) else continue
-    trigger = copy @timers[index].trigger
+  if @timers.next_due != @now { return }
+  @work += @timers.running.size
+  triggers = copy @timers.triggers
+  for Firing { position, origin } in @timers.take_due(@now) {
+    trigger = triggers[position]
     @set_off(trigger.rule, trigger.text, origin.event, origin.chain)
   }
 }
@@ -296,12 +294,9 @@ fn Home.change(edit self, name: Str, value: Value, cause: Frozen<Event>, so_far:
   before = @statuses.get(name)?.value
   @statuses[name] = Status { value, event: cause }
 
-  if not @timers.is_empty() {
-    @work += @timers.size
-    origin = Frozen.of(Origin { event: cause, chain: so_far })
-    for edit timer in @timers {
-      if timer.trigger.name == name { timer.observe(before, value, origin) }
-    }
+  if @timers.watches(name) {
+    @work += @timers.running.size
+    @timers.observe(name, before, value, Frozen.of(Origin { event: cause, chain: so_far }))
   }
 
   rule_set = copy @rule_set

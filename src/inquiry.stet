@@ -150,12 +150,11 @@ fn waiting_lines(played: Home, device: Str) -> List<Text> {
     }
   }
 
-  for timer in played.timers {
-    countdown = timer.running else continue
-    trigger = timer.trigger
+  for position, trigger in played.timers.triggers {
+    timer = played.timers.running[position] else continue
     if sets_device(played.rule_set.rules[trigger.rule].steps, device) {
       line = describe(:triggered(trigger.rule, trigger.text), played.rule_set)
-      lines.push("WAITING {format_time(countdown.origin.event.at)} {line}")
+      lines.push("WAITING {format_time(timer.origin.event.at)} {line}")
     }
   }
 

@@ -116,7 +116,7 @@ fn Parser.add_timed_trigger(edit self, line: [Str]) {
     text: quote(line),
   }
 
-  @parsed.timed_triggers.push(Frozen.of(trigger))
+  @parsed.timed_triggers.push(trigger)
   @names_read.add(name)
 }
 

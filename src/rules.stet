@@ -66,8 +66,8 @@ pub data RuleSet {
   devices: Map<Text, Value> = Map(),  // each device's starting value
   sensors: Set<Text> = Set(),         // the other names that the rules watch or test
   rules: List<Rule> = [],
-  triggers: Map<Text, List<Trigger>> = Map(),       // by the sensor or device that they watch
-  timed_triggers: List<Frozen<TimedTrigger>> = [],  // in the order that they're written
+  triggers: Map<Text, List<Trigger>> = Map(),  // by the sensor or device that they watch
+  timed_triggers: List<TimedTrigger> = [],     // in the order that they're written
   alarms: List<Alarm> = [],
   zone: Zone = Zone.new_utc(),
 }
