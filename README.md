@@ -169,7 +169,7 @@ The largest history takes about 100 MB of memory and a few seconds to replay, an
 the server for a second. A call can't be interrupted within one moment of its history, and a loop
 that's contrived to be as tangled as the limits allow holds up its connection for tens of seconds.
 A loop takes about a millisecond each time it's stopped, so one that `when every 1m` sets off takes most
-of a minute to replay for a month.
+of a minute to replay for a month. So does the largest history, if each reading starts or drops 2,000 timers.
 
 `TOTALS` takes about as long as `REPLAY`. An early `to` makes either quicker, but a late `from` doesn't,
 since the rules always run from the history's start.
@@ -236,4 +236,5 @@ The rest is only tested:
 - test/largest.py runs the largest history through the built server, before and after killing it,
   and a month of the shortest interval.
   test/largest_totals.py adds up the largest history, the most devices and a device with 999 values.
+  test/largest_timers.py times the largest history, and runs the most timers that a rule set can have.
   test/cut_short.py cuts requests off at every byte.

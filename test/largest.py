@@ -45,6 +45,15 @@ class Client:
         return self.receive()
 
 
+def reply_to(request):
+    """Returns a reply's lines, without their tag."""
+    client = Client()
+    lines = [client.ask(f"a {request}")[2:]]
+    while not lines[-1].startswith(("OK", "ERR")):
+        lines.append(client.receive()[2:])
+    return lines
+
+
 def upload_largest_history():
     """The sensor goes on at every fourth second, and off two seconds later."""
     readings = "".join(

@@ -3,18 +3,11 @@
 import sys
 
 sys.dont_write_bytecode = True
-from largest import PERIOD, Client, check, running_server, stamp, upload_drafts, upload_largest_history, upload_rules
+from largest import (
+    PERIOD, Client, check, reply_to, running_server, stamp, upload_drafts, upload_largest_history, upload_rules,
+)
 
 DAY = 86_400
-
-
-def reply_to(request):
-    """Returns a reply's lines, without their tag."""
-    client = Client()
-    lines = [client.ask(f"a {request}")[2:]]
-    while not lines[-1].startswith(("OK", "ERR")):
-        lines.append(client.receive()[2:])
-    return lines
 
 
 def add_up_largest_history():
