@@ -199,6 +199,11 @@ Proved, for all histories and rules:
 - **Intervals.** After any moment, the next time of a `when every` is the first that's a whole number of
   intervals from midnight UTC. Reading the interval, and that each of those times starts the rule once
   and in a new chain, are only tested.
+- **Timers.** A change starts just the timers whose tests it makes true, and drops just those whose tests
+  it fails. A timer runs only while its test holds, and ends exactly its length after the change that
+  started it. The replay never passes over that moment, and the step that fires timers triggers the rules
+  of just those that end then. Reading the line, what each test means, that step's place and order within
+  a moment, and that nothing else stops a timer, are only tested.
 - **Differences.** Given the values that the devices take under each rule set, a replay finds every
   period in which they differ and no other, with its exact times and values. Each comes once, in order of
   its end and then its device, and is `ongoing` only if it lasts to the end of the history.
@@ -230,6 +235,8 @@ The rest is only tested:
 - Days are checked against a rule for midnight, in zones that skip it, repeat it or leave out a whole day.
 - Loops of up to nine rules are built with a known answer, beside a circle that ends by itself.
 - In homes with many loops, `STOPPED` is checked against a replay's own `LOOP` lines.
+- A `for` trigger's firings are checked against the stretches in random readings, and a loop through
+  timers against its count.
 - Every interval is played for a whole day, on five dates that include both changes of the clocks.
 - Concurrent and slow clients, crashes and disk faults are simulated. After a restart or a fault,
   uploads are replayed to see that they came back as they were.

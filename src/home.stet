@@ -29,6 +29,11 @@ pub type Home {
   claim @rule_set.keeps_names_apart()
   claim @alarms_due.size == @rule_set.alarms.size
   claim every device, _ in @rule_set.devices { @statuses.has(device) }
+  claim identical(@timers.triggers.value, @rule_set.timed_triggers)
+  // No timer outlives its test, so none can fire for a stretch that was broken.
+  claim every position, trigger in @timers.triggers {
+    @timers.running[position] is none or trigger.test.is_met_by(@statuses.get(trigger.name)?.value)
+  }
 
 // Returns a home that has yet to live through the moment `start`.
 pub fn Home.new(rule_set: Frozen<RuleSet>, start: Moment) -> Home {
@@ -147,6 +152,7 @@ spec fn Home.follows(self, earlier: Home) -> Bool {
 }
 
 fn Home.read(edit self, reading: Reading) {
+  proved require reading.at == @now
   claim @follows(old self)
 
   Reading { at, sensor, value } = reading
@@ -175,7 +181,24 @@ fn Home.ring_alarms(edit self) {
 
 // A timer goes on with the chain that started it, as a delay does, so a loop can't hide behind one.
 fn Home.fire_timers(edit self) {
+  proved require (@timers.next_due else @now) >= @now
+  claim if @timers.next_due is some(due) { due > @now }
   claim @follows(old self)
+
+  // The timers that end now trigger their rules, in the chains that started them, and no others do.
+  claim every position, trigger in @timers.triggers {
+    if (old @timers).running[position] is some(timer) and timer.due == @now {
+      any Home.set_off(_, rule, _, _, so_far) returned _ {
+        rule == trigger.rule and identical(so_far, timer.origin.chain)
+      }
+    }
+  }
+
+  claim every Home.set_off(_, rule, _, _, _) returned _ {
+    any position, trigger in @timers.triggers {
+      trigger.rule == rule and (old @timers).running[position]?.due == @now
+    }
+  }
 
   if @timers.next_due != @now { return }
   @work += @timers.running.size
@@ -288,6 +311,8 @@ fn Home.take_step(edit self, edit run: Run, step: rules.Step) -> Bool {
 // this sets off.
 fn Home.change(edit self, name: Str, value: Value, cause: Frozen<Event>, so_far: Chain) {
   proved require @outcome.changed.has(name) or not @rule_set.devices.has(name)
+  proved require cause.at == @now
+  claim @timers.has_observed(old @timers, name, (old @statuses).get(name)?.value, value, cause)
   claim @follows(old self)
   claim adds_longer_chains(old @triggered, @triggered, so_far.length)
 

@@ -17,8 +17,30 @@ pub type Timers {
   pub readonly running: List<Timer?>,      // each trigger's timer
   pub readonly next_due: Moment? = none,
 }
+  claim @running.size == @triggers.size
+  claim every name, positions in @by_name, position in positions {
+    position < @triggers.size and @triggers[position].name == name
+  }
+  claim every position in 0..@triggers.size {
+    @by_name.get(@triggers[position].name) is some(positions) and positions.has(position)
+  }
+  claim is_earliest(@next_due, @running)
+  // A timer ends exactly its length after the change that started it.
+  claim every position in 0..@running.size {
+    if @running[position] is some(timer) {
+      timer.due == timer.origin.event.at + @triggers[position].length
+    }
+  }
+
+spec fn is_earliest(next_due: Moment?, timers: [Timer?]) -> Bool {
+  (every position in 0..timers.size {
+    if timers[position] is some(timer) { next_due is some(due) and due <= timer.due }
+  }) and (next_due is none or any position in 0..timers.size { timers[position]?.due == next_due })
+}
 
 pub fn Timers.new(triggers: [TimedTrigger]) -> Timers {
+  claim identical(result.triggers.value, triggers) and result.running.all(timer => timer is none)
+
   var by_name = Map<Text, List<Size>>()
   for position, trigger in triggers { by_name.get_or_insert(trigger.name, []).push(position) }
   Timers {
@@ -30,8 +52,32 @@ pub fn Timers.new(triggers: [TimedTrigger]) -> Timers {
 
 pub fn Timers.watches(self, name: Str) -> Bool { @by_name.has(name) }
 
+// True if this is `earlier` after `name` changed, at `event`. Just the timers whose tests became
+// true have started, and just those whose tests fail have been dropped.
+pub spec fn Timers.has_observed(
+  self,
+  earlier: Timers,
+  name: Str,
+  before: Value?,
+  after: Value,
+  event: Frozen<Event>,
+) -> Bool {
+  identical(@triggers, earlier.triggers) and every position in 0..@triggers.size {
+    (trigger, timer) = (@triggers[position], @running[position])
+    if trigger.name != name or (trigger.test.is_met_by(before) and trigger.test.is_met_by(after)) {
+      identical(timer, earlier.running[position])
+    } else if trigger.test.is_met_by(after) {
+      timer is some(started) and identical(started.origin.event, event)
+    } else {
+      timer is none
+    }
+  }
+}
+
 // Takes in a change of the sensor or device `name`.
 pub fn Timers.observe(edit self, name: Str, before: Value?, after: Value, origin: Frozen<Origin>) {
+  claim @has_observed(old self, name, before, after, origin.event)
+
   positions = @by_name.get(name) else return
   for position in positions {
     trigger = @triggers[position]
@@ -50,6 +96,23 @@ pub data Firing { position: Size, origin: Frozen<Origin> }
 
 // Stops the timers that end now, and returns them in the order that they're written.
 pub fn Timers.take_due(edit self, now: Moment) -> List<Firing> {
+  claim result.strictly_sorted((a, b) => a.position < b.position)
+  claim every firing in result {
+    firing.position < @running.size
+      and (old @running)[firing.position] is some(timer)
+      and timer.due == now
+      and identical(timer.origin, firing.origin)
+  }
+
+  // Each one that ends is returned, and can't fire again. The others run on.
+  claim identical(@triggers, old @triggers) and every position in 0..@running.size {
+    if (old @running)[position]?.due == now {
+      @running[position] is none and any firing in result { firing.position == position }
+    } else {
+      identical(@running[position], (old @running)[position])
+    }
+  }
+
   var firings = List<Firing>()
   for position in 0..@running.size {
     if @running[position] is some(timer) and timer.due == now {
@@ -63,6 +126,8 @@ pub fn Timers.take_due(edit self, now: Moment) -> List<Firing> {
 }
 
 fn earliest_due(timers: [Timer?]) -> Moment? {
+  claim is_earliest(result, timers)
+
   var earliest: Moment? = none
   for each in timers {
     if each is some(timer) { earliest = min(earliest else timer.due, timer.due) }
