@@ -119,6 +119,9 @@ pub fn Home.live_through(edit self, now: Moment, readings: [Reading]) -> Outcome
   for reading in readings {
     invariant @follows(began)
 
+    // A reading can start or drop a timer, but can't leave one overdue.
+    invariant (@timers.next_due else now) >= now
+
     @read(reading)
   }
 
@@ -153,6 +156,7 @@ spec fn Home.follows(self, earlier: Home) -> Bool {
 
 fn Home.read(edit self, reading: Reading) {
   proved require reading.at == @now
+  claim if ((old @timers).next_due else @now) >= @now { (@timers.next_due else @now) >= @now }
   claim @follows(old self)
 
   Reading { at, sensor, value } = reading
