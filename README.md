@@ -176,34 +176,35 @@ since the rules always run from the history's start.
 
 ## What's proved, and what's tested
 
+The proofs cover when things happen in a replay, and what's reported of them. **That the rules do what
+their lines say is only tested.** That includes reading the lines, what each test means, that a reading or
+a `set` takes effect, that a triggered rule then runs, and the order of the three steps within a moment.
+
 Proved, for all histories and rules:
 - **Histories.** Given an upload's readings, the history has all of them and no others, and is the same
   however they were ordered or repeated. They're refused only if the period is empty, one is outside it,
   or a sensor has two values at once. Reading them from their lines, and the limits on an upload's
   size, are only tested.
-- **Time.** Each reading reaches the rules at its own moment, and at no other. Time only goes forward,
+- **Time.** Each reading is handed to the rules at its own moment, and at no other. Time only goes forward,
   and no moment is played twice. `WHY` plays all of the history up to the moment you ask about, and
-  nothing later. Which causes and delays it then lists is only tested.
-- **Order.** The rules of a round, and those whose delays end together, are lined up in the order that
-  they're written, whatever order they were triggered in. A replay's work uses no clock, randomness or
-  shared state. That the rules then run as the language says, in that order, is only tested.
+  nothing later. Which causes, delays and timers it then lists is only tested.
+- **Order.** The rules of a round are lined up in the order that they're written, whatever order they were
+  triggered in. So are those whose delays end together. A replay doesn't depend on the real time, on
+  chance or on other calls.
 - **Loops.** Every moment's rounds come to an end, and no chain has more than 2,200 runs. A rule is
-  stopped only if it has run 50 times since its chain's 1,000th run, or at least once if the chain has
+  stopped only if it has run 50 times since its chain's 1,000th run, or once since then if the chain has
   reached 2,000. The replay names that rule and all that the chain ran between those runs, with their
   side and time, and no other rule. That a run is counted in the chain that set it off is only tested.
   The rules that are named aren't always just the ones to blame, and the section on rules says when.
-- **Stopped loops in `WHY`.** It learns of every loop that's stopped up to the moment you ask about, and
-  of no other. Given the rules among its causes and the time of the earliest, it picks the latest of
-  those loops that names one of the rules since then, and picks none only if there is none. Finding
-  those rules and that time, and wording the `STOPPED` line, are only tested.
+- **Stopped loops in `WHY`.** It picks the latest loop that names a rule among the causes, and was stopped
+  between the earliest cause and the moment you ask about. It picks none only if there is none. Finding
+  the causes' rules and earliest time, and wording the `STOPPED` line, are only tested.
 - **Intervals.** After any moment, the next time of a `when every` is the first that's a whole number of
-  intervals from midnight UTC. Reading the interval, and that each of those times starts the rule once
-  and in a new chain, are only tested.
+  intervals from midnight UTC. That each of those times starts the rule once, in a new chain, is only tested.
 - **Timers.** A change starts just the timers whose tests it makes true, and drops just those whose tests
-  it fails. A timer runs only while its test holds, and ends exactly its length after the change that
-  started it. The replay never passes over that moment, and the step that fires timers triggers the rules
-  of just those that end then. Reading the line, what each test means, that step's place and order within
-  a moment, and that nothing else stops a timer, are only tested.
+  it fails. A timer runs only while its test holds, and is due exactly its length after the change that
+  started it. The replay never skips that moment, and fires just the timers that are due in it, though a
+  rule that one triggers can still be stopped as a loop. That nothing else drops a timer is only tested.
 - **Differences.** Given the values that the devices take under each rule set, a replay finds every
   period in which they differ and no other, with its exact times and values. Each comes once, in order of
   its end and then its device, and is `ongoing` only if it lasts to the end of the history.
