@@ -1,10 +1,5 @@
 # Notes
 
-## Open question
-- Should rules that keep setting each other off through `for` be stopped as a loop? Rule 11 alone would
-  let them run forever, but rule 3 stops any such chain, and `for` stands for a `when`, a `wait` and an
-  `if`. So for now they're stopped, with the same count as a loop with delays.
-
 ## What must always hold
 1. A replay never uses a reading from its own future.
 2. Triggers at the same moment always resolve in the same order, however I ordered my upload and

@@ -10,8 +10,9 @@ moment.
     stet build
     tmp/main --port 7000 --data data
 
-It listens on 127.0.0.1 only, has no sign-in, and saves uploads in the `--data` folder. From another
-terminal, upload a history and two rule sets, replay the draft, and ask about what you see:
+It listens on 127.0.0.1 only, has no sign-in, and saves uploads in the `--data` folder. Swapping that
+folder while it runs isn't supported. From another terminal, upload a history and two rule sets, replay
+the draft, and ask about what you see:
 
     $ nc -N 127.0.0.1 7000 < demo/evening.txt
     1 OK readings=5
