@@ -1083,6 +1083,115 @@ fn upload_line(line: Str) -> Text {
   send("owner", "u RULES r\ndevice lamp off\nrule r\nwhen door changes\n{line}\nset lamp on\nEND")
 }
 
+// ## Tests that no value passes
+
+const december = "2026-12-01T00:00:00Z 2027-01-01T00:00:00Z"
+const plain = "device lamp off; rule hall; when motion is on; set lamp on"
+
+fn upload_december() {
+  upload(
+    "HISTORY dec {december}",
+    """
+      2026-12-01T00:00:00Z motion on
+      2026-12-01T00:00:00Z lux 50
+      2026-12-02T00:00:00Z motion off
+      2026-12-03T00:00:00Z lux unavailable
+      2026-12-30T00:00:00Z lux 20
+
+      """,
+  )
+  upload_rules("idle", "device lamp off")
+  upload_rules(
+    "typo",
+    """
+      device lamp off
+      rule hall; when motion is On; when motion > 0; when motion is not for 5m; set lamp on
+      """,
+  )
+}
+
+const typo_warnings: List<Text> = [
+  "WARN no value passes draft rule hall: when motion is On",
+  "WARN no value passes draft rule hall: when motion > 0",
+  "WARN no value passes draft rule hall: when motion is not for 5m",
+]
+
+test "a mistyped test is warned of, but not by why" {
+  with_server(() => {
+    upload_december()
+    expect ask("REPLAY dec idle typo") == ["BEGIN {december}"] + typo_warnings + ["OK"]
+    expect ask("WHY dec typo lamp 2026-12-05T00:00:00Z") == [
+      "STATE lamp off since 2026-12-01T00:00:00Z",
+      "CAUSE 2026-12-01T00:00:00Z device lamp: started as off",
+      "OK",
+    ]
+  })
+}
+
+test "tests are warned of last, the current side's first, and by the whole history" {
+  with_server(() => {
+    upload_december()
+    upload_rules(
+      "mixed",
+      """
+        device lamp off; device fan off
+        rule a; when motion is on; when moton is on; if lux < 30; set lamp on
+        rule b; when lamp is On; when lamp is not off; if fan is off; if lux > 50; set fan on
+        """,
+    )
+    window = "2026-12-01T00:00:00Z 2026-12-02T00:00:00Z"
+    expect ask("TOTALS dec mixed typo device=fan to=2026-12-02T00:00:00Z").first_items(8)
+      == [
+        "BEGIN {window}",
+        "WARN the history has no readings of moton",
+        "WARN no value passes current rule b: when lamp is On",
+        "WARN no value passes current rule b: if lux > 50",
+      ]
+        + typo_warnings
+        + ["SPAN {window}"]
+  })
+}
+
+test "a name has a device's values on the side that declares it, and its readings on the other" {
+  with_server(() => {
+    upload_december()
+    upload_rules("shadow", "device motion idle; rule m; when motion is on; set motion busy")
+    upload_rules("plain", plain)
+    expect replayed("WARN", "dec shadow plain") == [
+      "motion is a device, so the rules that declare it ignore its readings",
+      "no value passes current rule m: when motion is on",
+    ]
+  })
+}
+
+test "each failing line is quoted in written order, and no line without a test is" {
+  with_server(() => {
+    upload_december()
+    upload_rules(
+      "odd",
+      """
+        device lamp off; device dial 5
+        rule z; when   lux  >  050.0 for 1m  # too bright
+          when motion is up; when lux is 21; when motion is up; when lux is 20.0
+          when dial changes; when time is 07:00; when every 1h
+          if day is mon; if time between 01:00 and 02:00; if dial is not 5; wait 1m; if dial < 5
+          set dial 5.0
+        rule a; when lamp is on; if lux <= 19.999999; if lux >= 50; set lamp on
+        """,
+    )
+    expect replayed("WARN", "dec odd idle")
+      == [
+        "z: when lux > 050.0 for 1m",
+        "z: when motion is up",
+        "z: when lux is 21",
+        "z: when motion is up",
+        "z: if dial is not 5",
+        "z: if dial < 5",
+        "a: if lux <= 19.999999",
+      ].map(line => "no value passes current rule {line}")
+  })
+}
+
 // ## Connections
 
 test "a line that isn't a request closes the connection, and the lines after it aren't run" {
