@@ -357,7 +357,7 @@ test "after a restart, a random home gets the model's replies" (seed: u32, stop:
     upload("RULES draft", "{draft.upload()}\n")
     restart(stop)
 
-    warnings = model.warning_lines(readings, [current, draft])
+    warnings = model.warning_lines(readings, current, draft)
     expected = home.rehearse(readings, current, draft)
     lines = warnings + expected.replay_lines()
     expect send("after", "a REPLAY h current draft") == "a BEGIN {span}\n{reply_of("a", lines)}"

@@ -463,7 +463,43 @@ fn RuleSet.reads_sensor(self, name: Str) -> Bool {
   })
 }
 
-pub fn warning_lines(readings: [Reading], rule_sets: [RuleSet]) -> List<Text> {
+fn RuleSet.values_of(self, name: Str, readings: [Reading]) -> List<Value> {
+  starting = @devices.get(name)
+    else return readings.filter(each => each.sensor == name).map(each => each.value)
+  var values: List<Value> = [starting]
+  for step in @rules.flat_map(rule => rule.steps) {
+    if step is :set(device, value) and device == name { values.push(value) }
+  }
+
+  values
+}
+
+// Tries every value on every test.
+fn RuleSet.unpassed_lines(self, side: Str, readings: [Reading]) -> List<Text> {
+  var lines = List<Text>()
+  for n, rule in @rules {
+    var tests = List<(Question, Text)>()
+    for when in rule.whens {
+      if when is :becomes(asked) | :lasts(asked, _) { tests.push((asked, when.line())) }
+    }
+
+    for step in rule.steps {
+      if step is :check(asked) { tests.push((asked, step.line())) }
+    }
+
+    for (asked, line) in tests {
+      values = @values_of(asked.name, readings)
+      if not values.is_empty() and not values.any(value => asked.holds_for(value)) {
+        lines.push("WARN no value passes {side} rule r{n}: {line}")
+      }
+    }
+  }
+
+  lines
+}
+
+pub fn warning_lines(readings: [Reading], current: RuleSet, draft: RuleSet) -> List<Text> {
+  rule_sets = [current, draft]
   var unread = List<Text>(), ignored = List<Text>()
   for name in (devices + sensors).sorted() {
     is_recorded = readings.any(reading => reading.sensor == name)
@@ -474,7 +510,10 @@ pub fn warning_lines(readings: [Reading], rule_sets: [RuleSet]) -> List<Text> {
     }
   }
 
-  unread + ignored
+  unread
+    + ignored
+    + current.unpassed_lines("current", readings)
+    + draft.unpassed_lines("draft", readings)
 }
 
 fn names_of(looping: [Int]) -> Text { looping.sorted().map(rule => "r{rule}").join(" ") }

@@ -175,3 +175,42 @@ test "totals and narrowed replays are the model's, with means, loops and several
   expect lines.count(line => line.starts_with("LOOPS")) > 20
   expect lines.count(line => line.starts_with("SPAN")) > 2 * 600 + 200
 }
+
+// Returns the warnings about a random home.
+fn check_warnings(seed: u32) -> List<Text> {
+  var rng = random.new(seed)
+  home = model.random_home(edit rng)
+  (readings, current) = (home.random_readings(edit rng), home.random_rules(edit rng))
+  draft = home.random_draft(edit rng, current)
+  uploads = uploads_of(home, readings, current, draft)
+  lines = warnings(uploads.recorded, uploads.current, uploads.draft)
+  expect lines == model.warning_lines(readings, current, draft)
+
+  // A line that makes something happen is never said to be dead.
+  at = home.random_moment(edit rng)
+  causes = draft.devices.keys()
+    .flat_map(device => why(home, readings, draft, device, at))
+    .filter(line => line.starts_with("CAUSE"))
+  for line in lines {
+    dead = line.strip_prefix("WARN no value passes draft ") else continue
+    expect not causes.any(cause => cause.ends_with(dead) or cause.contains("{dead} ("))
+  }
+
+  lines
+}
+
+test "warnings are the model's" (seed: u32) { _ = check_warnings(seed) }
+
+test "warnings are the model's, with every kind of test failing on sensors and on devices" {
+  set_time_limit(120s)
+  lines = List.filled_by(600, seed => check_warnings(u32(seed))).flat_map(reply => reply)
+  for name in ["lux", "lamp"] {
+    for operator in ["is", "is not", "<", "<=", ">", ">="] {
+      for keyword in ["when", "if"] {
+        expect lines.any(line => line.contains(": {keyword} {name} {operator} "))
+      }
+    }
+  }
+
+  expect lines.count(line => line.contains(" for ")) > 50
+}
