@@ -27,6 +27,8 @@
     If that firing would go past its chain's count, rule 3 stops the rule then.
 12. Adding to the rule language never changes the answers for a rule set that was already accepted, or
     slows them down.
+13. A `when` or an `if` gets `WARN no value passes` exactly when its sensor or device has values and none of
+    them passes its test. A warning refuses nothing, and changes no other line.
 
 ## Other rules
 - A loop with delays or `for` triggers is still a loop, and has the same count. A replay can't know
@@ -50,6 +52,8 @@
 - A timer fires before that moment's delays end and its rules run, so a `set` in that moment is too late
   to drop it. It's used up even if the rule's conditions fail, or something else triggered the rule first.
 - `when mode is not for 5m` waits for the value `not` to last, since `when mode is not` tests for that value.
+- A warning judges each test by itself. A starting value counts as passing a `when` though it triggers nothing,
+  and so does a `set` that never runs, or a value that never lasts as long as `for` asks.
 - If only one of the two rule sets declares a device, it keeps that starting value under the other.
 - A clock trigger that daylight saving skips fires at the jump, and one that it repeats fires only the
   first time.

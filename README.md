@@ -70,10 +70,15 @@ the next: replays, totals and questions run side by side, on one connection or o
 | `DIFF device start end current=… draft=…` | The device had these values from `start` until just before `end`. It ends with `ongoing` if the history ran out first. |
 | `LOOP side time rule…` | These rules of the `current` or `draft` set kept setting each other off, and were stopped. |
 | `WARN …` | A sensor has no readings, or a device has readings that are ignored. |
+| `WARN no value passes side rule name: line` | No value passes the test in this `when` or `if`, so it may be mistyped. These follow the other warnings, `current` first and then in written order. |
 | `STOPPED time rule…` | A loop was stopped, so the causes may have been cut short. It follows `STATE`, and is the latest `LOOP` that names a rule among the causes, from the time of the earliest cause to the time that you asked about, both included. |
 | `WAITING time rule …` | Since then, a rule has been in a delay, or had a timer running, that may end in setting the device. The delays come first, and then the timers, each in written order. |
 | `SKIPPED n …` | The causes went in circles, and only each rule's last two runs are shown. |
 | `AT time` | How far a long call has got. It comes about once a second. |
+
+For that warning, a sensor's values are all of its readings in the history, and a device's are its starting
+value and those of every `set` of it in that rule set. A sensor with no readings gets only its own warning.
+`changes`, and lines about the clock or the day, never get one. `WHY` sends no warnings.
 
 The error codes are `invalid`, `missing`, `full`, `canceled`, and `down` if the server couldn't do it.
 `* ERR busy` refuses a request whose tag is in use, and `* BYE reason` ends the connection.

@@ -3,6 +3,7 @@ import ./comparison { Finding, Side }
 import ./history { History }
 import ./periods { Period }
 import ./rules { RuleSet }
+import ./survey { Survey }
 import ./tally { Tally }
 import ./totals { Span, Totals }
 import ./words { format_length, format_time, Value }
@@ -45,21 +46,25 @@ pub fn loops_lines(totals: Totals) -> List<Text> {
   })
 }
 
-// A misspelled sensor would otherwise look like a draft that changes nothing.
+// A misspelled sensor or value would otherwise look like a draft that changes nothing.
 pub fn warnings(recorded: History, current: RuleSet, draft: RuleSet) -> List<Text> {
   sensors = current.sensors.union(draft.sensors)
   devices = Set.of(current.devices.keys() + draft.devices.keys())
-  var found = Set<Text>()
-  for reading in recorded.readings {
-    if sensors.has(reading.sensor) or devices.has(reading.sensor) { found.add(reading.sensor) }
-  }
+  surveyed =
+    Survey(recorded.readings, sensors.union(devices), current.test_lines + draft.test_lines)
+  unread = sensors.keys().filter(name => not surveyed.has_readings(name)).sorted()
+  ignored = devices.keys().filter(name => surveyed.has_readings(name)).sorted()
 
-  sensors.difference(found)
-      .keys()
-      .sorted()
-      .map(name => "WARN the history has no readings of {name}")
-    + devices.intersection(found)
-      .keys()
-      .sorted()
-      .map(name => "WARN {name} is a device, so the rules that declare it ignore its readings")
+  unread.map(name => "WARN the history has no readings of {name}")
+    + ignored.map(
+      name => "WARN {name} is a device, so the rules that declare it ignore its readings"
+    )
+    + test_warnings(:current, current, surveyed)
+    + test_warnings(:draft, draft, surveyed)
+}
+
+fn test_warnings(side: Side, rule_set: RuleSet, surveyed: Survey) -> List<Text> {
+  surveyed.unpassed_lines(rule_set).map(line => {
+    "WARN no value passes {side.name} rule {rule_set.rules[line.rule].name}: {line.text.value}"
+  })
 }

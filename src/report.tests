@@ -180,7 +180,9 @@ test "totals and narrowed replays are the model's, with means, loops and several
 fn check_warnings(seed: u32) -> List<Text> {
   var rng = random.new(seed)
   home = model.random_home(edit rng)
-  (readings, current) = (home.random_readings(edit rng), home.random_rules(edit rng))
+  var readings = home.random_readings(edit rng)
+  if rng.below(2) == 0 { readings.truncate(4) }  // Only a sensor that never varies fails `is not`.
+  current = home.random_rules(edit rng)
   draft = home.random_draft(edit rng, current)
   uploads = uploads_of(home, readings, current, draft)
   lines = warnings(uploads.recorded, uploads.current, uploads.draft)

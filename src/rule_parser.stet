@@ -2,7 +2,8 @@
 import time
 import tzdata
 import ./rules {
-  Action, Alarm, Delay, max_rules, Rule, RuleId, RuleSet, Step, Test, TimedTrigger, Trigger,
+  Action, Alarm, Delay, max_rules, Rule, RuleId, RuleSet, Step, Test, TestLine, TimedTrigger,
+  Trigger,
 }
 import ./schedule { Schedule }
 import ./words { invalid, Number, parse_name, parse_value }
@@ -96,8 +97,8 @@ fn Parser.begin_trigger(edit self) -> RuleId {
 
 fn Parser.add_trigger(edit self, line: [Str], name: Str, take test: Test?) {
   trigger = Trigger { rule: @begin_trigger(), test, text: quote(line) }
+  @note_read(name, trigger.test, trigger.text)
   @parsed.triggers.get_or_insert(parse_subject(name), []).push(trigger)
-  @names_read.add(name)
 }
 
 // Reads `when NAME TEST for LENGTH`. No test has `for` as its last word but one, so `for` can still
@@ -116,8 +117,8 @@ fn Parser.add_timed_trigger(edit self, line: [Str]) {
     text: quote(line),
   }
 
+  @note_read(name, trigger.test, trigger.text)
   @parsed.timed_triggers.push(trigger)
-  @names_read.add(name)
 }
 
 fn Parser.add_alarm(
@@ -132,8 +133,16 @@ fn Parser.add_alarm(
 
 fn Parser.add_step(edit self, line: [Str], take action: Action) {
   if not @has_trigger { fail invalid("a step goes in a rule, after its triggers") }
-  if action is :check(name, _) { @names_read.add(name) }
-  @parsed.rules[@parsed.rules.size - 1].steps.push(Step { action, text: quote(line) })
+  text = quote(line)
+  if action is :check(name, test) { @note_read(name, test, text) }
+  @parsed.rules[@parsed.rules.size - 1].steps.push(Step { action, text })
+}
+
+// Notes that a line of the last rule watches or tests a sensor or a device.
+fn Parser.note_read(edit self, name: Str, asked: Test?, text: Frozen<Text>) {
+  @names_read.add(name)
+  test = asked else return
+  @parsed.test_lines.push(TestLine { rule: RuleId(@parsed.rules.size - 1), name, test, text })
 }
 
 fn quote(line: [Str]) -> Frozen<Text> { Frozen.of(line.join(" ")) }

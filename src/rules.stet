@@ -60,6 +60,9 @@ pub fn Alarm.next_ring(self, zone: Zone, after: Moment) -> Moment? {
   @schedule.next(zone, after)
 }
 
+// A `when` or an `if` that tests the sensor or device `name`.
+pub data TestLine { rule: RuleId, name: Text, test: Test, text: Frozen<Text> }
+
 pub data Rule { name: Text, steps: List<Step> = [] }
 
 pub data RuleSet {
@@ -69,6 +72,7 @@ pub data RuleSet {
   triggers: Map<Text, List<Trigger>> = Map(),  // by the sensor or device that they watch
   timed_triggers: List<TimedTrigger> = [],     // in the order that they're written
   alarms: List<Alarm> = [],
+  test_lines: List<TestLine> = [],  // in the order that they're written
   zone: Zone = Zone.new_utc(),
 }
 
