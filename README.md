@@ -225,6 +225,9 @@ Proved, for all histories and rules:
   the window, and the time apart is just what the differences cover. Nothing at or after `to` is played.
   src/measures.stet has the definition. Where the days begin, the order of devices and values, which
   values get a line, `MEAN` and `LOOPS` are only tested.
+- **Tests that no value passes.** Of a rule set's tests, it picks just those whose sensor or device has
+  values that all fail, and keeps their order. Listing the tests from the rule set's lines, the wording and
+  order of the `WARN` lines, and the other two warnings are only tested.
 - **Room.** An upload is refused for room only if it has a new name and all the places of its kind are
   taken. Saving or deleting one changes no other. This takes the store's word for what its tables do.
 

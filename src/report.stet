@@ -64,6 +64,8 @@ pub fn warnings(recorded: History, current: RuleSet, draft: RuleSet) -> List<Tex
 }
 
 fn test_warnings(side: Side, rule_set: RuleSet, surveyed: Survey) -> List<Text> {
+  proved require every line in rule_set.test_lines { surveyed.can_judge(line) }
+
   surveyed.unpassed_lines(rule_set).map(line => {
     "WARN no value passes {side.name} rule {rule_set.rules[line.rule].name}: {line.text.value}"
   })

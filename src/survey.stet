@@ -59,35 +59,103 @@ fn Spread.passes(self, test: Test) -> Bool {
   }
 }
 
-pub type Survey { spreads: Map<Text, Spread> }
+pub type Survey { spreads: Map<Text, Spread>, readings: ProofOnly<List<Reading>> = proof_only([]) }
+  // Each spread has all the values that its sensor has read, and no others.
+  claim every reading in @readings {
+    if @spreads.get(reading.sensor) is some(spread) { spread.values.has(reading.value) }
+  }
+  claim every name, spread in @spreads, value in spread.values {
+    any reading in @readings { reading.sensor == name and reading.value == value }
+  }
+
+pub spec fn Survey.can_judge(self, line: TestLine) -> Bool { is_covered(@spreads, line) }
+
+spec fn is_covered(spreads: Map<Text, Spread>, line: TestLine) -> Bool {
+  spreads.get(line.name) is some(spread) and spread.can_judge(line.test)
+}
+
+// True if the line's sensor or device has values, and its test fails for all of them.
+pub spec fn is_unpassed(line: TestLine, rule_set: RuleSet, readings: [Reading]) -> Bool {
+  if rule_set.devices.get(line.name) is some(starting) {
+    not line.test.is_met_by(starting) and every rule in rule_set.rules, step in rule.steps {
+      if step.action is :set(device, value) and device == line.name {
+        not line.test.is_met_by(value)
+      }
+    }
+  } else {
+    (any reading in readings { reading.sensor == line.name }) and every reading in readings {
+      if reading.sensor == line.name { not line.test.is_met_by(reading.value) }
+    }
+  }
+}
 
 // Surveys the readings of `names`, and of the names that `lines` test.
 pub fn Survey.new(readings: [Reading], names: Set<Text>, lines: [TestLine]) -> Survey {
+  claim result.readings == readings and every line in lines { result.can_judge(line) }
+
+  var surveyed = Survey { spreads: empty_spreads(names, lines) }
+  for index, reading in readings {
+    invariant surveyed.readings == readings[..index]
+    invariant every line in lines { surveyed.can_judge(line) }
+
+    surveyed.add(reading)
+  }
+
+  surveyed
+}
+
+fn empty_spreads(names: Set<Text>, lines: [TestLine]) -> Map<Text, Spread> {
+  claim every _, spread in result { spread.values.is_empty() }
+  claim every line in lines { is_covered(result, line) }
+
   var spreads = Map<Text, Spread>()
   for name in names { spreads[name] = Spread {} }
-  for line in lines {
-    edit spread = spreads.get_or_insert(line.name, Spread {})
-    if line.test is :equals(value) { spread.sought[value] = false }
+  for index, line in lines {
+    invariant every _, spread in spreads { spread.values.is_empty() }
+    invariant every earlier in lines[..index] { is_covered(spreads, earlier) }
+
+    cover(edit spreads, line)
   }
 
-  for reading in readings {
-    if edit spreads.get(reading.sensor) is some(spread) { spread.add(reading.value) }
+  spreads
+}
+
+fn cover(edit spreads: Map<Text, Spread>, line: TestLine) {
+  proved require every _, spread in spreads { spread.values.is_empty() }
+  claim every _, spread in spreads { spread.values.is_empty() }
+  claim is_covered(spreads, line)
+  claim every other: TestLine {
+    if is_covered(old spreads, other) { is_covered(spreads, other) }
   }
 
-  Survey { spreads }
+  edit spread = spreads.get_or_insert(line.name, Spread {})
+  if line.test is :equals(value) { spread.sought[value] = false }
+}
+
+fn Survey.add(edit self, reading: Reading) {
+  claim @readings == old @readings + [reading]
+  claim every line: TestLine { @can_judge(line) == (old self).can_judge(line) }
+
+  if edit @spreads.get(reading.sensor) is some(spread) { spread.add(reading.value) }
+  @readings = proof_only(@readings + [reading])
 }
 
 pub fn Survey.has_readings(self, name: Str) -> Bool { @spreads[name].first is not none }
 
 // A sensor with no readings has a warning of its own, so its lines are left out.
 pub fn Survey.unpassed_lines(self, rule_set: RuleSet) -> List<TestLine> {
-  rule_set.test_lines.filter(line => {
-    if rule_set.devices.has(line.name) {
-      not device_passes(rule_set, line)
-    } else {
-      @has_readings(line.name) and not @spreads[line.name].passes(line.test)
-    }
-  })
+  proved require every line in rule_set.test_lines { @can_judge(line) }
+  claim result == rule_set.test_lines.filter(line => is_unpassed(line, rule_set, @readings))
+
+  rule_set.test_lines.filter(line => @rules_out(line, rule_set))
+}
+
+fn Survey.rules_out(self, line: TestLine, rule_set: RuleSet) -> Bool {
+  proved require @can_judge(line)
+  claim result == is_unpassed(line, rule_set, @readings)
+
+  if rule_set.devices.has(line.name) { return not device_passes(rule_set, line) }
+  @has_readings(line.name) and not @spreads[line.name].passes(line.test)
 }
 
 fn device_passes(rule_set: RuleSet, line: TestLine) -> Bool {
