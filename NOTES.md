@@ -33,6 +33,7 @@
 ## Other rules
 - A loop with delays or `for` triggers is still a loop, and has the same count. A replay can't know
   whether I meant one, or whether a later reading will end it. A timer counts as a run only if it fires.
+- Each chain has its own count, so a loop that something keeps starting over is never stopped or named.
 - The replay goes on after a stopped loop, with its devices as they were at the cut. Only that chain is
   cut, and its rules can be set off again later.
 - The server listens on loopback only, and has no sign-in.

@@ -160,6 +160,16 @@ A slow loop is stopped only if the history lasts long enough for its count to ru
 cycle a pump every hour are stopped after 23 days, but at two hours they run all month and are
 never named. To repeat something on purpose, use `when every`, since each firing begins a new chain.
 
+Nor is a loop stopped or named if something keeps starting it over. Each chain has its own count, and a
+reading or a clock trigger begins a new one, which can take the old one's place. Two rules that flash a
+lamp every five minutes are stopped on the fourth day. Add a nightly rule that sets the lamp, and they
+flash it all month with no `LOOP`, `LOOPS` or `STOPPED` line. A replay can't know whether an interrupted
+chain would have ended.
+
+To spot either kind, look in `TOTALS` for a device with far more `CHANGES` than you expect. That lamp has
+8,927. Then ask `WHY` about it, at a time when nothing else has set it for a while. A `SKIPPED` line with
+a large number means that its causes went in circles, and the `CAUSE` lines above it name the rules.
+
 The rules that a `LOOP` line names aren't always just the ones to blame:
 - A rule is left out if it keeps the loop going only through another's condition, or only ever sets off
   one that's already lined up.

@@ -1192,6 +1192,35 @@ test "each failing line is quoted in written order, and no line without a test i
   })
 }
 
+// ## A loop that keeps being started over
+
+test "a loop that's started over each night is never stopped, but shows in its changes and causes" {
+  with_server(() => {
+    upload_december()
+    flash = """
+      {plain}
+      rule a; when lamp is on; wait 5m; set lamp off
+      rule b; when lamp is off; wait 5m; set lamp on
+      """
+    upload_rules("flash", flash)
+    stopped = ask("TOTALS dec idle flash")
+    expect stopped.has("CHANGES lamp current=0 draft=1100")
+    expect stopped.has("LOOPS draft 1 2026-12-04T19:35:00Z a b")
+
+    upload_rules("flash", "{flash}; rule night; when time is 23:00; set lamp on; set lamp off")
+    hidden = ask("TOTALS dec idle flash")
+    expect hidden.has("CHANGES lamp current=0 draft=8927")
+    expect not hidden.any(line => line.starts_with("LOOPS"))
+
+    // Just after the nightly rule, the chain is too new to have gone in circles.
+    expect not ask("WHY dec flash lamp 2026-12-20T23:01:00Z").any(line => line.contains("SKIPPED"))
+
+    // A day later it has 287 runs of three steps, and the last two of each rule are shown.
+    expect ask("WHY dec flash lamp 2026-12-21T22:59:00Z")
+      .has("SKIPPED 849 earlier steps of the same rules")
+  })
+}
+
 // ## Connections
 
 test "a line that isn't a request closes the connection, and the lines after it aren't run" {
