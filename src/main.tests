@@ -2,8 +2,8 @@
 import random
 import tasks
 import server/scenarios {
-  checkpoint, close, kill, power_loss, send_sigterm, set_disk_fault, start, wait, write_bytes,
-  write_bytes_until,
+  checkpoint, close, count_files_containing, kill, power_loss, send_sigterm, set_disk_fault, start,
+  wait, write_bytes, write_bytes_until,
 }
 import ./model { stamp }
 import ./words { parse_time }
@@ -1218,6 +1218,30 @@ test "a loop that's started over each night is never stopped, but shows in its c
     // A day later it has 287 runs of three steps, and the last two of each rule are shown.
     expect ask("WHY dec flash lamp 2026-12-21T22:59:00Z")
       .has("SKIPPED 849 earlier steps of the same rules")
+  })
+}
+
+// ## Erasing a deleted history
+
+fn upload_secret(name: Str, secret: Str) {
+  upload("HISTORY {name} {december}", "2026-12-01T00:00:00Z door {secret}\n")
+}
+
+test "a deleted history is in no file, nor is one that it replaced, and the other uploads are kept" {
+  with_server(() => {
+    upload_december()
+    listing = ask("LIST")
+    secrets = ["ajarsecret", "shutsecret"]
+    for secret in secrets { upload_secret("private", secret) }
+    expect secrets.all(secret => count_files_containing(secret) > 0)
+
+    expect ask("DELETE HISTORY private") == ["OK"]
+    expect secrets.all(secret => count_files_containing(secret) == 0)
+
+    restart(:kill)
+    close("client")
+    expect ask("LIST") == listing
+    expect ask("REPLAY dec idle typo") == ["BEGIN {december}"] + typo_warnings + ["OK"]
   })
 }
 
