@@ -1245,6 +1245,113 @@ test "a deleted history is in no file, nor is one that it replaced, and the othe
   })
 }
 
+type Slot = Int where 0 <= it < 3
+type Errand = put(Slot) | delete(Slot) | restart(Stop)
+
+test "whatever came before it, a deletion erases all that was uploaded under that name" (
+  errands: List<Errand>,
+) {
+  with_server(() => {
+    var secrets = Map<Slot, List<Text>>()
+    for n, errand in errands + [:delete(0), :delete(1), :delete(2)] {
+      match errand {
+        :put(slot) => {
+          upload_secret("h{slot}", "secret{n}.")
+          secrets.get_or_insert(slot, []).push("secret{n}.")
+        }
+        :delete(slot) => {
+          erased = secrets.swap_remove(slot) else continue
+          expect ask("DELETE HISTORY h{slot}") == ["OK"]
+          expect erased.all(secret => count_files_containing(secret) == 0)
+        }
+        :restart(stop) => {
+          restart(stop)
+          for connection in ["owner", "client"] { close(connection) }
+        }
+      }
+
+      expect ask("LIST")
+        == secrets.keys().sorted().map(slot => "HISTORY h{slot} {december} readings=1") + ["OK"]
+    }
+  })
+}
+
+const not_erased = "ERR down it was deleted, but its readings may still be on disk"
+
+test "whatever fails, a deletion says no more than it did, and loses no other upload" {
+  with_server(() => {
+    upload_december()
+    others = ask("LIST")
+    for secret in ["ajarsecret", "shutsecret"] { upload_secret("private", secret) }
+    everything = ask("LIST")
+
+    reply = simulate(() => {
+      answer = send("writer", "c DELETE HISTORY private")
+      if answer == "c OK" { expect count_files_containing("secret") == 0 }
+      answer
+    })
+
+    restart(:power_loss)
+    close("client")
+    listing = ask("LIST")
+    match reply {
+      "c OK" => expect listing == others and count_files_containing("secret") == 0
+      "c ERR down nothing was saved" => expect listing == everything
+      else => expect listing == others or (listing == everything and reply != "c {not_erased}")
+    }
+
+    expect ask("REPLAY dec idle typo") == ["BEGIN {december}"] + typo_warnings + ["OK"]
+  })
+}
+
+test "whatever fails while a history is replaced, deleting it erases both uploads" {
+  with_server(() => {
+    upload_secret("private", "ajarsecret")
+    _ = simulate(
+      () => send(
+        "writer",
+        "c HISTORY private {december}\n2026-12-01T00:00:00Z door shutsecret\nEND",
+      )
+    )
+    expect ask("DELETE HISTORY private") == ["OK"]
+    expect count_files_containing("secret") == 0
+  })
+}
+
+test "clients that delete at once each have theirs erased by their own OK, and an upload is kept" {
+  with_server(() => {
+    for n in 0..3 { upload_secret("h{n}", "secret{n}") }
+    _ = simulate(only: [], () => tasks.map_index(4, n => {
+      if n == 3 { return upload_secret("kept", "open") }
+      expect send("client-{n}", "a DELETE HISTORY h{n}") == "a OK"
+      expect count_files_containing("secret{n}") == 0
+    }))
+
+    restart(:power_loss)
+    expect ask("LIST") == ["HISTORY kept {december} readings=1", "OK"]
+  })
+}
+
+test "a deletion that can't be erased says so, and is erased within a day or by the next one" {
+  with_server(() => {
+    upload_secret("private", "ajarsecret")
+    upload_secret("other", "open")
+    set_disk_fault(:error_after(1))
+    expect ask("DELETE HISTORY private") == [not_erased]
+    set_disk_fault(:ok)
+    if each(false, true) { restart(:kill) }
+    expect send("reader", "a LIST") == "a HISTORY other {december} readings=1\na OK"
+
+    if each(false, true) {
+      wait(24h)
+    } else {
+      expect send("reader", "a DELETE HISTORY other") == "a OK"
+    }
+
+    expect count_files_containing("ajarsecret") == 0
+  })
+}
+
 // ## Connections
 
 test "a line that isn't a request closes the connection, and the lines after it aren't run" {
