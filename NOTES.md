@@ -29,6 +29,8 @@
     slows them down.
 13. A `when` or an `if` gets `WARN no value passes` exactly when its sensor or device has values and none of
     them passes its test. A warning refuses nothing, and changes no other line.
+14. Once `DELETE HISTORY` says `OK`, no file of the data folder has its readings, or those of an upload that
+    it replaced, and no other upload is lost.
 
 ## Other rules
 - A loop with delays or `for` triggers is still a loop, and has the same count. A replay can't know
@@ -67,8 +69,8 @@
   are checked once the uploads are found.
 - An upload replaces any of the same kind and name. Every call, including `WHY`, uses what was saved
   when that call began.
-- A connection's calls pause while it sends an upload or doesn't read. They go on if it closes only its
-  sending side, and end if it disconnects, it reads nothing for a day, or the server stops.
+- A connection's calls pause while it sends an upload, deletes a history or doesn't read. They go on if
+  it closes only its sending side, and end if it disconnects, it reads nothing for a day, or the server stops.
 - A client can send 128 MiB of requests while it's behind with its replies, and then has to read.
 - Every line needs its newline, even the last. A request that's cut short isn't carried out, and gets a
   `* BYE` once the calls before it have ended.

@@ -63,7 +63,7 @@ the next: replays, totals and questions run side by side, on one connection or o
 | `TOTALS history current draft option…` | Adds up what each device did under the two rule sets. It's a call like `REPLAY`, with the same errors and `BEGIN`, `WARN` and `AT` lines. |
 | `WHY history rules device time` | Gives the device's value at that time, and its causes, latest first. |
 | `CANCEL tag` | Ends one of this connection's calls. |
-| `LIST`, `DELETE HISTORY name`, `DELETE RULES name` | Lists and deletes uploads. |
+| `LIST`, `DELETE HISTORY name`, `DELETE RULES name` | Lists and deletes uploads. A deleted history is also erased from the data folder. |
 
 | Reply line | What it means |
 |-|-|
@@ -176,6 +176,28 @@ The rules that a `LOOP` line names aren't always just the ones to blame:
 - A circle that would have ended by itself is named too, if a loop sets it off and it needs over 50
   laps, or that loop has 20 rules or more.
 
+## Deleting a history
+
+By the time `DELETE HISTORY` says `OK`, no file in the data folder has its readings, or those of an earlier
+upload that it replaced. That takes rewriting all the other uploads, so the time goes by their size, and the
+disk needs room for another copy of them. It's instant if they're small, and takes about a second beside
+four histories of a million readings. Beside 23 of the largest it takes about 6 s, or up to 15 s after big
+uploads or during another deletion. Meanwhile that connection's calls pause, and others can be held up for a
+few seconds.
+
+`ERR down it was deleted, but its readings may still be on disk` means that the rewriting failed. They may
+also be left after `ERR down it may have been saved`, or if no answer came. Deleting it again then gives
+`missing`, and erases nothing. Once the disk works, delete any other history, even an empty one that you
+upload for the purpose. Otherwise a server that keeps running erases them within a day.
+
+Deleting doesn't erase:
+- The disk blocks that the files used to take up, or swap. Encrypt the disk to keep those private.
+- Backups, snapshots or copies of the folder, or the same readings in a history with another name.
+- The server's memory. A call that's running still finishes with the history that it began with.
+- Rule sets, which can have the same sensors' names and values.
+
+Replacing an upload or deleting a rule set doesn't erase the old one at once, but the next `DELETE HISTORY` does.
+
 ## Limits
 
 There's room for 24 histories of up to 1,000,000 readings and 56 MiB, and for 500 rule sets of up to
@@ -260,8 +282,11 @@ The rest is only tested:
 - Every interval is played for a whole day, on five dates that include both changes of the clocks.
 - Concurrent and slow clients, crashes and disk faults are simulated. After a restart or a fault,
   uploads are replayed to see that they came back as they were.
+- Erasing is checked by looking in the files at each `OK`, after random uploads, deletions and restarts,
+  with a fault at any write, and with several clients deleting at once.
 - test/largest.py runs the largest history through the built server, before and after killing it,
   and a month of the shortest interval.
   test/largest_totals.py adds up the largest history, the most devices and a device with 999 values.
   test/largest_timers.py times the largest history, and runs the most timers that a rule set can have.
+  test/largest_erasing.py deletes four of the largest histories while one is being replayed.
   test/cut_short.py cuts requests off at every byte.

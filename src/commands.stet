@@ -65,6 +65,7 @@ fn run(request: Request, body: Str, edit calls: Calls) -> Text {
     }
     :delete_history(name) => {
       save(state => state.delete_history(name))
+      erase_deleted()
       tagged(tag, ["OK"])
     }
     :delete_rules(name) => {
@@ -103,5 +104,13 @@ fn save(change: pure fn(edit State) fails Refusal uses nothing) {
       :down,
       if e.had_no_effect() { "nothing was saved" } else { "it may have been saved" },
     )
+  }
+}
+
+// Until they're rewritten, the store's files hold all that was deleted or replaced.
+fn erase_deleted() {
+  database.erase_removed_data() catch e {
+    Log.line("can't erase a deleted history: {e}")
+    fail Refusal(:down, "it was deleted, but its readings may still be on disk")
   }
 }

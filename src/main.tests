@@ -1252,11 +1252,13 @@ test "whatever came before it, a deletion erases all that was uploaded under tha
   errands: List<Errand>,
 ) {
   with_server(() => {
+    expect ask("LIST") == ["OK"]
     var secrets = Map<Slot, List<Text>>()
     for n, errand in errands + [:delete(0), :delete(1), :delete(2)] {
       match errand {
         :put(slot) => {
-          upload_secret("h{slot}", "secret{n}.")
+          reading = "2026-12-01T00:00:00Z door secret{n}."
+          expect ask("HISTORY h{slot} {december}\n{reading}\nEND") == ["OK readings=1"]
           secrets.get_or_insert(slot, []).push("secret{n}.")
         }
         :delete(slot) => {
@@ -1266,7 +1268,7 @@ test "whatever came before it, a deletion erases all that was uploaded under tha
         }
         :restart(stop) => {
           restart(stop)
-          for connection in ["owner", "client"] { close(connection) }
+          close("client")
         }
       }
 
