@@ -82,13 +82,11 @@ pub proof fn order_is_ignored(start: Moment, end: Moment, a: List<Reading>, b: L
 }
 
 // Reads lines such as `2026-12-01T18:30:00Z hall.motion on`.
-pub fn parse(start: Moment, end: Moment, text: Str) -> History {
+pub fn parse(start: Moment, end: Moment, text: Str, limit: Size = max_readings) -> History {
   var readings = List<Reading>()
   words.for_each_line(text, line => {
     [at, sensor, value] = line else fail invalid("a reading is TIME SENSOR VALUE")
-    if readings.size == max_readings {
-      fail invalid("a history has at most {max_readings} readings")
-    }
+    if readings.size == limit { fail invalid("a history has at most {limit} readings") }
 
     readings.push(Reading {
       at: words.parse_time(at),

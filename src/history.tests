@@ -44,3 +44,34 @@ test "the order of an upload makes no difference" (rows: List<(Few, Few, Bool, u
 
   expect first == second
 }
+
+// One of eight readings, and one of four ways to spell it.
+data Line { hour: Few, is_lux: Bool, spelling: Few }
+
+fn Line.text(self) -> Text {
+  time = [
+    "2026-12-01T0{@hour}:00:00Z",
+    "2026-12-01T0{@hour}:00:00.000Z",
+    "2026-12-01T0{@hour + 1}:00:00+01:00",
+    "2026-11-30T1{@hour}:00:00-14:00",
+  ][@spelling]
+  "{time} {if @is_lux { "lux" } else { "door" }} {["1", "1.0", "01", "1.000000"][@spelling]}\n"
+}
+
+test "the limit is on different readings, however often and in whatever way each is written" (
+  lines: List<Line>,
+) {
+  different = Set.of(lines.map(line => (line.hour, line.is_lux))).keys()
+  once =
+    parse_day(different.map(((hour, is_lux)) => Line { hour, is_lux, spelling: 0 }.text()).join(""))
+  expect once.readings.size == different.size
+
+  text = lines.map(Line.text).join("")
+  for limit in 0..=8 {
+    if different.size <= limit {
+      expect parse(once.start, once.end, text, limit).readings == once.readings
+    } else {
+      expect parse(once.start, once.end, text, limit) fails Invalid { .. }
+    }
+  }
+}
