@@ -31,6 +31,8 @@
     them passes its test. A warning refuses nothing, and changes no other line.
 14. Once `DELETE HISTORY` says `OK`, no file of the data folder has its readings, or those of an upload that
     it replaced, and no other upload is lost.
+15. Within the limit on bytes, repeating a history's lines, in any spelling, never changes whether it's
+    accepted or what's saved.
 
 ## Other rules
 - A loop with delays or `for` triggers is still a loop, and has the same count. A replay can't know
@@ -42,7 +44,7 @@
 - A call can't be canceled within one moment of its history, however tangled that moment is.
 - A history's period includes its start but not its end, and so does `if time between`.
 - A history is refused if a reading is outside its period, or a sensor has two different values at one
-  moment. A repeated line counts once.
+  moment.
 - A time or a number with too many decimals is refused, and never rounded. A delay is rounded down to
   the microsecond, and has to be longer than zero. An interval is rounded in the same way before it's
   checked.

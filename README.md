@@ -202,6 +202,7 @@ Replacing an upload or deleting a rule set doesn't erase the old one at once, bu
 
 There's room for 24 histories of up to 1,000,000 readings and 56 MiB, and for 500 rule sets of up to
 200 rules, 2,000 lines and 1 MiB. A line can have 1,024 bytes, and a connection 32 running calls.
+A repeated reading counts once, however it's spelled, but the 56 MiB counts everything that's sent.
 
 The largest history takes about 100 MB of memory and a few seconds to replay, and saving it can pause
 the server for a second. A call can't be interrupted within one moment of its history, and a loop
@@ -221,8 +222,8 @@ a `set` takes effect, that a triggered rule then runs, and the order of the thre
 Proved, for all histories and rules:
 - **Histories.** Given an upload's readings, the history has all of them and no others, and is the same
   however they were ordered or repeated. They're refused only if the period is empty, one is outside it,
-  or a sensor has two values at once. Reading them from their lines, and the limits on an upload's
-  size, are only tested.
+  a sensor has two values at once, or more of them are different than the limit allows. Reading them from
+  their lines, that the limit is a million, and the limits on bytes are only tested.
 - **Time.** Each reading is handed to the rules at its own moment, and at no other. Time only goes forward,
   and no moment is played twice. `WHY` plays all of the history up to the moment you ask about, and
   nothing later. Which causes, delays and timers it then lists is only tested.
@@ -289,4 +290,5 @@ The rest is only tested:
   test/largest_totals.py adds up the largest history, the most devices and a device with 999 values.
   test/largest_timers.py times the largest history, and runs the most timers that a rule set can have.
   test/largest_erasing.py deletes four of the largest histories while one is being replayed.
+  test/largest_repeats.py repeats readings up to both of a history's limits.
   test/cut_short.py cuts requests off at every byte.

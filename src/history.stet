@@ -30,14 +30,28 @@ pub spec fn has_same_readings(a: [Reading], b: [Reading]) -> Bool {
   (every reading in a { b.has(reading) }) and every reading in b { a.has(reading) }
 }
 
+// Returns each reading once.
+pub spec fn different(readings: [Reading]) -> [Reading] {
+  claim has_same_readings(result, readings) and result.all_distinct(reading => reading)
+
+  last = readings.last() else return []
+  earlier = different(readings[..readings.size - 1])
+  if earlier.has(last) { earlier } else { earlier + [last] }
+}
+
 pub spec fn comes_before(a: Reading, b: Reading) -> Bool {
   a.at < b.at or (a.at == b.at and a.sensor < b.sensor)
 }
 
 // Puts the readings in order of time and then of sensor, so that the order they came in can't
 // affect a replay.
-pub fn History.new(start: Moment, end: Moment, take readings: List<Reading>) -> History {
-  claim succeeds == is_valid(start, end, old readings)
+pub fn History.new(
+  start: Moment,
+  end: Moment,
+  take readings: List<Reading>,
+  limit: Size = max_readings,
+) -> History {
+  claim succeeds == (is_valid(start, end, old readings) and different(old readings).size <= limit)
   claim if succeeds { result.start == start and result.end == end }
 
   // Every reading is kept, and none is made up.
@@ -64,7 +78,18 @@ pub fn History.new(start: Moment, end: Moment, take readings: List<Reading>) -> 
   prove readings.strictly_sorted((a, b) => comes_before(a, b))
   prove is_valid(start, end, readings)
   prove has_same_readings(readings, old readings)
+  proof are_as_many(readings, different(old readings))
+  if readings.size > limit { fail invalid("a history has at most {limit} readings") }
   History { start, end, readings }
+}
+
+proof fn are_as_many(a: [Reading], b: [Reading]) {
+  require has_same_readings(a, b)
+  require a.all_distinct(reading => reading), b.all_distinct(reading => reading)
+  claim a.size == b.size
+
+  pigeonhole(a, reading => reading, b)
+  pigeonhole(b, reading => reading, a)
 }
 
 // However its readings are shuffled or repeated, an upload makes the same history.
@@ -72,10 +97,12 @@ pub proof fn order_is_ignored(start: Moment, end: Moment, a: List<Reading>, b: L
   require has_same_readings(a, b)
 
   claim is_valid(start, end, a) == is_valid(start, end, b)
+    and different(a).size == different(b).size
   claim if History(start, end, a) returns first and History(start, end, b) returns second {
     identical(first, second)
   }
 
+  are_as_many(different(a), different(b))
   if History(start, end, a) returns first and History(start, end, b) returns second {
     same_members_sorted(first.readings, second.readings, (x, y) => comes_before(x, y))
   }
@@ -86,8 +113,6 @@ pub fn parse(start: Moment, end: Moment, text: Str, limit: Size = max_readings) 
   var readings = List<Reading>()
   words.for_each_line(text, line => {
     [at, sensor, value] = line else fail invalid("a reading is TIME SENSOR VALUE")
-    if readings.size == limit { fail invalid("a history has at most {limit} readings") }
-
     readings.push(Reading {
       at: words.parse_time(at),
       sensor: words.parse_name(sensor),
@@ -95,5 +120,5 @@ pub fn parse(start: Moment, end: Moment, text: Str, limit: Size = max_readings) 
     })
   })
 
-  History(start, end, readings)
+  History(start, end, readings, limit)
 }

@@ -63,7 +63,7 @@ def upload_largest_history():
     check(client.ask(f"a HISTORY month {PERIOD}\n{readings}END"), "a OK readings=1000000")
     check(
         client.ask(f"b HISTORY month {PERIOD}\n{readings}{stamp(1)} lux 1\nEND"),
-        "b ERR invalid line 1000001: a history has at most 1000000 readings",
+        "b ERR invalid a history has at most 1000000 readings",
     )
     check(client.ask(f"c HISTORY empty {PERIOD}\n{LARGEST_BODY}END"), "c OK readings=0")
     check(client.ask(f"d HISTORY empty {PERIOD}\n{LARGEST_BODY}\nEND"), "* BYE that line or upload is too long")
