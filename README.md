@@ -204,11 +204,31 @@ There's room for 24 histories of up to 1,000,000 readings and 56 MiB, and for 50
 200 rules, 2,000 lines and 1 MiB. A line can have 1,024 bytes, and a connection 32 running calls.
 A repeated reading counts once, however it's spelled, but the 56 MiB counts everything that's sent.
 
-The largest history takes about 100 MB of memory and a few seconds to replay, and saving it can pause
-the server for a second. A call can't be interrupted within one moment of its history, and a loop
-that's contrived to be as tangled as the limits allow holds up its connection for tens of seconds.
-A loop takes about a millisecond each time it's stopped, so one that `when every 1m` sets off takes most
-of a minute to replay for a month. So does the largest history, if each reading starts or drops 2,000 timers.
+The largest history takes about 100 MB of memory, and saving it can pause the server for a second. A call
+can't be interrupted within one moment of its history, and a loop that's contrived to be as tangled as the
+limits allow holds up its connection for tens of seconds.
+
+Nothing limits a call's time, which can reach hours. It's the number of moments that are played, times the
+work in each, on each side. There's a moment for every reading, clock trigger, and end of a delay or a timer.
+- Every moment looks at all the clock triggers, and all the rules that are in a delay.
+- Every change looks at the triggers that watch it, and runs the rules that it sets off.
+- A moment in which a timer ends, or a change that a `for` line watches, looks at all the `for` lines. So
+  twice as many timers, if they end at different times, take four times as long.
+- A loop goes round over a thousand times before each stop, and so does every rule that watches its devices.
+
+slow/timings.py measures these times of `TOTALS`. They vary with the machine and its load.
+
+| Rules | History | Time |
+|-|-|-|
+| One rule with a short delay, on both sides | A million readings | 3 s |
+| 200 rules of `when time is 00:00`, `wait 23h` and a `set`, on both sides | A million readings | 7 to 10 s |
+| 200 rules that every reading sets off | A million readings | 70 s |
+| A loop of two rules, which each change sets off | 2,000 changes | 2 s, or 1 ms a stop |
+| The same, with 20 more rules that watch its device | 2,000 changes | 18 s, or 9 ms a stop |
+| About 2,000 timers, which each reading starts or drops | A million readings | 1 minute |
+| 1,800 timers of different lengths, which all fire | A sensor that flips every minute | 8 to 10 s a day, or 4 to 6 minutes a month |
+
+So a loop that `when every 1m` sets off takes most of a minute for a month, or seven minutes with those 20 rules.
 
 `TOTALS` takes about as long as `REPLAY`. An early `to` makes either quicker, but a late `from` doesn't,
 since the rules always run from the history's start.
