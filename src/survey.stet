@@ -94,12 +94,7 @@ pub fn Survey.new(readings: [Reading], names: Set<Text>, lines: [TestLine]) -> S
   claim result.readings == readings and every line in lines { result.can_judge(line) }
 
   var surveyed = Survey { spreads: empty_spreads(names, lines) }
-  for index, reading in readings {
-    invariant surveyed.readings == readings[..index]
-    invariant every line in lines { surveyed.can_judge(line) }
-
-    surveyed.add(reading)
-  }
+  for reading in readings { surveyed.add(reading) }
 
   surveyed
 }
