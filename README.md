@@ -180,10 +180,10 @@ The rules that a `LOOP` line names aren't always just the ones to blame:
 
 By the time `DELETE HISTORY` says `OK`, no file in the data folder has its readings, or those of an earlier
 upload that it replaced. That takes rewriting all the other uploads, so the time goes by their size, and the
-disk needs room for another copy of them. It's instant if they're small, and takes about a second beside
-four histories of a million readings. Beside 23 of the largest it takes about 6 s, or up to 15 s after big
-uploads or during another deletion. Meanwhile that connection's calls pause, and others can be held up for a
-few seconds.
+disk needs room for another copy of them. It's instant if they're small, and takes a second or two beside
+four histories of a million readings. Beside 23 of the largest it takes 9 to 12 s, and longer if it has to
+wait for another deletion. Meanwhile that connection's calls pause, and other connections can be held up for
+a few seconds at a time.
 
 `ERR down it was deleted, but its readings may still be on disk` means that the rewriting failed. They may
 also be left after `ERR down it may have been saved`, or if no answer came. Deleting it again then gives
