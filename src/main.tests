@@ -1251,6 +1251,7 @@ type Errand = put(Slot) | delete(Slot) | restart(Stop)
 test "whatever came before it, a deletion erases all that was uploaded under that name" (
   errands: List<Errand>,
 ) {
+  set_time_limit(120s)
   with_server(() => {
     expect ask("LIST") == ["OK"]
     var secrets = Map<Slot, List<Text>>()

@@ -95,7 +95,6 @@ pub fn Survey.new(readings: [Reading], names: Set<Text>, lines: [TestLine]) -> S
 
   var surveyed = Survey { spreads: empty_spreads(names, lines) }
   for reading in readings { surveyed.add(reading) }
-
   surveyed
 }
 
@@ -115,6 +114,7 @@ fn empty_spreads(names: Set<Text>, lines: [TestLine]) -> Map<Text, Spread> {
   spreads
 }
 
+// Has the line's sensor keep what its test will need.
 fn cover(edit spreads: Map<Text, Spread>, line: TestLine) {
   proved require every _, spread in spreads { spread.values.is_empty() }
   claim every _, spread in spreads { spread.values.is_empty() }
