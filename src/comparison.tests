@@ -15,29 +15,30 @@ fn compare(current: Str, draft: Str, readings: Str) -> List<Text> {
   })
 }
 
-fn timer(level: Str, delay: Str) -> Text {
+fn door_light(level: Str, delay: Str) -> Text {
   "device lamp off; rule r; when door changes; set lamp {level}; wait {delay}; set lamp off"
 }
 
 test "a difference starts and ends to the microsecond" {
-  expect compare(timer("on", "60s"), timer("on", "20s"), "10.000001 door open")
+  expect compare(door_light("on", "60s"), door_light("on", "20s"), "10.000001 door open")
     == ["lamp 30.000001s-70.000001s on/off"]
 }
 
 test "a period ends when either value changes" {
-  expect compare(timer("100", "60s"), timer("40", "20s"), "0 door open")
+  expect compare(door_light("100", "60s"), door_light("40", "20s"), "0 door open")
     == ["lamp 0s-20s 100/40", "lamp 20s-60s 100/off"]
 }
 
 test "a change that's undone in the same moment neither makes a period nor splits one" {
-  expect compare(timer("on", "20s"), "device lamp off", "10 door open; 30 door shut")
+  expect compare(door_light("on", "20s"), "device lamp off", "10 door open; 30 door shut")
     == ["lamp 10s-50s on/off"]
-  expect compare(timer("on", "20s"), timer("on", "21s"), "10 door open; 30 door shut")
+  expect compare(door_light("on", "20s"), door_light("on", "21s"), "10 door open; 30 door shut")
     == ["lamp 50s-51s off/on"]
 }
 
 test "a difference that outlasts the history is marked as open" {
-  expect compare(timer("on", "60s"), timer("on", "9000y"), "10 door open") == ["lamp 70s- off/on"]
+  expect compare(door_light("on", "60s"), door_light("on", "9000y"), "10 door open")
+    == ["lamp 70s- off/on"]
   expect compare("device lamp on", "device lamp off", "10 door open") == ["lamp 0s- on/off"]
 }
 
@@ -56,7 +57,8 @@ test "differences that end together are in order of device name, however they ca
 
 test "a device stays as it starts under rules that don't declare it, whatever was recorded" {
   watcher = "device fan off; rule r; when lamp is broken; set fan on"
-  expect compare(watcher, timer("on", "20s"), "5 lamp on; 10 door open") == ["lamp 10s-30s off/on"]
+  expect compare(watcher, door_light("on", "20s"), "5 lamp on; 10 door open")
+    == ["lamp 10s-30s off/on"]
 }
 
 test "a loop is reported with its side and its rules" {

@@ -96,11 +96,11 @@ test "when there's no room for another rule set, one can still be replaced, or d
 test "a refused upload leaves the one that it would have replaced" {
   with_server(() => {
     upload_home()
-    expect send("client", "b RULES m2\n{timer("4m")}oops\nEND")
+    expect send("client", "b RULES m2\n{hall_light("4m")}oops\nEND")
       == "b ERR invalid line 7: this isn't a well-formed zone, device, rule, when, if, wait or set line"
     expect send("client", "c HISTORY day {period}\n2026-11-30T23:59:59.999999Z motion on\nEND")
       == "c ERR invalid the reading of motion at 2026-11-30T23:59:59.999999Z is outside the history's period"
-    expect send("leaver", "d RULES m2\n{timer("4m")}") == ""
+    expect send("leaver", "d RULES m2\n{hall_light("4m")}") == ""
     close("leaver")
     expect send("client", "a REPLAY day m5 m2") == replay_reply("a", 2)
   })
@@ -124,7 +124,7 @@ test "rule sets are checked and saved, and uploads can be deleted" {
 
 // ## Replays
 
-fn timer(delay: Str) -> Text {
+fn hall_light(delay: Str) -> Text {
   "device lamp off\nrule hall\nwhen motion is on\nset lamp on\nwait {delay}\nset lamp off\n"
 }
 
@@ -134,7 +134,7 @@ fn upload(header: Str, body: Str) {
 
 fn upload_home() {
   upload("HISTORY day {period}", visit)
-  for minutes in [2, 3, 5] { upload("RULES m{minutes}", timer("{minutes}m")) }
+  for minutes in [2, 3, 5] { upload("RULES m{minutes}", hall_light("{minutes}m")) }
 }
 
 // Returns the reply to a replay of the day, with m5 as the current rules.
@@ -152,7 +152,7 @@ const days_in_years = 7_305
 fn upload_years() {
   upload("HISTORY years 2000-01-01T00:00:00Z 2020-01-01T00:00:00Z", "")
   upload("RULES dark", "device lamp off\n")
-  upload("RULES daily", timer("1h").replace("motion is on", "time is 18:00"))
+  upload("RULES daily", hall_light("1h").replace("motion is on", "time is 18:00"))
 }
 
 fn lines_tagged(tag: Str, reply: Str) -> Text {
@@ -197,8 +197,8 @@ test "calls that wait for their client to read keep the uploads that they began 
     first = write_bytes_until("slow", "{requests}\n", 0s, _ => true)
 
     upload("HISTORY years {period}", visit)
-    upload("RULES daily", timer("2m"))
-    upload("RULES dark", timer("5m"))
+    upload("RULES daily", hall_light("2m"))
+    upload("RULES dark", hall_light("5m"))
     expect send("client", "b REPLAY years dark daily") == replay_reply("b", 2)
 
     rest = write_bytes("slow", "", 10s).bytes().utf8_lossy()
@@ -216,7 +216,7 @@ test "a replay that races with an upload sees the old draft or the new one" {
       only: [],
       () => tasks.all(
         () => send("client", "a REPLAY day m5 m2"),
-        () => upload("RULES m2", timer("4m")),
+        () => upload("RULES m2", hall_light("4m")),
       ),
     )
     expect reply == replay_reply("a", 2) or reply == replay_reply("a", 4)
@@ -278,10 +278,10 @@ test "a replay names loops, unknown sensors and ignored readings" {
 
 // ## What comes back after a restart or a fault
 
-type Stop = sigterm | kill | power_loss
+type Shutdown = sigterm | kill | power_loss
 
-fn restart(stop: Stop) {
-  match stop {
+fn restart(shutdown: Shutdown) {
+  match shutdown {
     :sigterm => send_sigterm()
     :kill => kill()
     :power_loss => power_loss()
@@ -320,9 +320,9 @@ test "the furthest times and values, and rules of every kind, come back as they 
     )
 
     // The second start reads whatever the first one rewrote.
-    stop = each(Stop.all)
+    shutdown = each(Shutdown.all)
     for connection in ["first", "second"] {
-      restart(stop)
+      restart(shutdown)
       expect send(connection, "a REPLAY ages echo echo") == "a BEGIN {ages}\na OK"
       for (at, value) in readings {
         expect send(connection, "w WHY ages echo d {at}")
@@ -344,7 +344,7 @@ fn reply_of(tag: Str, lines: [Text]) -> Text {
   (lines + ["OK"]).map(line => "{tag} {line}").join("\n")
 }
 
-test "after a restart, a random home gets the model's replies" (seed: u32, stop: Stop) {
+test "after a restart, a random home gets the model's replies" (seed: u32, shutdown: Shutdown) {
   var rng = random.new(seed)
   home = model.random_home(edit rng)
   (readings, current) = (home.random_readings(edit rng), home.random_rules(edit rng))
@@ -355,7 +355,7 @@ test "after a restart, a random home gets the model's replies" (seed: u32, stop:
     upload("HISTORY h {span}", "{model.history_text(readings)}\n")
     upload("RULES current", "{current.upload()}\n")
     upload("RULES draft", "{draft.upload()}\n")
-    restart(stop)
+    restart(shutdown)
 
     warnings = model.warning_lines(readings, current, draft)
     expected = home.rehearse(readings, current, draft)
@@ -387,7 +387,7 @@ test "whatever fails, a replay shows all of a change or none, and any that was c
         a OK
         """,
     ),
-    ("RULES m2\n{timer("4m")}END", replay_reply("a", 4)),
+    ("RULES m2\n{hall_light("4m")}END", replay_reply("a", 4)),
     ("DELETE HISTORY day", "a ERR missing there's no history called day"),
     ("DELETE RULES m2", "a ERR missing there's no rule set called m2"),
   )
@@ -400,7 +400,7 @@ test "whatever fails, a replay shows all of a change or none, and any that was c
       or (shown == replay_reply("a", 2) and not reply.starts_with("c OK"))
 
     // A later write mustn't rest on bytes that the fault left unsynced.
-    expect send("reader", "u RULES later\n{timer("1m")}END") == "u OK devices=1 rules=1"
+    expect send("reader", "u RULES later\n{hall_light("1m")}END") == "u OK devices=1 rules=1"
     restart(:power_loss)
     expect send("after", "a REPLAY day m5 m2") == shown
     expect send("after", "b LIST").contains("b RULES later\n")
@@ -483,7 +483,7 @@ test "why tells of the loop that was stopped among a device's causes, from that 
   })
 }
 
-const timed = """
+const half_hourly = """
   zone Europe/Berlin; device pump off
   rule run; when every 30m; if season is winter; set pump on; wait 10m; set pump off
   """
@@ -491,7 +491,7 @@ const timed = """
 test "a rule that repeats on purpose is no loop, and why shows its trigger" {
   with_server(() => {
     upload_october()
-    upload_rules("timed", timed)
+    upload_rules("timed", half_hourly)
     expect replayed("LOOP", "oct idle timed") == []
     expect replayed("DIFF", "oct idle timed") == List.filled_by(1_200, n => {
       from = parse_time("2026-10-01T00:00:00Z") + 30m * n
@@ -884,7 +884,7 @@ test "totals run beside other calls, keep the uploads that they began with, and 
 test "days go by the current set's clock, and a change at midnight belongs to the new day" {
   with_server(() => {
     upload_october()
-    upload_rules("timed", timed)
+    upload_rules("timed", half_hourly)
     options = "by=day from=2026-10-24T12:00:00Z to=2026-10-26T12:00:00Z"
     expect ask("TOTALS oct timed idle {options}") == [
       "BEGIN 2026-10-24T12:00:00Z 2026-10-26T12:00:00Z",
@@ -1246,7 +1246,7 @@ test "a deleted history is in no file, nor is one that it replaced, and the othe
 }
 
 type Slot = Int where 0 <= it < 3
-type Errand = put(Slot) | delete(Slot) | restart(Stop)
+type Errand = put(Slot) | delete(Slot) | restart(Shutdown)
 
 test "whatever came before it, a deletion erases all that was uploaded under that name" (
   errands: List<Errand>,
@@ -1267,8 +1267,8 @@ test "whatever came before it, a deletion erases all that was uploaded under tha
           expect ask("DELETE HISTORY h{slot}") == ["OK"]
           expect erased.all(secret => count_files_containing(secret) == 0)
         }
-        :restart(stop) => {
-          restart(stop)
+        :restart(shutdown) => {
+          restart(shutdown)
           close("client")
         }
       }

@@ -20,18 +20,18 @@ fn play(rule_text: Str, readings: Str) -> Text {
   log.join(", ")
 }
 
-const timer = "rule timer; when door changes; if lux < 30; set lamp on; wait 60s; set lamp off"
+const door_light = "rule light; when door changes; if lux < 30; set lamp on; wait 60s; set lamp off"
 
 test "a condition sees the readings of its own moment, but none that come later" {
-  expect play(timer, "10 door open; 10 lux 5") == "10 on, 70 off"
-  expect play(timer, "10 door open; 10.000001 lux 5") == ""
-  expect play(timer, "0 lux 30; 10 door open; 11 lux 5") == ""
-  expect play(timer, "0 lux unavailable; 10 door open") == ""
+  expect play(door_light, "10 door open; 10 lux 5") == "10 on, 70 off"
+  expect play(door_light, "10 door open; 10.000001 lux 5") == ""
+  expect play(door_light, "0 lux 30; 10 door open; 11 lux 5") == ""
+  expect play(door_light, "0 lux unavailable; 10 door open") == ""
 }
 
 test "a trigger restarts a delay only if the opening conditions hold" {
-  expect play(timer, "0 lux 5; 10 door open; 40 door shut") == "10 on, 100 off"
-  expect play(timer, "0 lux 5; 10 door open; 11 lux 90; 40 door shut") == "10 on, 70 off"
+  expect play(door_light, "0 lux 5; 10 door open; 40 door shut") == "10 on, 100 off"
+  expect play(door_light, "0 lux 5; 10 door open; 11 lux 90; 40 door shut") == "10 on, 70 off"
 }
 
 test "a rule that starts over drops its old delay, even if it stops short of a new one" {
@@ -41,11 +41,11 @@ test "a rule that starts over drops its old delay, even if it stops short of a n
 }
 
 test "a reading that repeats the last one sets nothing off" {
-  expect play(timer, "0 lux 5; 10 door open; 40 door open") == "10 on, 70 off"
+  expect play(door_light, "0 lux 5; 10 door open; 40 door open") == "10 on, 70 off"
 }
 
 test "a delay that ends goes before a trigger of the same moment" {
-  expect play(timer, "0 lux 5; 10 door open; 70 door shut") == "10 on, 130 off"
+  expect play(door_light, "0 lux 5; 10 door open; 70 door shut") == "10 on, 130 off"
 }
 
 test "a condition after a delay is tested when the delay ends" {
