@@ -6,6 +6,7 @@ import server/scenarios {
   wait, write_bytes, write_bytes_until,
 }
 import ./model { stamp }
+import ./scenes/client { ask, of_kind, send, upload_history, upload_rules }
 import ./words { parse_time }
 
 with scenarios
@@ -14,11 +15,6 @@ const period = "2026-12-01T00:00:00Z 2026-12-02T00:00:00Z"
 const visit = "2026-12-01T18:00:00Z motion on\n2026-12-01T18:01:00Z motion off\n"
 
 fn with_server(scenario: fn()) { scenarios.run(main, settings: ["--port", "8090"], scenario) }
-
-// Sends a request on the named connection, which stays open, and returns the reply.
-fn send(connection: Str, request: Str) -> Text {
-  write_bytes(connection, "{request}\n", 10s).bytes().utf8_lossy().trim_end()
-}
 
 // ## Uploads
 
@@ -128,13 +124,9 @@ fn hall_light(delay: Str) -> Text {
   "device lamp off\nrule hall\nwhen motion is on\nset lamp on\nwait {delay}\nset lamp off\n"
 }
 
-fn upload(header: Str, body: Str) {
-  expect send("owner", "u {header}\n{body}END").starts_with("u OK")
-}
-
 fn upload_home() {
-  upload("HISTORY day {period}", visit)
-  for minutes in [2, 3, 5] { upload("RULES m{minutes}", hall_light("{minutes}m")) }
+  upload_history("day", period, visit)
+  for minutes in [2, 3, 5] { upload_rules("m{minutes}", hall_light("{minutes}m")) }
 }
 
 // Returns the reply to a replay of the day, with m5 as the current rules.
@@ -150,9 +142,9 @@ fn replay_reply(tag: Str, minutes: Int) -> Text {
 const days_in_years = 7_305
 
 fn upload_years() {
-  upload("HISTORY years 2000-01-01T00:00:00Z 2020-01-01T00:00:00Z", "")
-  upload("RULES dark", "device lamp off\n")
-  upload("RULES daily", hall_light("1h").replace("motion is on", "time is 18:00"))
+  upload_history("years", "2000-01-01T00:00:00Z 2020-01-01T00:00:00Z")
+  upload_rules("dark", "device lamp off")
+  upload_rules("daily", hall_light("1h").replace("motion is on", "time is 18:00"))
 }
 
 fn lines_tagged(tag: Str, reply: Str) -> Text {
@@ -196,9 +188,9 @@ test "calls that wait for their client to read keep the uploads that they began 
     undisturbed = send("client", requests)
     first = write_bytes_until("slow", "{requests}\n", 0s, _ => true)
 
-    upload("HISTORY years {period}", visit)
-    upload("RULES daily", hall_light("2m"))
-    upload("RULES dark", hall_light("5m"))
+    upload_history("years", period, visit)
+    upload_rules("daily", hall_light("2m"))
+    upload_rules("dark", hall_light("5m"))
     expect send("client", "b REPLAY years dark daily") == replay_reply("b", 2)
 
     rest = write_bytes("slow", "", 10s).bytes().utf8_lossy()
@@ -216,7 +208,7 @@ test "a replay that races with an upload sees the old draft or the new one" {
       only: [],
       () => tasks.all(
         () => send("client", "a REPLAY day m5 m2"),
-        () => upload("RULES m2", hall_light("4m")),
+        () => upload_rules("m2", hall_light("4m")),
       ),
     )
     expect reply == replay_reply("a", 2) or reply == replay_reply("a", 4)
@@ -260,9 +252,9 @@ test "a connection runs 32 calls at most" {
 test "a replay names loops, unknown sensors and ignored readings" {
   with_server(() => {
     upload_home()
-    upload(
-      "RULES odd",
-      "device motion 0\nrule spin\nwhen moton is on\nwhen time is 07:00\nwhen motion is 1\nset motion 1\nset motion 0\n",
+    upload_rules(
+      "odd",
+      "device motion 0; rule spin; when moton is on; when time is 07:00; when motion is 1; set motion 1; set motion 0",
     )
     expect send("client", "a REPLAY day m5 none") == "a ERR missing there's no rule set called none"
     expect send("client", "a REPLAY day odd odd") == """
@@ -301,11 +293,11 @@ test "the furthest times and values, and rules of every kind, come back as they 
       ("9999-12-31T23:59:59.999998Z", "w".repeat(100)),
     ]
 
-    upload("HISTORY ages {ages}", readings.map(((at, value)) => "{at} s {value}\n").join(""))
-    upload("RULES echo", "device d 0\nrule r\nwhen s changes\nset d 1\nset d 0\n")
+    upload_history("ages", ages, readings.map(((at, value)) => "{at} s {value}").join(";"))
+    upload_rules("echo", "device d 0; rule r; when s changes; set d 1; set d 0")
     upload_home()
-    upload(
-      "RULES cozy",
+    upload_rules(
+      "cozy",
       """
         zone Asia/Kathmandu  # काठमाडौं
         device lamp off
@@ -315,7 +307,6 @@ test "the furthest times and values, and rules of every kind, come back as they 
           if day is tue
           wait 1.000001s
           set lamp -0.5
-
         """,
     )
 
@@ -352,9 +343,9 @@ test "after a restart, a random home gets the model's replies" (seed: u32, shutd
   (span, at) = ("{stamp(home.start)} {stamp(home.end)}", home.random_moment(edit rng))
   asked = home.random_options(edit rng, current, draft)
   with_server(() => {
-    upload("HISTORY h {span}", "{model.history_text(readings)}\n")
-    upload("RULES current", "{current.upload()}\n")
-    upload("RULES draft", "{draft.upload()}\n")
+    upload_history("h", span, model.history_text(readings))
+    upload_rules("current", current.upload())
+    upload_rules("draft", draft.upload())
     restart(shutdown)
 
     warnings = model.warning_lines(readings, current, draft)
@@ -432,25 +423,18 @@ test "why is answered while replays run, even about a moment that they haven't r
 
 // ## A pump that runs through the winter
 
-fn upload_rules(name: Str, text: Str) { upload("RULES {name}", "{text.replace(";", "\n")}\n") }
-
 fn upload_october() {
-  upload(
-    "HISTORY oct 2026-10-01T00:00:00Z 2026-11-01T00:00:00Z",
-    "2026-10-01T00:00:00Z season winter\n2026-10-26T00:00:00Z season summer\n",
+  upload_history(
+    "oct",
+    "2026-10-01T00:00:00Z 2026-11-01T00:00:00Z",
+    "2026-10-01T00:00:00Z season winter; 2026-10-26T00:00:00Z season summer",
   )
   upload_rules("idle", "device pump off")
 }
 
-fn replayed(kind: Str, request: Str) -> List<Text> {
-  send("client", "a REPLAY {request}")
-    .lines()
-    .filter_map(line => Text(try line.strip_prefix("a {kind} ")))
-}
-
 // Returns what an answer says before its causes.
-fn answer_heading(question: Str) -> Text {
-  send("client", "w WHY {question}").cut_text("\nw CAUSE ").0
+fn before_causes(answer: [Text]) -> List<Text> {
+  copy answer[..answer.find_where(line => line.starts_with("CAUSE ")) else answer.size]
 }
 
 const cycle = """
@@ -467,19 +451,20 @@ test "why tells of the loop that was stopped among a device's causes, from that 
     upload_october()
     upload_rules("cycle", cycle)
     cut = "2026-10-12T11:00:00Z"
-    expect replayed("LOOP", "oct idle cycle") == ["draft {cut} start stop"]
+    expect of_kind("LOOP", ask("REPLAY oct idle cycle")) == ["draft {cut} start stop"]
 
-    stopped = "w STOPPED {cut} start stop"
+    stopped = "STOPPED {cut} start stop"
     for at in ["2026-10-20T12:00:00Z", cut] {
-      expect answer_heading("oct cycle pump {at}") == "w STATE pump off since {cut}\n{stopped}"
+      expect before_causes(ask("WHY oct cycle pump {at}"))
+        == ["STATE pump off since {cut}", stopped]
     }
 
-    expect answer_heading("oct cycle pump 2026-10-12T10:59:59Z")
-      == "w STATE pump on since 2026-10-12T10:50:00Z"
-    expect answer_heading("oct cycle led 2026-10-20T12:00:00Z")
-      == "w STATE led off since 2026-10-12T11:01:00Z\n{stopped}"
-    expect answer_heading("oct cycle lamp 2026-10-20T12:00:00Z")
-      == "w STATE lamp on since 2026-10-01T18:00:00Z"
+    expect before_causes(ask("WHY oct cycle pump 2026-10-12T10:59:59Z"))
+      == ["STATE pump on since 2026-10-12T10:50:00Z"]
+    expect before_causes(ask("WHY oct cycle led 2026-10-20T12:00:00Z"))
+      == ["STATE led off since 2026-10-12T11:01:00Z", stopped]
+    expect before_causes(ask("WHY oct cycle lamp 2026-10-20T12:00:00Z"))
+      == ["STATE lamp on since 2026-10-01T18:00:00Z"]
   })
 }
 
@@ -492,8 +477,8 @@ test "a rule that repeats on purpose is no loop, and why shows its trigger" {
   with_server(() => {
     upload_october()
     upload_rules("timed", half_hourly)
-    expect replayed("LOOP", "oct idle timed") == []
-    expect replayed("DIFF", "oct idle timed") == List.filled_by(1_200, n => {
+    expect of_kind("LOOP", ask("REPLAY oct idle timed")) == []
+    expect of_kind("DIFF", ask("REPLAY oct idle timed")) == List.filled_by(1_200, n => {
       from = parse_time("2026-10-01T00:00:00Z") + 30m * n
       "pump {stamp(from)} {stamp(from + 10m)} current=off draft=on"
     })
@@ -524,17 +509,17 @@ test "an interval ignores the zone and the history's start, and takes its turn w
   )
 
   with_server(() => {
-    upload("HISTORY night 2026-10-01T00:10:00Z 2026-10-01T03:00:00Z", "")
+    upload_history("night", "2026-10-01T00:10:00Z 2026-10-01T03:00:00Z")
     upload_rules("idle", "device pump off")
     upload_rules("draft", draft)
-    expect replayed("DIFF", "night idle draft")
+    expect of_kind("DIFF", ask("REPLAY night idle draft"))
       == ["pump 2026-10-01T{from}:00Z 2026-10-01T{until}:00Z current=off draft=on"]
   })
 }
 
 test "a loop that an interval sets off is stopped each time, and why tells of the latest" {
   with_server(() => {
-    upload("HISTORY hour 2026-10-01T00:00:00Z 2026-10-01T01:00:00Z", "")
+    upload_history("hour", "2026-10-01T00:00:00Z 2026-10-01T01:00:00Z")
     upload_rules("idle", "device pump off")
     upload_rules(
       "spin",
@@ -544,10 +529,10 @@ test "a loop that an interval sets off is stopped each time, and why tells of th
         rule b; when pump is on; set pump off
         """,
     )
-    expect replayed("LOOP", "hour idle spin")
+    expect of_kind("LOOP", ask("REPLAY hour idle spin"))
       == ["draft 2026-10-01T00:00:00Z a b", "draft 2026-10-01T00:30:00Z a b"]
-    expect answer_heading("hour spin pump 2026-10-01T00:45:00Z")
-      == "w STATE pump off since 2026-10-01T00:30:00Z\nw STOPPED 2026-10-01T00:30:00Z a b"
+    expect before_causes(ask("WHY hour spin pump 2026-10-01T00:45:00Z"))
+      == ["STATE pump off since 2026-10-01T00:30:00Z", "STOPPED 2026-10-01T00:30:00Z a b"]
   })
 }
 
@@ -557,15 +542,15 @@ fn evening(time: Str) -> Text { "2026-12-01T{time}Z" }
 
 // These are the uploads of README.md's example.
 fn upload_evening() {
-  upload(
-    "HISTORY evening {evening("17:00:00")} {evening("23:00:00")}",
+  upload_history(
+    "evening",
+    "{evening("17:00:00")} {evening("23:00:00")}",
     """
       2026-12-01T17:00:00Z lux 12
       2026-12-01T18:00:00Z motion on
       2026-12-01T18:00:40Z motion off
       2026-12-01T18:04:00Z motion on
       2026-12-01T18:04:30Z motion off
-
       """,
   )
   hall =
@@ -586,11 +571,6 @@ fn upload_evening() {
       rule nobody-about; when lamp is off; wait 1h; if lamp is off; set heating 16
       """,
   )
-}
-
-// Returns the lines of a reply, without their tag.
-fn ask(request: Str) -> List<Text> {
-  send("client", "a {request}").lines().map(line => Text(line.trim_prefix("a ")))
 }
 
 test "a narrowed replay has the differences that share time with its window, whole" {
@@ -627,15 +607,16 @@ test "a narrowed replay names every loop before its window's end, and no later o
       "LOOP draft 2026-10-12T11:00:00Z start stop",
       "OK",
     ]
-    expect replayed("LOOP", "oct idle cycle to=2026-10-12T11:00:00Z") == []
+    expect of_kind("LOOP", ask("REPLAY oct idle cycle to=2026-10-12T11:00:00Z")) == []
   })
 }
 
 test "a difference is followed to its true end, however long after the window that is" {
   with_server(() => {
-    upload(
-      "HISTORY years 2000-01-01T00:00:00Z 2020-01-01T00:00:00Z",
-      "2019-01-01T00:00:00Z door open\n",
+    upload_history(
+      "years",
+      "2000-01-01T00:00:00Z 2020-01-01T00:00:00Z",
+      "2019-01-01T00:00:00Z door open",
     )
     upload_rules("idle", "device fan off; device pump off")
     upload_rules(
@@ -649,20 +630,20 @@ test "a difference is followed to its true end, however long after the window th
     request = "years idle busy to=2000-01-01T00:00:00.000001Z"
     pump = "pump 2000-01-01T00:00:00Z 2019-01-01T00:00:00Z current=off draft=on"
     fan = "fan 2000-01-01T00:00:00Z 2020-01-01T00:00:00Z current=off draft=on ongoing"
-    expect replayed("DIFF", request) == [pump, fan]
-    expect replayed("DIFF", "{request} device=pump,lamp") == [pump]
+    expect of_kind("DIFF", ask("REPLAY {request}")) == [pump, fan]
+    expect of_kind("DIFF", ask("REPLAY {request} device=pump,lamp")) == [pump]
   })
 }
 
 test "a narrowed replay doesn't play the rest of a long history" {
   with_server(() => {
-    upload("HISTORY ages 2000-01-01T00:00:00Z 9000-01-01T00:00:00Z", "")
+    upload_history("ages", "2000-01-01T00:00:00Z 9000-01-01T00:00:00Z")
     upload_rules("idle", "device fan off")
     upload_rules(
       "busy",
       "device fan on; device lamp off; rule r; when every 1m; set lamp on; wait 1s; set lamp off",
     )
-    expect replayed("DIFF", "ages idle busy device=lamp to=2000-01-01T00:01:00Z")
+    expect of_kind("DIFF", ask("REPLAY ages idle busy device=lamp to=2000-01-01T00:01:00Z"))
       == ["lamp 2000-01-01T00:00:00Z 2000-01-01T00:00:01Z current=off draft=on"]
   })
 }
@@ -754,7 +735,7 @@ const hour = "2026-10-01T00:00:00Z 2026-10-01T01:00:00Z"
 
 test "totals list numbers before words, and have a mean only if there are no words" {
   with_server(() => {
-    upload("HISTORY hour {hour}", "")
+    upload_history("hour", hour)
     upload_rules(
       "one",
       "device dial 0; device vent shut; rule a; when time is 00:30; set dial -0.000001",
@@ -784,7 +765,7 @@ test "totals list numbers before words, and have a mean only if there are no wor
 
 test "totals warn as a replay does, even with no devices to report" {
   with_server(() => {
-    upload("HISTORY hour {hour}", "")
+    upload_history("hour", hour)
     upload_rules("empty", "")
     upload_rules("two", "device fan off; device lamp off; rule r; when moton is on; set lamp on")
     expect ask("TOTALS hour empty empty") == ["BEGIN {hour}", "SPAN {hour}", "OK"]
@@ -824,7 +805,7 @@ const spin = """
 
 test "a loop that ends where it began is no change, but is counted each time" {
   with_server(() => {
-    upload("HISTORY hour {hour}", "")
+    upload_history("hour", hour)
     upload_rules("idle", "device pump off")
     upload_rules("spin", spin)
     expect ask("TOTALS hour idle spin")[2..] == [
@@ -839,7 +820,7 @@ test "a loop that ends where it began is no change, but is counted each time" {
 
 test "the current side's loops come first, and the rules of several loops are in written order" {
   with_server(() => {
-    upload("HISTORY hour {hour}", "")
+    upload_history("hour", hour)
     upload_rules("spin", spin)
     upload_rules(
       "two",
@@ -955,7 +936,7 @@ fn upload_hall() {
     18:00 lux 50; 18:10 lux 25; 18:15 lux 20; 18:40 lux 40; 19:00 lux 10; 19:05 lux unavailable;
     19:06 lux 10
     """)
-  upload(in_full("HISTORY hall 18:00 20:00"), "{readings.join("\n")}\n")
+  upload_history("hall", in_full("18:00 20:00"), readings.join(";"))
   (light, pulse) = ("rule on; when motion is on; set lamp on", "set lamp on; wait 1m; set lamp off")
   for (name, text) in [
     ("idle", ""),
@@ -1042,8 +1023,8 @@ test "rules that cycle a pump by timers are a loop, unless the clock begins each
     upload_october()
     stop = "device pump off; rule stop; when pump is on for 10m; set pump off"
     upload_rules("timed", "{stop}; rule start; when every 30m; set pump on")
-    expect replayed("LOOP", "oct idle timed") == []
-    expect replayed("DIFF", "oct idle timed").size == 31 * 48
+    expect of_kind("LOOP", ask("REPLAY oct idle timed")) == []
+    expect of_kind("DIFF", ask("REPLAY oct idle timed")).size == 31 * 48
 
     // After 1,000 runs and 50 more of each rule, the 551st start is refused.
     upload_rules(
@@ -1051,10 +1032,10 @@ test "rules that cycle a pump by timers are a loop, unless the clock begins each
       "{stop}; rule start; when season is winter; when pump is off for 20m; set pump on",
     )
     cut = "2026-10-12T11:00:00Z"
-    expect replayed("LOOP", "oct idle cycle") == ["draft {cut} stop start"]
-    expect replayed("DIFF", "oct idle cycle").size == 550
-    expect answer_heading("oct cycle pump {cut}")
-      == "w STATE pump off since 2026-10-12T10:40:00Z\nw STOPPED {cut} stop start"
+    expect of_kind("LOOP", ask("REPLAY oct idle cycle")) == ["draft {cut} stop start"]
+    expect of_kind("DIFF", ask("REPLAY oct idle cycle")).size == 550
+    expect before_causes(ask("WHY oct cycle pump {cut}"))
+      == ["STATE pump off since 2026-10-12T10:40:00Z", "STOPPED {cut} stop start"]
   })
 }
 
@@ -1089,17 +1070,13 @@ const december = "2026-12-01T00:00:00Z 2027-01-01T00:00:00Z"
 const plain = "device lamp off; rule hall; when motion is on; set lamp on"
 
 fn upload_december() {
-  upload(
-    "HISTORY dec {december}",
-    """
-      2026-12-01T00:00:00Z motion on
-      2026-12-01T00:00:00Z lux 50
-      2026-12-02T00:00:00Z motion off
-      2026-12-03T00:00:00Z lux unavailable
-      2026-12-30T00:00:00Z lux 20
-
-      """,
-  )
+  upload_history("dec", december, """
+    2026-12-01T00:00:00Z motion on
+    2026-12-01T00:00:00Z lux 50
+    2026-12-02T00:00:00Z motion off
+    2026-12-03T00:00:00Z lux unavailable
+    2026-12-30T00:00:00Z lux 20
+    """)
   upload_rules("idle", "device lamp off")
   upload_rules(
     "typo",
@@ -1157,7 +1134,7 @@ test "a name has a device's values on the side that declares it, and its reading
     upload_december()
     upload_rules("shadow", "device motion idle; rule m; when motion is on; set motion busy")
     upload_rules("plain", plain)
-    expect replayed("WARN", "dec shadow plain") == [
+    expect of_kind("WARN", ask("REPLAY dec shadow plain")) == [
       "motion is a device, so the rules that declare it ignore its readings",
       "no value passes current rule m: when motion is on",
     ]
@@ -1179,7 +1156,7 @@ test "each failing line is quoted in written order, and no line without a test i
         rule a; when lamp is on; if lux <= 19.999999; if lux >= 50; set lamp on
         """,
     )
-    expect replayed("WARN", "dec odd idle")
+    expect of_kind("WARN", ask("REPLAY dec odd idle"))
       == [
         "z: when lux > 050.0 for 1m",
         "z: when motion is up",
@@ -1224,7 +1201,7 @@ test "a loop that's started over each night is never stopped, but shows in its c
 // ## Erasing a deleted history
 
 fn upload_secret(name: Str, secret: Str) {
-  upload("HISTORY {name} {december}", "2026-12-01T00:00:00Z door {secret}\n")
+  upload_history(name, december, "2026-12-01T00:00:00Z door {secret}")
 }
 
 test "a deleted history is in no file, nor is one that it replaced, and the other uploads are kept" {
