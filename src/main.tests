@@ -6,13 +6,13 @@ import server/scenarios {
   wait, write_bytes, write_bytes_until,
 }
 import ./model { stamp }
-import ./scenes/client { ask, of_kind, send, upload_history, upload_rules }
+import ./scenes/client { ask, is_ok, of_kind, send, upload_history, upload_rules }
 import ./words { parse_time }
 
 with scenarios
 
 const period = "2026-12-01T00:00:00Z 2026-12-02T00:00:00Z"
-const visit = "2026-12-01T18:00:00Z motion on\n2026-12-01T18:01:00Z motion off\n"
+const visit = "2026-12-01T18:00:00Z motion on; 2026-12-01T18:01:00Z motion off"
 
 fn with_server(scenario: fn()) { scenarios.run(main, settings: ["--port", "8090"], scenario) }
 
@@ -20,108 +20,105 @@ fn with_server(scenario: fn()) { scenarios.run(main, settings: ["--port", "8090"
 
 test "a confirmed history survives a power failure" {
   with_server(() => {
-    expect send("before", "a HISTORY day {period}\n{visit}END") == "a OK readings=2"
+    expect ask("HISTORY day {period}; {visit}; END", on: "before") == ["OK readings=2"]
     power_loss()
     start([])
-    expect send("after", "b list") == "b HISTORY day {period} readings=2\nb OK"
+    expect ask("list", on: "after") == ["HISTORY day {period} readings=2", "OK"]
   })
 }
 
 test "whatever fails, a history is replaced whole or not at all" {
   with_server(() => {
-    expect send("writer", "a HISTORY day {period}\nEND") == "a OK readings=0"
-    reply = simulate(() => send("writer", "a HISTORY day {period}\n{visit}END"))
+    expect ask("HISTORY day {period}; END", on: "writer") == ["OK readings=0"]
+    reply = simulate(() => ask("HISTORY day {period}; {visit}; END", on: "writer"))
 
-    listing = send("reader", "b LIST")
-    was_saved = listing == "b HISTORY day {period} readings=2\nb OK"
-    was_dropped = listing == "b HISTORY day {period} readings=0\nb OK"
-    expect (was_saved and reply != "a ERR down nothing was saved")
-      or (was_dropped and reply != "a OK readings=2")
+    listing = ask("LIST", on: "reader")
+    was_saved = listing == ["HISTORY day {period} readings=2", "OK"]
+    was_dropped = listing == ["HISTORY day {period} readings=0", "OK"]
+    expect (was_saved and reply != ["ERR down nothing was saved"])
+      or (was_dropped and reply != ["OK readings=2"])
   })
 }
 
 test "an upload that's wrong, cut off or can't be written saves nothing" {
   with_server(() => {
-    expect send("client", "a HISTORY day\n{visit}END")
-      == "a ERR invalid expected HISTORY name start end"
-    expect send("client", "b HISTORY day {period}\n{visit}oops\nEND")
-      == "b ERR invalid line 3: a reading is TIME SENSOR VALUE"
-    expect send("leaver", "c HISTORY day {period}\n{visit}") == ""
+    expect ask("HISTORY day; {visit}; END") == ["ERR invalid expected HISTORY name start end"]
+    expect ask("HISTORY day {period}; {visit}; oops; END")
+      == ["ERR invalid line 3: a reading is TIME SENSOR VALUE"]
+    expect ask("HISTORY day {period}; {visit}", on: "leaver") == []
     close("leaver")
     set_disk_fault(:full)
-    expect send("client", "d HISTORY day {period}\n{visit}END") == "d ERR down nothing was saved"
-    expect send("client", "e LIST") == "e OK"
+    expect ask("HISTORY day {period}; {visit}; END") == ["ERR down nothing was saved"]
+    expect ask("LIST") == ["OK"]
   })
 }
 
 test "an upload that was written but not synced is neither confirmed nor said to be lost" {
   with_server(() => {
     set_disk_fault(:error)
-    expect send("client", "a HISTORY day {period}\n{visit}END")
-      == "a ERR down it may have been saved"
+    expect ask("HISTORY day {period}; {visit}; END") == ["ERR down it may have been saved"]
   })
 }
 
 test "when there's no room for another history, one can still be replaced" {
   with_server(() => {
     for n in 0..24 {
-      expect send("client", "a HISTORY h{n} {period}\nEND") == "a OK readings=0"
+      expect ask("HISTORY h{n} {period}; END") == ["OK readings=0"]
     }
 
-    expect send("client", "b HISTORY more {period}\nEND")
-      == "b ERR full there's room for 24 histories"
-    expect send("client", "c HISTORY h0 {period}\n{visit}END") == "c OK readings=2"
+    expect ask("HISTORY more {period}; END") == ["ERR full there's room for 24 histories"]
+    expect ask("HISTORY h0 {period}; {visit}; END") == ["OK readings=2"]
   })
 }
 
 test "when there's no room for another rule set, one can still be replaced, or deleted to make room" {
   with_server(() => {
-    for n in 0..500 {
-      expect send("client", "a RULES r{n}\nEND") == "a OK devices=0 rules=0"
-    }
+    for n in 0..500 { expect ask("RULES r{n}; END") == ["OK devices=0 rules=0"] }
 
-    expect send("client", "b RULES more\nEND") == "b ERR full there's room for 500 rule sets"
-    expect send("client", "c RULES r0\ndevice lamp on\nEND") == "c OK devices=1 rules=0"
-    expect send("client", "d HISTORY day {period}\nEND") == "d OK readings=0"
-    expect send("client", "e WHY day r0 lamp 2026-12-01T12:00:00Z").starts_with("e STATE lamp on ")
-    expect send("client", "f DELETE RULES r1") == "f OK"
-    expect send("client", "g RULES more\nEND") == "g OK devices=0 rules=0"
+    expect ask("RULES more; END") == ["ERR full there's room for 500 rule sets"]
+    expect ask("RULES r0; device lamp on; END") == ["OK devices=1 rules=0"]
+    expect ask("HISTORY day {period}; END") == ["OK readings=0"]
+    expect ask("WHY day r0 lamp 2026-12-01T12:00:00Z")[0].starts_with("STATE lamp on ")
+    expect ask("DELETE RULES r1") == ["OK"]
+    expect ask("RULES more; END") == ["OK devices=0 rules=0"]
   })
 }
 
 test "a refused upload leaves the one that it would have replaced" {
   with_server(() => {
     upload_home()
-    expect send("client", "b RULES m2\n{hall_light("4m")}oops\nEND")
-      == "b ERR invalid line 7: this isn't a well-formed zone, device, rule, when, if, wait or set line"
-    expect send("client", "c HISTORY day {period}\n2026-11-30T23:59:59.999999Z motion on\nEND")
-      == "c ERR invalid the reading of motion at 2026-11-30T23:59:59.999999Z is outside the history's period"
-    expect send("leaver", "d RULES m2\n{hall_light("4m")}") == ""
+    expect ask("RULES m2; {hall_light("4m")}; oops; END") == [
+      "ERR invalid line 7: this isn't a well-formed zone, device, rule, when, if, wait or set line",
+    ]
+    expect ask("HISTORY day {period}; 2026-11-30T23:59:59.999999Z motion on; END") == [
+      "ERR invalid the reading of motion at 2026-11-30T23:59:59.999999Z is outside the history's period",
+    ]
+    expect ask("RULES m2; {hall_light("4m")}", on: "leaver") == []
     close("leaver")
-    expect send("client", "a REPLAY day m5 m2") == replay_reply("a", 2)
+    expect ask("REPLAY day m5 m2") == replay_reply(2)
   })
 }
 
 test "rule sets are checked and saved, and uploads can be deleted" {
   with_server(() => {
-    expect send("before", "a RULES day\ndevice lamp off\nEND") == "a OK devices=1 rules=0"
-    expect send("before", "b RULES bad\nset lamp on\nEND")
-      == "b ERR invalid line 1: only a declared device can be set"
-    expect send("before", "c HISTORY day {period}\nEND") == "c OK readings=0"
-    expect send("before", "d DELETE HISTORY day") == "d OK"
+    expect ask("RULES day; device lamp off; END", on: "before") == ["OK devices=1 rules=0"]
+    expect ask("RULES bad; set lamp on; END", on: "before")
+      == ["ERR invalid line 1: only a declared device can be set"]
+    expect ask("HISTORY day {period}; END", on: "before") == ["OK readings=0"]
+    expect ask("DELETE HISTORY day", on: "before") == ["OK"]
     power_loss()
     start([])
-    expect send("after", "e LIST") == "e RULES day\ne OK"
-    expect send("after", "f DELETE HISTORY day") == "f ERR missing there's no history called day"
-    expect send("after", "g DELETE RULES day") == "g OK"
-    expect send("after", "h DELETE RULES day") == "h ERR missing there's no rule set called day"
+    expect ask("LIST", on: "after") == ["RULES day", "OK"]
+    expect ask("DELETE HISTORY day", on: "after") == ["ERR missing there's no history called day"]
+    expect ask("DELETE RULES day", on: "after") == ["OK"]
+    expect ask("DELETE RULES day", on: "after") == ["ERR missing there's no rule set called day"]
   })
 }
 
 // ## Replays
 
 fn hall_light(delay: Str) -> Text {
-  "device lamp off\nrule hall\nwhen motion is on\nset lamp on\nwait {delay}\nset lamp off\n"
+  "device lamp off; rule hall; when motion is on; set lamp on; wait {delay}; set lamp off"
 }
 
 fn upload_home() {
@@ -130,12 +127,12 @@ fn upload_home() {
 }
 
 // Returns the reply to a replay of the day, with m5 as the current rules.
-fn replay_reply(tag: Str, minutes: Int) -> Text {
-  """
-    {tag} BEGIN {period}
-    {tag} DIFF lamp 2026-12-01T18:0{minutes}:00Z 2026-12-01T18:05:00Z current=on draft=off
-    {tag} OK
-    """
+fn replay_reply(minutes: Int) -> List<Text> {
+  [
+    "BEGIN {period}",
+    "DIFF lamp 2026-12-01T18:0{minutes}:00Z 2026-12-01T18:05:00Z current=on draft=off",
+    "OK",
+  ]
 }
 
 // `REPLAY years dark daily` takes several turns, and finds more than a connection's buffer holds.
@@ -147,16 +144,17 @@ fn upload_years() {
   upload_rules("daily", hall_light("1h").replace("motion is on", "time is 18:00"))
 }
 
-fn lines_tagged(tag: Str, reply: Str) -> Text {
-  reply.lines().filter(line => line.starts_with("{tag} ")).join("\n")
+// Returns one call's reply, without its tag, from all that a connection was sent.
+fn lines_tagged(tag: Str, received: Str) -> List<Text> {
+  received.lines().filter_map(line => Text(try line.strip_prefix("{tag} ")))
 }
 
 test "clients that replay at once each get their own draft's differences" {
   with_server(() => {
     upload_home()
     replies =
-      simulate(only: [], () => tasks.map([2, 3], n => send("client-{n}", "a REPLAY day m5 m{n}")))
-    expect replies == [replay_reply("a", 2), replay_reply("a", 3)]
+      simulate(only: [], () => tasks.map([2, 3], n => ask("REPLAY day m5 m{n}", on: "client-{n}")))
+    expect replies == [replay_reply(2), replay_reply(3)]
   })
 }
 
@@ -165,7 +163,7 @@ test "a short replay doesn't wait for a long one on the same connection" {
     upload_home()
     upload_years()
     reply = send("client", "long REPLAY years dark daily\nshort REPLAY day m5 m2")
-    expect lines_tagged("short", reply) == replay_reply("short", 2)
+    expect lines_tagged("short", reply) == replay_reply(2)
     expect reply.count("long DIFF") == days_in_years
     expect reply.ends_with("long OK")
   })
@@ -174,7 +172,7 @@ test "a short replay doesn't wait for a long one on the same connection" {
 test "a running replay isn't changed by uploads or deletions" {
   with_server(() => {
     upload_years()
-    undisturbed = send("client", "a REPLAY years dark daily")
+    undisturbed = ask("REPLAY years dark daily")
     reply = send("client", "a REPLAY years dark daily\nb RULES daily\nEND\nc DELETE HISTORY years")
     expect reply.contains("b OK devices=0 rules=0\nc OK\n")
     expect lines_tagged("a", reply) == undisturbed
@@ -191,7 +189,7 @@ test "calls that wait for their client to read keep the uploads that they began 
     upload_history("years", period, visit)
     upload_rules("daily", hall_light("2m"))
     upload_rules("dark", hall_light("5m"))
-    expect send("client", "b REPLAY years dark daily") == replay_reply("b", 2)
+    expect ask("REPLAY years dark daily") == replay_reply(2)
 
     rest = write_bytes("slow", "", 10s).bytes().utf8_lossy()
     expect rest.contains("a OK\n") and rest.contains("w OK\n")
@@ -206,12 +204,9 @@ test "a replay that races with an upload sees the old draft or the new one" {
     upload_home()
     (reply, _) = simulate(
       only: [],
-      () => tasks.all(
-        () => send("client", "a REPLAY day m5 m2"),
-        () => upload_rules("m2", hall_light("4m")),
-      ),
+      () => tasks.all(() => ask("REPLAY day m5 m2"), () => upload_rules("m2", hall_light("4m"))),
     )
-    expect reply == replay_reply("a", 2) or reply == replay_reply("a", 4)
+    expect reply == replay_reply(2) or reply == replay_reply(4)
   })
 }
 
@@ -232,8 +227,8 @@ test "canceling a call leaves the others running" {
   with_server(() => {
     upload_home()
     reply = send("client", "a REPLAY day m5 m2\nb REPLAY day m5 m3\nc CANCEL a")
-    expect lines_tagged("a", reply) == "a BEGIN {period}\na ERR canceled by c"
-    expect lines_tagged("b", reply) == replay_reply("b", 3)
+    expect lines_tagged("a", reply) == ["BEGIN {period}", "ERR canceled by c"]
+    expect lines_tagged("b", reply) == replay_reply(3)
   })
 }
 
@@ -241,11 +236,9 @@ test "a connection runs 32 calls at most" {
   with_server(() => {
     upload_home()
     reply = send("client", List.filled_by(33, n => "t{n} REPLAY day m5 m2").join("\n"))
-    for n in 0..32 {
-      expect lines_tagged("t{n}", reply) == replay_reply("t{n}", 2)
-    }
+    for n in 0..32 { expect lines_tagged("t{n}", reply) == replay_reply(2) }
 
-    expect lines_tagged("t32", reply) == "t32 ERR full a connection can run 32 calls at once"
+    expect lines_tagged("t32", reply) == ["ERR full a connection can run 32 calls at once"]
   })
 }
 
@@ -256,15 +249,15 @@ test "a replay names loops, unknown sensors and ignored readings" {
       "odd",
       "device motion 0; rule spin; when moton is on; when time is 07:00; when motion is 1; set motion 1; set motion 0",
     )
-    expect send("client", "a REPLAY day m5 none") == "a ERR missing there's no rule set called none"
-    expect send("client", "a REPLAY day odd odd") == """
-      a BEGIN {period}
-      a WARN the history has no readings of moton
-      a WARN motion is a device, so the rules that declare it ignore its readings
-      a LOOP current 2026-12-01T07:00:00Z spin
-      a LOOP draft 2026-12-01T07:00:00Z spin
-      a OK
-      """
+    expect ask("REPLAY day m5 none") == ["ERR missing there's no rule set called none"]
+    expect ask("REPLAY day odd odd") == [
+      "BEGIN {period}",
+      "WARN the history has no readings of moton",
+      "WARN motion is a device, so the rules that declare it ignore its readings",
+      "LOOP current 2026-12-01T07:00:00Z spin",
+      "LOOP draft 2026-12-01T07:00:00Z spin",
+      "OK",
+    ]
   })
 }
 
@@ -314,25 +307,21 @@ test "the furthest times and values, and rules of every kind, come back as they 
     shutdown = each(Shutdown.all)
     for connection in ["first", "second"] {
       restart(shutdown)
-      expect send(connection, "a REPLAY ages echo echo") == "a BEGIN {ages}\na OK"
+      expect ask("REPLAY ages echo echo", on: connection) == ["BEGIN {ages}", "OK"]
       for (at, value) in readings {
-        expect send(connection, "w WHY ages echo d {at}")
-          .ends_with("w CAUSE {at} sensor s: read {value}\nw OK")
+        expect ask("WHY ages echo d {at}", on: connection).last_items(2)
+          == ["CAUSE {at} sensor s: read {value}", "OK"]
       }
 
-      expect send(connection, "a REPLAY day m2 cozy") == """
-        a BEGIN {period}
-        a DIFF lamp 2026-12-01T18:00:00Z 2026-12-01T18:00:01.000001Z current=on draft=off
-        a DIFF lamp 2026-12-01T18:00:01.000001Z 2026-12-01T18:02:00Z current=on draft=-0.5
-        a DIFF lamp 2026-12-01T18:02:00Z 2026-12-02T00:00:00Z current=off draft=-0.5 ongoing
-        a OK
-        """
+      expect ask("REPLAY day m2 cozy", on: connection) == [
+        "BEGIN {period}",
+        "DIFF lamp 2026-12-01T18:00:00Z 2026-12-01T18:00:01.000001Z current=on draft=off",
+        "DIFF lamp 2026-12-01T18:00:01.000001Z 2026-12-01T18:02:00Z current=on draft=-0.5",
+        "DIFF lamp 2026-12-01T18:02:00Z 2026-12-02T00:00:00Z current=off draft=-0.5 ongoing",
+        "OK",
+      ]
     }
   })
-}
-
-fn reply_of(tag: Str, lines: [Text]) -> Text {
-  (lines + ["OK"]).map(line => "{tag} {line}").join("\n")
 }
 
 test "after a restart, a random home gets the model's replies" (seed: u32, shutdown: Shutdown) {
@@ -351,50 +340,49 @@ test "after a restart, a random home gets the model's replies" (seed: u32, shutd
     warnings = model.warning_lines(readings, current, draft)
     expected = home.rehearse(readings, current, draft)
     lines = warnings + expected.replay_lines()
-    expect send("after", "a REPLAY h current draft") == "a BEGIN {span}\n{reply_of("a", lines)}"
+    expect ask("REPLAY h current draft", on: "after") == ["BEGIN {span}"] + lines + ["OK"]
 
     narrowed = "h current draft {asked.parts().join(" ")}"
     window = "{stamp(asked.from else home.start)} {stamp(asked.to else home.end)}"
     opening = ["BEGIN {window}"] + warnings
-    expect send("after", "n REPLAY {narrowed}")
-      == reply_of("n", opening + expected.replay_lines(asked))
-    expect send("after", "t TOTALS {narrowed} by=day")
-      == reply_of("t", opening + expected.totals_lines(asked, true))
+    expect ask("REPLAY {narrowed}", on: "after") == opening + expected.replay_lines(asked) + ["OK"]
+    expect ask("TOTALS {narrowed} by=day", on: "after")
+      == opening + expected.totals_lines(asked, true) + ["OK"]
 
     for device in draft.devices.keys() {
-      expect send("after", "w WHY h draft {device} {stamp(at)}")
-        == reply_of("w", home.why_lines(readings, draft, device, at))
+      expect ask("WHY h draft {device} {stamp(at)}", on: "after")
+        == home.why_lines(readings, draft, device, at) + ["OK"]
     }
   })
 }
 
 test "whatever fails, a replay shows all of a change or none, and any that was confirmed" {
-  (request, changed) = each(
+  (request, changed): (Text, List<Text>) = each(
     (
-      "HISTORY day {period}\n2026-12-01T07:00:00.000001Z motion on\n{visit}END",
-      """
-        a BEGIN {period}
-        a DIFF lamp 2026-12-01T07:02:00.000001Z 2026-12-01T07:05:00.000001Z current=on draft=off
-        a OK
-        """,
+      "HISTORY day {period}; 2026-12-01T07:00:00.000001Z motion on; {visit}; END",
+      [
+        "BEGIN {period}",
+        "DIFF lamp 2026-12-01T07:02:00.000001Z 2026-12-01T07:05:00.000001Z current=on draft=off",
+        "OK",
+      ],
     ),
-    ("RULES m2\n{hall_light("4m")}END", replay_reply("a", 4)),
-    ("DELETE HISTORY day", "a ERR missing there's no history called day"),
-    ("DELETE RULES m2", "a ERR missing there's no rule set called m2"),
+    ("RULES m2; {hall_light("4m")}; END", replay_reply(4)),
+    ("DELETE HISTORY day", ["ERR missing there's no history called day"]),
+    ("DELETE RULES m2", ["ERR missing there's no rule set called m2"]),
   )
 
   with_server(() => {
     upload_home()
-    reply = simulate(() => send("writer", "c {request}"))
-    shown = send("reader", "a REPLAY day m5 m2")
-    expect (shown == changed and reply != "c ERR down nothing was saved")
-      or (shown == replay_reply("a", 2) and not reply.starts_with("c OK"))
+    reply = simulate(() => ask(request, on: "writer"))
+    shown = ask("REPLAY day m5 m2", on: "reader")
+    expect (shown == changed and reply != ["ERR down nothing was saved"])
+      or (shown == replay_reply(2) and not is_ok(reply))
 
     // A later write mustn't rest on bytes that the fault left unsynced.
-    expect send("reader", "u RULES later\n{hall_light("1m")}END") == "u OK devices=1 rules=1"
+    expect ask("RULES later; {hall_light("1m")}; END", on: "reader") == ["OK devices=1 rules=1"]
     restart(:power_loss)
-    expect send("after", "a REPLAY day m5 m2") == shown
-    expect send("after", "b LIST").contains("b RULES later\n")
+    expect ask("REPLAY day m5 m2", on: "after") == shown
+    expect ask("LIST", on: "after").has("RULES later")
   })
 }
 
@@ -403,17 +391,17 @@ test "whatever fails, a replay shows all of a change or none, and any that was c
 test "why is answered while replays run, even about a moment that they haven't reached" {
   with_server(() => {
     upload_years()
-    question = "w WHY years daily lamp 2010-06-01T20:30:00+02:00"
-    answer = """
-      w STATE lamp on since 2010-06-01T18:00:00Z
-      w CAUSE 2010-06-01T18:00:00Z rule hall: set lamp on
-      w CAUSE 2010-06-01T18:00:00Z rule hall: when time is 18:00
-      w WAITING 2010-06-01T18:00:00Z rule hall: wait 1h
-      w OK
-      """
+    question = "WHY years daily lamp 2010-06-01T20:30:00+02:00"
+    answer: List<Text> = [
+      "STATE lamp on since 2010-06-01T18:00:00Z",
+      "CAUSE 2010-06-01T18:00:00Z rule hall: set lamp on",
+      "CAUSE 2010-06-01T18:00:00Z rule hall: when time is 18:00",
+      "WAITING 2010-06-01T18:00:00Z rule hall: wait 1h",
+      "OK",
+    ]
     (beside, apart) = tasks.all(
-      () => send("first", "a REPLAY years dark daily\n{question}"),
-      () => send("second", question),
+      () => send("first", "a REPLAY years dark daily\nw {question}"),
+      () => ask(question, on: "second"),
     )
     expect apart == answer
     expect lines_tagged("w", beside) == answer
@@ -483,14 +471,14 @@ test "a rule that repeats on purpose is no loop, and why shows its trigger" {
       "pump {stamp(from)} {stamp(from + 10m)} current=off draft=on"
     })
 
-    expect send("client", "w WHY oct timed pump 2026-10-20T12:05:00Z") == """
-      w STATE pump on since 2026-10-20T12:00:00Z
-      w CAUSE 2026-10-20T12:00:00Z rule run: set pump on
-      w CAUSE 2026-10-20T12:00:00Z rule run: if season is winter (winter since 2026-10-01T00:00:00Z)
-      w CAUSE 2026-10-20T12:00:00Z rule run: when every 30m
-      w WAITING 2026-10-20T12:00:00Z rule run: wait 10m
-      w OK
-      """
+    expect ask("WHY oct timed pump 2026-10-20T12:05:00Z") == [
+      "STATE pump on since 2026-10-20T12:00:00Z",
+      "CAUSE 2026-10-20T12:00:00Z rule run: set pump on",
+      "CAUSE 2026-10-20T12:00:00Z rule run: if season is winter (winter since 2026-10-01T00:00:00Z)",
+      "CAUSE 2026-10-20T12:00:00Z rule run: when every 30m",
+      "WAITING 2026-10-20T12:00:00Z rule run: wait 10m",
+      "OK",
+    ]
   })
 }
 
@@ -853,9 +841,9 @@ test "totals run beside other calls, keep the uploads that they began with, and 
         d DELETE RULES daily
         """,
     )
-    expect lines_tagged("short", reply) == evening_totals.map(line => "short {line}").join("\n")
+    expect lines_tagged("short", reply) == evening_totals
     expect lines_tagged("gone", reply)
-      == "gone BEGIN 2000-01-01T00:00:00Z 2020-01-01T00:00:00Z\ngone ERR canceled by c"
+      == ["BEGIN 2000-01-01T00:00:00Z 2020-01-01T00:00:00Z", "ERR canceled by c"]
     expect reply.contains("d OK\n") and reply.ends_with("long APART lamp {days_in_years}h\nlong OK")
   })
 }
@@ -1039,6 +1027,10 @@ test "rules that cycle a pump by timers are a loop, unless the clock begins each
   })
 }
 
+fn upload_with(line: Str) -> List<Text> {
+  ask("RULES r; device lamp off; rule r; when door changes; {line}; set lamp on; END")
+}
+
 test "an upload with a misplaced for is invalid, but one with for as a name or a value isn't" {
   with_server(() => {
     for line in [
@@ -1051,17 +1043,13 @@ test "an upload with a misplaced for is invalid, but one with for as a name or a
       "when motion is off for soon",
       "when motion is off for 5m for 5m",
     ] {
-      expect upload_line(line).starts_with("u ERR invalid line 4: ")
+      expect upload_with(line)[0].starts_with("ERR invalid line 4: ")
     }
 
     for line in ["when mode is for", "when for is not for", "when for is not for for 1h30m"] {
-      expect upload_line(line) == "u OK devices=1 rules=1"
+      expect upload_with(line) == ["OK devices=1 rules=1"]
     }
   })
-}
-
-fn upload_line(line: Str) -> Text {
-  send("owner", "u RULES r\ndevice lamp off\nrule r\nwhen door changes\n{line}\nset lamp on\nEND")
 }
 
 // ## Tests that no value passes
@@ -1236,7 +1224,7 @@ test "whatever came before it, a deletion erases all that was uploaded under tha
       match errand {
         :put(slot) => {
           reading = "2026-12-01T00:00:00Z door secret{n}."
-          expect ask("HISTORY h{slot} {december}\n{reading}\nEND") == ["OK readings=1"]
+          expect ask("HISTORY h{slot} {december}; {reading}; END") == ["OK readings=1"]
           secrets.get_or_insert(slot, []).push("secret{n}.")
         }
         :delete(slot) => {
@@ -1266,8 +1254,8 @@ test "whatever fails, a deletion says no more than it did, and loses no other up
     everything = ask("LIST")
 
     reply = simulate(() => {
-      answer = send("writer", "c DELETE HISTORY private")
-      if answer == "c OK" { expect count_files_containing("secret") == 0 }
+      answer = ask("DELETE HISTORY private", on: "writer")
+      if answer == ["OK"] { expect count_files_containing("secret") == 0 }
       answer
     })
 
@@ -1275,9 +1263,9 @@ test "whatever fails, a deletion says no more than it did, and loses no other up
     close("client")
     listing = ask("LIST")
     match reply {
-      "c OK" => expect listing == others and count_files_containing("secret") == 0
-      "c ERR down nothing was saved" => expect listing == everything
-      else => expect listing == others or (listing == everything and reply != "c {not_erased}")
+      ["OK"] => expect listing == others and count_files_containing("secret") == 0
+      ["ERR down nothing was saved"] => expect listing == everything
+      else => expect listing == others or (listing == everything and reply != [not_erased])
     }
 
     expect ask("REPLAY dec idle typo") == ["BEGIN {december}"] + typo_warnings + ["OK"]
@@ -1287,12 +1275,8 @@ test "whatever fails, a deletion says no more than it did, and loses no other up
 test "whatever fails while a history is replaced, deleting it erases both uploads" {
   with_server(() => {
     upload_secret("private", "ajarsecret")
-    _ = simulate(
-      () => send(
-        "writer",
-        "c HISTORY private {december}\n2026-12-01T00:00:00Z door shutsecret\nEND",
-      )
-    )
+    replacement = "HISTORY private {december}; 2026-12-01T00:00:00Z door shutsecret; END"
+    _ = simulate(() => ask(replacement, on: "writer"))
     expect ask("DELETE HISTORY private") == ["OK"]
     expect count_files_containing("secret") == 0
   })
@@ -1303,7 +1287,7 @@ test "clients that delete at once each have theirs erased by their own OK, and a
     for n in 0..3 { upload_secret("h{n}", "secret{n}") }
     _ = simulate(only: [], () => tasks.map_index(4, n => {
       if n == 3 { return upload_secret("kept", "open") }
-      expect send("client-{n}", "a DELETE HISTORY h{n}") == "a OK"
+      expect ask("DELETE HISTORY h{n}", on: "client-{n}") == ["OK"]
       expect count_files_containing("secret{n}") == 0
     }))
 
@@ -1320,12 +1304,12 @@ test "a deletion that can't be erased says so, and is erased within a day or by 
     expect ask("DELETE HISTORY private") == [not_erased]
     set_disk_fault(:ok)
     if each(false, true) { restart(:kill) }
-    expect send("reader", "a LIST") == "a HISTORY other {december} readings=1\na OK"
+    expect ask("LIST", on: "reader") == ["HISTORY other {december} readings=1", "OK"]
 
     if each(false, true) {
       wait(24h)
     } else {
-      expect send("reader", "a DELETE HISTORY other") == "a OK"
+      expect ask("DELETE HISTORY other", on: "reader") == ["OK"]
     }
 
     expect count_files_containing("ajarsecret") == 0
@@ -1347,8 +1331,8 @@ test "commands and END can be in either case, but names can't" {
   with_server(() => {
     expect send("client", "\r\na rules Day\r\ndevice lamp off\r\n end \r")
       == "a OK devices=1 rules=0"
-    expect send("client", "b delete rules day") == "b ERR missing there's no rule set called day"
-    expect send("client", "c Delete Rules Day") == "c OK"
+    expect ask("delete rules day") == ["ERR missing there's no rule set called day"]
+    expect ask("Delete Rules Day") == ["OK"]
     expect send("client", "d/ LIST") == "* BYE a request is a tag and then a command"
   })
 }
@@ -1357,18 +1341,18 @@ test "a line and a rule set may reach their limits, but not pass them" {
   with_server(() => {
     expect send("client", "a LIST".pad_end(1_024)) == "a OK"
     mebibyte = "{"#".repeat(1_023)}\n".repeat(1_024)
-    expect send("client", "b RULES big\n{mebibyte}END") == "b OK devices=0 rules=0"
+    expect ask("RULES big\n{mebibyte}END") == ["OK devices=0 rules=0"]
     expect send("client", "c RULES bigger\n{mebibyte}\nEND")
       == "* BYE that line or upload is too long"
-    expect send("other", "d LIST") == "d RULES big\nd OK"
+    expect ask("LIST", on: "other") == ["RULES big", "OK"]
   })
 }
 
 test "a connection ends after 30 idle minutes" {
   with_server(() => {
-    expect send("client", "a LIST") == "a OK"
+    expect ask("LIST") == ["OK"]
     wait(29m)
-    expect send("client", "b LIST") == "b OK"
+    expect ask("LIST") == ["OK"]
     wait(31m)
     expect write_bytes("client", "", 1s).bytes() == "* BYE nothing was sent for too long\n"
   })
@@ -1376,7 +1360,7 @@ test "a connection ends after 30 idle minutes" {
 
 test "a shutdown doesn't wait for an idle client" {
   with_server(() => {
-    expect send("client", "a LIST") == "a OK"
+    expect ask("LIST") == ["OK"]
     since = checkpoint()
     send_sigterm()
     expect since.exit_codes() == [0]
@@ -1403,7 +1387,7 @@ test "a connection isn't idle until its calls have ended, however long they take
   with_server(() => {
     expect_whole_replay_after(each(31m, 23h))
     wait(29m)
-    expect send("pager", "b DELETE RULES dark") == "b OK"
+    expect ask("DELETE RULES dark", on: "pager") == ["OK"]
     wait(31m)
     expect write_bytes("pager", "", 1s).bytes() == "* BYE nothing was sent for too long\n"
   })
