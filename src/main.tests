@@ -7,12 +7,14 @@ import server/scenarios {
 }
 import ./model { stamp }
 import ./scenes/client { ask, is_ok, of_kind, send, upload_history, upload_rules }
+import ./scenes/samples {
+  cycle, days_in_years, december, evening, evening_totals, half_hourly, hall_light, hour, in_full,
+  lines_of, period, plain, replay_reply, spin, typo_warnings, upload_december, upload_evening,
+  upload_home, upload_october, upload_years, visit,
+}
 import ./words { parse_time }
 
 with scenarios
-
-const period = "2026-12-01T00:00:00Z 2026-12-02T00:00:00Z"
-const visit = "2026-12-01T18:00:00Z motion on; 2026-12-01T18:01:00Z motion off"
 
 fn with_server(scenario: fn()) { scenarios.run(main, settings: ["--port", "8090"], scenario) }
 
@@ -116,33 +118,6 @@ test "rule sets are checked and saved, and uploads can be deleted" {
 }
 
 // ## Replays
-
-fn hall_light(delay: Str) -> Text {
-  "device lamp off; rule hall; when motion is on; set lamp on; wait {delay}; set lamp off"
-}
-
-fn upload_home() {
-  upload_history("day", period, visit)
-  for minutes in [2, 3, 5] { upload_rules("m{minutes}", hall_light("{minutes}m")) }
-}
-
-// Returns the reply to a replay of the day, with m5 as the current rules.
-fn replay_reply(minutes: Int) -> List<Text> {
-  [
-    "BEGIN {period}",
-    "DIFF lamp 2026-12-01T18:0{minutes}:00Z 2026-12-01T18:05:00Z current=on draft=off",
-    "OK",
-  ]
-}
-
-// `REPLAY years dark daily` takes several turns, and finds more than a connection's buffer holds.
-const days_in_years = 7_305
-
-fn upload_years() {
-  upload_history("years", "2000-01-01T00:00:00Z 2020-01-01T00:00:00Z")
-  upload_rules("dark", "device lamp off")
-  upload_rules("daily", hall_light("1h").replace("motion is on", "time is 18:00"))
-}
 
 // Returns one call's reply, without its tag, from all that a connection was sent.
 fn lines_tagged(tag: Str, received: Str) -> List<Text> {
@@ -411,33 +386,23 @@ test "why is answered while replays run, even about a moment that they haven't r
 
 // ## A pump that runs through the winter
 
-fn upload_october() {
-  upload_history(
-    "oct",
-    "2026-10-01T00:00:00Z 2026-11-01T00:00:00Z",
-    "2026-10-01T00:00:00Z season winter; 2026-10-26T00:00:00Z season summer",
-  )
-  upload_rules("idle", "device pump off")
-}
-
 // Returns what an answer says before its causes.
 fn before_causes(answer: [Text]) -> List<Text> {
   copy answer[..answer.find_where(line => line.starts_with("CAUSE ")) else answer.size]
 }
 
-const cycle = """
-  device pump off; device led off; device lamp off
-  rule start; when season is winter; when pump is off
-    wait 20m; if season is winter; set pump on; set led on
-  rule stop; when pump is on; wait 10m; set pump off
-  rule dim; when pump is off; wait 1m; set led off
-  rule dusk; when time is 18:00; set lamp on
-  """
-
 test "why tells of the loop that was stopped among a device's causes, from that moment on" {
   with_server(() => {
     upload_october()
-    upload_rules("cycle", cycle)
+    upload_rules(
+      "cycle",
+      """
+        {cycle}; device led off
+        rule glow; when pump is on; set led on
+        rule dim; when pump is off; wait 1m; set led off
+        rule dusk; when time is 18:00; set lamp on
+        """,
+    )
     cut = "2026-10-12T11:00:00Z"
     expect of_kind("LOOP", ask("REPLAY oct idle cycle")) == ["draft {cut} start stop"]
 
@@ -455,11 +420,6 @@ test "why tells of the loop that was stopped among a device's causes, from that 
       == ["STATE lamp on since 2026-10-01T18:00:00Z"]
   })
 }
-
-const half_hourly = """
-  zone Europe/Berlin; device pump off
-  rule run; when every 30m; if season is winter; set pump on; wait 10m; set pump off
-  """
 
 test "a rule that repeats on purpose is no loop, and why shows its trigger" {
   with_server(() => {
@@ -507,16 +467,9 @@ test "an interval ignores the zone and the history's start, and takes its turn w
 
 test "a loop that an interval sets off is stopped each time, and why tells of the latest" {
   with_server(() => {
-    upload_history("hour", "2026-10-01T00:00:00Z 2026-10-01T01:00:00Z")
+    upload_history("hour", hour)
     upload_rules("idle", "device pump off")
-    upload_rules(
-      "spin",
-      """
-        device pump off
-        rule a; when every 30m; when pump is off; set pump on
-        rule b; when pump is on; set pump off
-        """,
-    )
+    upload_rules("spin", spin)
     expect of_kind("LOOP", ask("REPLAY hour idle spin"))
       == ["draft 2026-10-01T00:00:00Z a b", "draft 2026-10-01T00:30:00Z a b"]
     expect before_causes(ask("WHY hour spin pump 2026-10-01T00:45:00Z"))
@@ -525,41 +478,6 @@ test "a loop that an interval sets off is stopped each time, and why tells of th
 }
 
 // ## Narrowing a replay
-
-fn evening(time: Str) -> Text { "2026-12-01T{time}Z" }
-
-// These are the uploads of README.md's example.
-fn upload_evening() {
-  upload_history(
-    "evening",
-    "{evening("17:00:00")} {evening("23:00:00")}",
-    """
-      2026-12-01T17:00:00Z lux 12
-      2026-12-01T18:00:00Z motion on
-      2026-12-01T18:00:40Z motion off
-      2026-12-01T18:04:00Z motion on
-      2026-12-01T18:04:30Z motion off
-      """,
-  )
-  hall =
-    "device lamp off; device heating 20; rule hall-on; when motion is on; if lux < 30; set lamp on"
-  upload_rules(
-    "today",
-    """
-      zone Europe/London; {hall}
-      rule hall-off; when motion is off; wait 5m; if motion is off; set lamp off
-      rule night; when time is 22:00; set heating 16
-      """,
-  )
-  upload_rules(
-    "thrifty",
-    """
-      {hall}
-      rule hall-off; when motion is off; wait 2m; if motion is off; set lamp off
-      rule nobody-about; when lamp is off; wait 1h; if lamp is off; set heating 16
-      """,
-  )
-}
 
 test "a narrowed replay has the differences that share time with its window, whole" {
   with_server(() => {
@@ -580,16 +498,10 @@ test "a narrowed replay has the differences that share time with its window, who
   })
 }
 
-const winter_cycle = """
-  device pump off; device lamp off
-  rule start; when season is winter; when pump is off; wait 20m; if season is winter; set pump on
-  rule stop; when pump is on; wait 10m; set pump off
-  """
-
 test "a narrowed replay names every loop before its window's end, and no later one" {
   with_server(() => {
     upload_october()
-    upload_rules("cycle", winter_cycle)
+    upload_rules("cycle", cycle)
     expect ask("REPLAY oct idle cycle device=lamp from=2026-10-20T00:00:00Z") == [
       "BEGIN 2026-10-20T00:00:00Z 2026-11-01T00:00:00Z",
       "LOOP draft 2026-10-12T11:00:00Z start stop",
@@ -677,21 +589,6 @@ test "a bad option is refused, with no other line" {
 
 // ## Totals
 
-const evening_totals: List<Text> = [
-  "BEGIN 2026-12-01T17:00:00Z 2026-12-01T23:00:00Z",
-  "SPAN 2026-12-01T17:00:00Z 2026-12-01T23:00:00Z",
-  "TIME heating 16 current=1h draft=3h53m30s",
-  "TIME heating 20 current=5h draft=2h6m30s",
-  "MEAN heating current=19.333333 draft=17.405556",
-  "CHANGES heating current=1 draft=1",
-  "APART heating 2h53m30s",
-  "TIME lamp off current=5h50m30s draft=5h54m50s",
-  "TIME lamp on current=9m30s draft=5m10s",
-  "CHANGES lamp current=2 draft=4",
-  "APART lamp 4m20s",
-  "OK",
-]
-
 test "totals add up each device's values and changes, and the time that the sides differed" {
   with_server(() => {
     upload_evening()
@@ -718,8 +615,6 @@ test "narrowed totals count a change at their window's start, but not one at its
       .has("CHANGES lamp current=1 draft=1")
   })
 }
-
-const hour = "2026-10-01T00:00:00Z 2026-10-01T01:00:00Z"
 
 test "totals list numbers before words, and have a mean only if there are no words" {
   with_server(() => {
@@ -772,7 +667,7 @@ test "totals warn as a replay does, even with no devices to report" {
 test "totals tell of every loop before their window's end, and of no later one" {
   with_server(() => {
     upload_october()
-    upload_rules("cycle", winter_cycle)
+    upload_rules("cycle", cycle)
     expect ask("TOTALS oct idle cycle device=lamp from=2026-10-20T00:00:00Z")[2..] == [
       "TIME lamp off current=288h draft=288h",
       "CHANGES lamp current=0 draft=0",
@@ -784,12 +679,6 @@ test "totals tell of every loop before their window's end, and of no later one" 
       == ["CHANGES pump current=0 draft=1099", "APART pump 91h40m", "OK"]
   })
 }
-
-const spin = """
-  device pump off
-  rule a; when every 30m; when pump is off; set pump on
-  rule b; when pump is on; set pump off
-  """
 
 test "a loop that ends where it began is no change, but is counted each time" {
   with_server(() => {
@@ -897,7 +786,7 @@ test "days go by the current set's clock, and a change at midnight belongs to th
 test "loops come once, after the last day" {
   with_server(() => {
     upload_october()
-    upload_rules("cycle", winter_cycle)
+    upload_rules("cycle", cycle)
     reply = ask("TOTALS oct idle cycle by=day")
     expect reply.count(line => line.starts_with("SPAN")) == 31
     expect reply.count(line => line.starts_with("LOOP")) == 1
@@ -906,16 +795,6 @@ test "loops come once, after the last day" {
 }
 
 // ## Triggers that wait until their test has lasted
-
-// Writes out each time in the text, such as 18:04.
-fn in_full(text: Str) -> Text {
-  text.words()
-    .map(word => if word.size == 5 and word[2] == ':' { evening("{word}:00") } else { Text(word) })
-    .join(" ")
-}
-
-// A `;` stands for a new line.
-fn lines_of(text: Str) -> List<Text> { text.split(';').map(line => in_full(line)) }
 
 fn upload_hall() {
   readings = lines_of("""
@@ -1053,33 +932,6 @@ test "an upload with a misplaced for is invalid, but one with for as a name or a
 }
 
 // ## Tests that no value passes
-
-const december = "2026-12-01T00:00:00Z 2027-01-01T00:00:00Z"
-const plain = "device lamp off; rule hall; when motion is on; set lamp on"
-
-fn upload_december() {
-  upload_history("dec", december, """
-    2026-12-01T00:00:00Z motion on
-    2026-12-01T00:00:00Z lux 50
-    2026-12-02T00:00:00Z motion off
-    2026-12-03T00:00:00Z lux unavailable
-    2026-12-30T00:00:00Z lux 20
-    """)
-  upload_rules("idle", "device lamp off")
-  upload_rules(
-    "typo",
-    """
-      device lamp off
-      rule hall; when motion is On; when motion > 0; when motion is not for 5m; set lamp on
-      """,
-  )
-}
-
-const typo_warnings: List<Text> = [
-  "WARN no value passes draft rule hall: when motion is On",
-  "WARN no value passes draft rule hall: when motion > 0",
-  "WARN no value passes draft rule hall: when motion is not for 5m",
-]
 
 test "a mistyped test is warned of, but not by why" {
   with_server(() => {
