@@ -5,7 +5,7 @@ import server/scenarios {
   checkpoint, kill, power_loss, send_sigterm, start, wait, write_bytes, write_bytes_until,
 }
 import ./scenes/client { ask, send }
-import ./scenes/samples { days_in_years, upload_years }
+import ./scenes/samples { days_in_years, in_full, upload_evening, upload_years }
 
 with scenarios
 
@@ -21,6 +21,25 @@ pub fn restart(shutdown: Shutdown) {
   }
 
   start([])
+}
+
+test "the demo uploads as it is, and why goes from its heating back to a reading" {
+  with_server(() => {
+    upload_evening()
+    expect ask(in_full("WHY evening thrifty heating 20:00")) == [
+      "STATE heating 16 since 2026-12-01T19:06:30Z",
+      "CAUSE 2026-12-01T19:06:30Z rule nobody-about: set heating 16",
+      "CAUSE 2026-12-01T19:06:30Z rule nobody-about: if lamp is off (off since 2026-12-01T18:06:30Z)",
+      "CAUSE 2026-12-01T18:06:30Z rule nobody-about: wait 1h",
+      "CAUSE 2026-12-01T18:06:30Z rule nobody-about: when lamp is off",
+      "CAUSE 2026-12-01T18:06:30Z rule hall-off: set lamp off",
+      "CAUSE 2026-12-01T18:06:30Z rule hall-off: if motion is off (off since 2026-12-01T18:04:30Z)",
+      "CAUSE 2026-12-01T18:04:30Z rule hall-off: wait 2m",
+      "CAUSE 2026-12-01T18:04:30Z rule hall-off: when motion is off",
+      "CAUSE 2026-12-01T18:04:30Z sensor motion: read off",
+      "OK",
+    ]
+  })
 }
 
 // ## Connections

@@ -53,6 +53,21 @@ test "a mistake is refused with its line" {
   expect problem_with(text) == problem
 }
 
+test "a misplaced trigger that has another mistake is refused for just one of them" {
+  misplaced = "a trigger goes at the start of a rule"
+  (line, problem) = each(
+    ("when every 7m", misplaced),
+    ("when time is 24:00", misplaced),
+    ("when day changes", misplaced),
+    ("when day is mon", misplaced),
+    ("when lux < dark for 5m", misplaced),
+    ("when lux < 30 for soon", misplaced),
+    ("when lux < dark", "only a number can follow < <= > or >="),
+    ("when lux changes for 5m", only_after_a_test),
+  )
+  expect problem_with(line) == "line 1: {problem}"
+}
+
 test "a delay has to move time forward" {
   expect problem_with("rule r;when a changes;wait {each("0s", "-1s", "1ns", "soon")}")
     == "line 3: a delay is longer than zero, and looks like 500ms, 90s or 1h30m"

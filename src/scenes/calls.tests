@@ -135,6 +135,22 @@ test "a call holds its tag until it ends or is canceled" {
   })
 }
 
+test "an upload under a busy tag is read to its END, and neither saved nor run" {
+  with_server(() => {
+    ages = "2000-01-01T00:00:00Z 9000-01-01T00:00:00Z"
+    upload_history("ages", ages)
+    upload_rules("busy", "device lamp off; rule r; when every 1m; set lamp on")
+    reply = send("client", "a REPLAY ages busy busy\na RULES extra\nb LIST\nEND\nc CANCEL a")
+    expect reply.lines().filter(line => not line.starts_with("a AT ")) == [
+      "a BEGIN {ages}",
+      "* ERR busy a running call has the tag a",
+      "a ERR canceled by c",
+      "c OK",
+    ]
+    expect ask("LIST") == ["HISTORY ages {ages} readings=0", "RULES busy", "OK"]
+  })
+}
+
 test "canceling a call leaves the others running" {
   with_server(() => {
     upload_home()

@@ -2,8 +2,8 @@
 import tasks
 import server/scenarios { close, count_files_containing, set_disk_fault, wait }
 import ../main { restart, Shutdown, with_server }
-import ./client { ask, upload_history }
-import ./samples { december, typo_warnings, upload_december }
+import ./client { ask, upload_history, upload_rules }
+import ./samples { december, in_full, lines_of, typo_warnings, upload_december }
 
 with scenarios
 
@@ -26,6 +26,24 @@ test "a deleted history is in no file, nor is one that it replaced, and the othe
     close("client")
     expect ask("LIST") == listing
     expect ask("REPLAY dec idle typo") == ["BEGIN {december}"] + typo_warnings + ["OK"]
+  })
+}
+
+test "deleting one history also erases what was replaced or deleted under other names" {
+  with_server(() => {
+    upload_history("ages", "2000-01-01T00:00:00Z 9000-01-01T00:00:00Z")
+    for value in ["oldsecret", "open"] {
+      upload_history("porch", in_full("17:00 23:00"), in_full("17:00 door {value}"))
+    }
+
+    upload_rules("private", "device rulesecret off")
+    expect ask("DELETE RULES private") == ["OK"]
+    secrets = ["oldsecret", "rulesecret"]
+    expect secrets.all(secret => count_files_containing(secret) > 0)
+
+    expect ask("DELETE HISTORY ages") == ["OK"]
+    expect secrets.all(secret => count_files_containing(secret) == 0)
+    expect ask("LIST") == lines_of("HISTORY porch 17:00 23:00 readings=1; OK")
   })
 }
 

@@ -1,8 +1,8 @@
-// The options that narrow a replay to some devices or a window.
+// The options that narrow a replay to some devices or a window, and how a call is refused.
 import server/scenarios
 import ../main { with_server }
 import ./client { ask, of_kind, upload_history, upload_rules }
-import ./samples { evening, upload_evening }
+import ./samples { evening, in_full, upload_evening }
 
 with scenarios
 
@@ -98,5 +98,23 @@ test "a bad option is refused, with no other line" {
     expect ask("REPLAY evening today") == ["ERR invalid expected REPLAY history current draft"]
     expect ask("TOTALS evening today") == ["ERR invalid expected TOTALS history current draft"]
     expect ask("TOTALS evening today nothing") == ["ERR missing there's no rule set called nothing"]
+  })
+}
+
+test "of several mistakes, an unreadable option is told, then a missing upload, a device and a time" {
+  (request, refusal) = each(
+    (
+      "REPLAY gone today thrifty by=week",
+      "invalid an option is device=name,name or from=time or to=time or by=day",
+    ),
+    ("REPLAY gone old new device=nope", "missing there's no history called gone"),
+    ("TOTALS evening old new device=nope", "missing there's no rule set called old"),
+    ("WHY evening today motion 23:00", "invalid those rules have no device called motion"),
+    ("WHY evening today lamp 23:00", "invalid that time is outside the history's period"),
+  )
+
+  with_server(() => {
+    upload_evening()
+    expect ask(in_full(request)) == ["ERR {refusal}"]
   })
 }

@@ -1,12 +1,31 @@
-// Triggers that repeat at an interval, or wait until their test has lasted.
+// When rules are set off: by a change, by the clock, or once a test has lasted.
 import server/scenarios
 import ../main { with_server }
 import ../model { stamp }
 import ../words { parse_time }
 import ./client { ask, of_kind, upload_history, upload_rules }
-import ./samples { half_hourly, in_full, lines_of, upload_october }
+import ./samples { half_hourly, in_full, lines_of, upload_evening, upload_october }
 
 with scenarios
+
+test "a device or zone line also counts for the rules above it" {
+  with_server(() => {
+    upload_evening()
+    upload_rules("idle", "device lamp off")
+    upload_rules(
+      "late",
+      """
+        device lamp off; rule a; when fan is on; set lamp on
+        device fan off; rule b; when time is 19:00; set fan on
+        zone Europe/Berlin
+        """,
+    )
+    expect ask("REPLAY evening idle late") == lines_of("""
+      BEGIN 17:00 23:00; DIFF fan 18:00 23:00 current=off draft=on ongoing;
+      DIFF lamp 18:00 23:00 current=off draft=on ongoing; OK
+      """)
+  })
+}
 
 // ## when every
 

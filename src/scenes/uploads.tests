@@ -4,7 +4,7 @@ import server/scenarios { close, power_loss, set_disk_fault, start }
 import ../main { restart, Shutdown, with_server }
 import ../model { stamp }
 import ./client { ask, is_ok, upload_history, upload_rules }
-import ./samples { hall_light, period, replay_reply, upload_home, visit }
+import ./samples { hall_light, lines_of, period, replay_reply, upload_evening, upload_home, visit }
 
 with scenarios
 
@@ -102,6 +102,19 @@ test "rule sets are checked and saved, and uploads can be deleted" {
     expect ask("DELETE HISTORY day", on: "after") == ["ERR missing there's no history called day"]
     expect ask("DELETE RULES day", on: "after") == ["OK"]
     expect ask("DELETE RULES day", on: "after") == ["ERR missing there's no rule set called day"]
+  })
+}
+
+test "a list has the histories and then the rule sets, each in order of name with capitals first" {
+  with_server(() => {
+    upload_evening()
+    for name in ["idle", "late", "Dead", "busy"] { upload_rules(name, "device lamp off") }
+    ages = "2000-01-01T00:00:00Z 9000-01-01T00:00:00Z"
+    upload_history("ages", ages)
+    expect ask("LIST") == lines_of("""
+      HISTORY ages {ages} readings=0; HISTORY evening 17:00 23:00 readings=5;
+      RULES Dead; RULES busy; RULES idle; RULES late; RULES thrifty; RULES today; OK
+      """)
   })
 }
 

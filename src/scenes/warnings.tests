@@ -2,7 +2,10 @@
 import server/scenarios
 import ../main { with_server }
 import ./client { ask, of_kind, upload_history, upload_rules }
-import ./samples { december, hour, period, plain, typo_warnings, upload_december, upload_home }
+import ./samples {
+  december, hour, lines_of, period, plain, typo_warnings, upload_december, upload_evening,
+  upload_home,
+}
 
 with scenarios
 
@@ -118,5 +121,21 @@ test "each failing line is quoted in written order, and no line without a test i
         "z: if dial < 5",
         "a: if lux <= 19.999999",
       ].map(line => "no value passes current rule {line}")
+  })
+}
+
+test "each test is judged by itself, even if its trigger can never fire" {
+  with_server(() => {
+    upload_evening()
+    upload_rules("idle", "device lamp off")
+    upload_rules(
+      "Dead",
+      """
+        device lamp off; device fan off
+        rule a; when fan is off; when motion is on for 1h; set lamp on
+        rule b; when lamp is on; set lamp dim
+        """,
+    )
+    expect ask("REPLAY evening idle Dead") == lines_of("BEGIN 17:00 23:00; OK")
   })
 }
