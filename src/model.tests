@@ -110,7 +110,7 @@ pub type Home {
 
 fn pick<T: Copy>(edit rng: Rng, choices: [T]) -> T { choices[rng.below(choices.size)] }
 
-pub fn random_home(edit rng: Rng) -> Home {
+fn random_home(edit rng: Rng) -> Home {
   var values = List.filled_by(numbers.size, n => Value { text: numbers[n], rank: n })
     + words.map(text => Value { text, rank: none })
   rng.shuffle(edit values)
@@ -177,7 +177,7 @@ fn Home.random_rule(self, edit rng: Rng, declared: [Text]) -> Rule {
 }
 
 // A device that the rules don't declare is a sensor to them.
-pub fn Home.random_rules(self, edit rng: Rng) -> RuleSet {
+fn Home.random_rules(self, edit rng: Rng) -> RuleSet {
   var declared = devices
   rng.shuffle(edit declared)
   declared.truncate(1 + rng.below(4))
@@ -190,7 +190,7 @@ pub fn Home.random_rules(self, edit rng: Rng) -> RuleSet {
 }
 
 // Some drafts change only one rule, and so mostly agree with the current ones.
-pub fn Home.random_draft(self, edit rng: Rng, current: RuleSet) -> RuleSet {
+fn Home.random_draft(self, edit rng: Rng, current: RuleSet) -> RuleSet {
   if rng.below(3) > 0 { return @random_rules(edit rng) }
   var draft = copy current
   position = rng.below(draft.rules.size)
@@ -211,12 +211,22 @@ pub fn Home.random_readings(self, edit rng: Rng) -> List<Reading> {
   readings
 }
 
+// A home with a history and two rule sets, which is where every random test begins.
+pub data Trial { home: Home, readings: List<Reading>, current: RuleSet, draft: RuleSet }
+
+pub fn random_trial(edit rng: Rng) -> Trial {
+  home = random_home(edit rng)
+  (readings, current) = (home.random_readings(edit rng), home.random_rules(edit rng))
+  draft = home.random_draft(edit rng, current)
+  Trial { home, readings, current, draft }
+}
+
 // With no `devices`, that option is left out.
 pub data Options { devices: List<Text> = [], from: Moment? = none, to: Moment? = none }
 
-pub fn Home.random_options(self, edit rng: Rng, current: RuleSet, draft: RuleSet) -> Options {
-  declared = current.devices.keys() + draft.devices.keys()
-  (a, b) = (@random_moment(edit rng), @random_moment(edit rng))
+pub fn Trial.random_options(self, edit rng: Rng) -> Options {
+  declared = @current.devices.keys() + @draft.devices.keys()
+  (a, b) = (@home.random_moment(edit rng), @home.random_moment(edit rng))
   Options {
     devices: List.filled_by(rng.below(3), _ => pick(edit rng, declared)),
     from: if rng.below(3) > 0 { min(a, b) } else { none },
@@ -498,7 +508,8 @@ fn RuleSet.unpassed_lines(self, side: Str, readings: [Reading]) -> List<Text> {
   lines
 }
 
-pub fn warning_lines(readings: [Reading], current: RuleSet, draft: RuleSet) -> List<Text> {
+pub fn Trial.warning_lines(self) -> List<Text> {
+  Trial { readings, current, draft, .. } = self
   rule_sets = [current, draft]
   var unread = List<Text>(), ignored = List<Text>()
   for name in (devices + sensors).sorted() {
@@ -529,10 +540,11 @@ pub type Rehearsal {
   moments: List<Moment>,
 }
 
-pub fn Home.rehearse(self, readings: [Reading], current: RuleSet, draft: RuleSet) -> Rehearsal {
-  (was, would_be) = (replay(current, readings, @start, @end), replay(draft, readings, @start, @end))
+pub fn Trial.rehearse(self) -> Rehearsal {
+  (start, end) = (@home.start, @home.end)
+  (was, would_be) = (replay(@current, @readings, start, end), replay(@draft, @readings, start, end))
   moments = Set.of((was.past + would_be.past).map(snapshot => snapshot.at)).keys().sorted()
-  Rehearsal { start: @start, end: @end, current, draft, was, would_be, moments }
+  Rehearsal { start, end, current: @current, draft: @draft, was, would_be, moments }
 }
 
 fn Rehearsal.values_at(self, device: Str, at: Moment) -> (Value, Value) {
@@ -672,19 +684,14 @@ fn mean_of(weighted: [(Value, Int)]) -> Text {
   if sum < 0 and size > 0 { "-{decimal_text(size)}" } else { decimal_text(size) }
 }
 
-pub fn Home.why_lines(
-  self,
-  readings: [Reading],
-  rule_set: RuleSet,
-  device: Str,
-  at: Moment,
-) -> List<Text> {
-  world = replay(rule_set, readings, @start, at + 1us)
+// Asks about a device of the draft.
+pub fn Trial.why_lines(self, device: Str, at: Moment) -> List<Text> {
+  world = replay(@draft, @readings, @home.start, at + 1us)
   known = world.known[device]
   var lines = ["STATE {device} {known.value.text} since {stamp(known.since)}"]
     + world.stopped_lines(known.trace)
     + known.trace.lines()
-  for n, rule in rule_set.rules {
+  for n, rule in @draft.rules {
     sleeper = world.sleepers.get(n) else continue
     last_set = rule.steps.find_last_where(step => step is :set(name, _) and name == device)
     if last_set is some(position) and position >= sleeper.next_step {
@@ -692,7 +699,7 @@ pub fn Home.why_lines(
     }
   }
 
-  for n, rule in rule_set.rules {
+  for n, rule in @draft.rules {
     for place, when in rule.whens {
       stretch = world.stretches.get((n, place)) else continue
       if stretch.until > at and rule.steps.any(step => step is :set(name, _) and name == device) {

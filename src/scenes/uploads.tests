@@ -171,19 +171,18 @@ test "the furthest times and values, and rules of every kind, come back as they 
 
 test "after a restart, a random home gets the model's replies" (seed: u32, shutdown: Shutdown) {
   var rng = random.new(seed)
-  home = model.random_home(edit rng)
-  (readings, current) = (home.random_readings(edit rng), home.random_rules(edit rng))
-  draft = home.random_draft(edit rng, current)
+  trial = model.random_trial(edit rng)
+  model.Trial { home, readings, current, draft } = trial
   (span, at) = ("{stamp(home.start)} {stamp(home.end)}", home.random_moment(edit rng))
-  asked = home.random_options(edit rng, current, draft)
+  asked = trial.random_options(edit rng)
   with_server(() => {
     upload_history("h", span, model.history_text(readings))
     upload_rules("current", current.upload())
     upload_rules("draft", draft.upload())
     restart(shutdown)
 
-    warnings = model.warning_lines(readings, current, draft)
-    expected = home.rehearse(readings, current, draft)
+    warnings = trial.warning_lines()
+    expected = trial.rehearse()
     lines = warnings + expected.replay_lines()
     expect ask("REPLAY h current draft", on: "after") == ["BEGIN {span}"] + lines + ["OK"]
 
@@ -196,7 +195,7 @@ test "after a restart, a random home gets the model's replies" (seed: u32, shutd
 
     for device in draft.devices.keys() {
       expect ask("WHY h draft {device} {stamp(at)}", on: "after")
-        == home.why_lines(readings, draft, device, at) + ["OK"]
+        == trial.why_lines(device, at) + ["OK"]
     }
   })
 }
