@@ -6,9 +6,8 @@ import pathlib
 import sys
 import time
 
-sys.dont_write_bytecode = True
 sys.path.insert(0, str(pathlib.Path(__file__).resolve().parent.parent / "test"))
-from largest import MAX_READINGS, PERIOD, Client, check, running_server, stamp, upload_rules
+from harness import MAX_READINGS, PERIOD, Client, check, reply_to, running_server, stamp, upload_rules
 
 MINUTES = 31 * 24 * 60
 LOOP = "rule a;when lamp is on;set lamp off;rule b;when lamp is off;set lamp on"
@@ -22,16 +21,11 @@ def upload_flips(name, sensor, count, seconds_apart, values):
 
 def time_totals(title, rules, request, expected):
     """The rules are uploaded as `draft`. One line of the reply has to begin with `expected`."""
-    client = Client()
-    upload_rules(client, "draft", f"device lamp off;{rules}")
+    upload_rules(Client(), "draft", f"device lamp off;{rules}")
     began = time.monotonic()
-    client.send(f"a TOTALS {request}")
-    lines = []
-    while not (line := client.lines.readline()[2:]).startswith("OK"):
-        assert line and not line.startswith("ERR"), line
-        lines.append(line)
+    lines = reply_to(f"TOTALS {request}", patience=3_600)
     print(f"{time.monotonic() - began:6.1f} s  {title}", flush=True)
-    assert any(line.startswith(expected) for line in lines), lines
+    assert lines[-1] == "OK" and any(line.startswith(expected) for line in lines), lines
 
 
 def time_readings_and_delays():

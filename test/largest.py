@@ -1,84 +1,25 @@
 #!/usr/bin/env python3
 """Runs the largest inputs through the built server, which is in PROGRAM, on the port in PORT."""
-import contextlib
-import datetime
-import os
 import socket
-import subprocess
 import time
 
-PORT = int(os.environ["PORT"])
-START = datetime.datetime(2026, 12, 1)
-PERIOD = "2026-12-01T00:00:00Z 2027-01-01T00:00:00Z"
-MAX_READINGS = 1_000_000
-SENSOR = "binary_sensor.upper_hall_motion"  # This brings a history close to its limit in bytes.
-LARGEST_BODY = ("#" * 1023 + "\n") * (56 << 10)
+from harness import (
+    MAX_BYTES, MAX_READINGS, PERIOD, Client, check, running_server, stamp, upload_drafts, upload_largest_history,
+    upload_rules,
+)
+
+LARGEST_BODY = ("#" * 1023 + "\n") * (MAX_BYTES // 1024)
 
 
-def stamp(seconds):
-    return (START + datetime.timedelta(seconds=seconds)).isoformat() + "Z"
-
-
-def check(actual, expected):
-    assert actual == expected, f"expected {expected!r}, but got {actual!r}"
-
-
-class Client:
-    def __init__(self):
-        self.socket = socket.create_connection(("127.0.0.1", PORT), timeout=120)
-        self.lines = self.socket.makefile("r")
-
-    def send(self, text):
-        self.socket.sendall(text.encode() + b"\n")
-
-    def receive(self):
-        """Returns the next line that isn't one of progress, which come once a second."""
-        for _ in range(120):
-            line = self.lines.readline()
-            assert line, "the server closed the connection"
-            if line.split()[1] != "AT":
-                return line.rstrip("\n")
-        raise AssertionError("the server sent nothing but progress")
-
-    def ask(self, text):
-        self.send(text)
-        return self.receive()
-
-
-def reply_to(request):
-    """Returns a reply's lines, without their tag."""
+def upload_up_to_the_limits():
+    readings = upload_largest_history()
     client = Client()
-    lines = [client.ask(f"a {request}")[2:]]
-    while not lines[-1].startswith(("OK", "ERR")):
-        lines.append(client.receive()[2:])
-    return lines
-
-
-def upload_largest_history():
-    """The sensor goes on at every fourth second, and off two seconds later."""
-    readings = "".join(
-        f"{stamp(2 * n)} {SENSOR} {'off' if n % 2 else 'on'}\n" for n in reversed(range(MAX_READINGS))
-    )
-    client = Client()
-    check(client.ask(f"a HISTORY month {PERIOD}\n{readings}END"), "a OK readings=1000000")
     check(
         client.ask(f"b HISTORY month {PERIOD}\n{readings}{stamp(1)} lux 1\nEND"),
         "b ERR invalid a history has at most 1000000 readings",
     )
     check(client.ask(f"c HISTORY empty {PERIOD}\n{LARGEST_BODY}END"), "c OK readings=0")
     check(client.ask(f"d HISTORY empty {PERIOD}\n{LARGEST_BODY}\nEND"), "* BYE that line or upload is too long")
-
-
-def upload_rules(client, name, text):
-    reply = client.ask(f"u RULES {name}\n" + text.replace(";", "\n") + "\nEND")
-    assert reply.startswith("u OK"), reply
-
-
-def upload_drafts():
-    client = Client()
-    for delay in (1000, 250, 500):
-        rule = f"rule hall;when {SENSOR} is on;set lamp on;wait {delay}ms;set lamp off"
-        upload_rules(client, f"ms{delay}", "device lamp off;" + rule)
 
 
 def replay_drafts_at_once():
@@ -174,20 +115,9 @@ def interrupt_long_replays(server):
     check(client.receive(), "* BYE the server is stopping")
 
 
-@contextlib.contextmanager
-def running_server():
-    server = subprocess.Popen([os.environ["PROGRAM"], "--port", str(PORT)], stdout=subprocess.PIPE)
-    try:
-        check(server.stdout.readline().decode(), f"listening on 127.0.0.1:{PORT}\n")
-        yield server
-    finally:
-        server.kill()
-        server.wait()
-
-
 def main():
     with running_server():
-        upload_largest_history()
+        upload_up_to_the_limits()
         upload_drafts()
         replay_drafts_at_once()
         upload_while_a_replay_streams()
@@ -203,5 +133,4 @@ def main():
         check(server.wait(30), 0)
 
 
-if __name__ == "__main__":
-    main()
+main()

@@ -2,10 +2,8 @@
 """Deletes the largest histories from the server that's in PROGRAM, and looks for them in its files."""
 import concurrent.futures
 import pathlib
-import sys
 
-sys.dont_write_bytecode = True
-from largest import MAX_READINGS, PERIOD, Client, check, reply_to, running_server, stamp, upload_rules
+from harness import MAX_READINGS, PERIOD, Client, check, reply_to, running_server, stamp, upload_rules
 
 SECRET = "secretlux"
 NAMES = ["h0", "h1", "h2", "h3"]

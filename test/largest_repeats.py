@@ -1,11 +1,7 @@
 #!/usr/bin/env python3
 """Uploads histories that repeat their readings, up to both limits, to the server that's in PROGRAM."""
-import sys
+from harness import MAX_BYTES, MAX_READINGS, PERIOD, Client, check, reply_to, running_server, stamp
 
-sys.dont_write_bytecode = True
-from largest import MAX_READINGS, PERIOD, Client, check, reply_to, running_server, stamp
-
-MAX_BYTES = 56 << 20
 LINES = [f"{stamp(2 * n)} lux 1\n" for n in range(MAX_READINGS)]
 
 

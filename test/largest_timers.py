@@ -1,9 +1,6 @@
 #!/usr/bin/env python3
 """Runs the largest inputs through triggers with `for`, on the server that's in PROGRAM."""
-import sys
-
-sys.dont_write_bytecode = True
-from largest import (
+from harness import (
     MAX_READINGS, PERIOD, SENSOR, Client, check, reply_to, running_server, stamp, upload_largest_history, upload_rules,
 )
 

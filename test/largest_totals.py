@@ -1,9 +1,6 @@
 #!/usr/bin/env python3
 """Runs the largest inputs through TOTALS and a narrowed REPLAY, on the server that's in PROGRAM."""
-import sys
-
-sys.dont_write_bytecode = True
-from largest import (
+from harness import (
     PERIOD, Client, check, reply_to, running_server, stamp, upload_drafts, upload_largest_history, upload_rules,
 )
 
