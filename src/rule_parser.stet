@@ -41,8 +41,10 @@ fn Parser.add_line(edit self, line: [Str]) {
     ["when", "time", "is", at] => @add_alarm(line, at, schedule.parse_daily)
     ["when", name, "changes"] => @add_trigger(line, name, none)  // The name may be `every`.
     ["when", "every", interval] => @add_alarm(line, interval, schedule.parse_repeating)
-    ["when", _, _, _, ..] if line[line.size - 2] == "for" => @add_timed_trigger(line)
-    ["when", name, ..] => @add_trigger(line, name, parse_test(line[2..]))
+    ["when", name, ..] => match cut_length(line[2..]) {
+      (test, none) => @add_trigger(line, name, parse_test(test))
+      (test, some(length)) => @add_timed_trigger(line, name, test, length)
+    }
     ["if", "time", "between", from, "and", until] =>
       @add_step(line, :check_clock(schedule.parse_hours(from, until)))
     ["if", "day", "is", _, ..] => @add_step(line, :check_clock(schedule.parse_days(line[3..])))
@@ -101,10 +103,7 @@ fn Parser.add_trigger(edit self, line: [Str], name: Str, take test: Test?) {
   @parsed.triggers.get_or_insert(parse_subject(name), []).push(trigger)
 }
 
-// Reads `when NAME TEST for LENGTH`. No test has `for` as its last word but one, so `for` can still
-// be a name or a value.
-fn Parser.add_timed_trigger(edit self, line: [Str]) {
-  (name, test) = (line[1], line[2..line.size - 2])
+fn Parser.add_timed_trigger(edit self, line: [Str], name: Str, test: [Str], length: Str) {
   if name == "time" or test.size < 2 {
     fail invalid("for can only follow a test, such as lux < 30")
   }
@@ -113,7 +112,7 @@ fn Parser.add_timed_trigger(edit self, line: [Str]) {
     rule: @begin_trigger(),
     name: parse_subject(name),
     test: parse_test(test),
-    length: parse_delay(line[line.size - 1]),
+    length: parse_delay(length),
     text: quote(line),
   }
 
@@ -121,6 +120,9 @@ fn Parser.add_timed_trigger(edit self, line: [Str]) {
   @parsed.timed_triggers.push(trigger)
 }
 
+// A trigger that's out of place is refused for that, even if its time or interval is wrong too. So
+// this takes a parser instead of a schedule, and reads the word only once the place has been
+// checked.
 fn Parser.add_alarm(
   edit self,
   line: [Str],
@@ -151,6 +153,13 @@ fn quote(line: [Str]) -> Frozen<Text> { Frozen.of(line.join(" ")) }
 fn parse_subject(word: Str) -> Text {
   if word is "time" | "day" { fail invalid("a sensor or a device can't be called {word}") }
   parse_name(word)
+}
+
+// Splits `TEST for LENGTH`, or returns just the test. No test has `for` as its last word but one,
+// so `for` can still be a name or a value.
+fn cut_length(parts: [Str]) -> ([Str], Str?) {
+  [.., "for", length] = parts else return (parts, none)
+  (parts[..parts.size - 2], length)
 }
 
 fn parse_test(parts: [Str]) -> Test {
