@@ -32,7 +32,8 @@ pub type Home {
   claim identical(@timers.triggers.value, @rule_set.timed_triggers)
   // No timer outlives its test, so none can fire for a stretch that was broken.
   claim every position, trigger in @timers.triggers {
-    @timers.running[position] is none or trigger.test.is_met_by(@statuses.get(trigger.name)?.value)
+    @timers.running[position] is none
+      or trigger.line.test.is_met_by(@statuses.get(trigger.line.name)?.value)
   }
 
 // Returns a home that has yet to live through the moment `start`.
@@ -193,14 +194,14 @@ fn Home.fire_timers(edit self) {
   claim every position, trigger in @timers.triggers {
     if (old @timers).running[position] is some(timer) and timer.due == @now {
       any Home.set_off(_, rule, _, _, so_far) returned _ {
-        rule == trigger.rule and identical(so_far, timer.origin.chain)
+        rule == trigger.line.rule and identical(so_far, timer.origin.chain)
       }
     }
   }
 
   claim every Home.set_off(_, rule, _, _, _) returned _ {
     any position, trigger in @timers.triggers {
-      trigger.rule == rule and (old @timers).running[position]?.due == @now
+      trigger.line.rule == rule and (old @timers).running[position]?.due == @now
     }
   }
 
@@ -208,8 +209,8 @@ fn Home.fire_timers(edit self) {
   @work += @timers.running.size
   triggers = copy @timers.triggers
   for Firing { position, origin } in @timers.take_due(@now) {
-    trigger = triggers[position]
-    @set_off(trigger.rule, trigger.text, origin.event, origin.chain)
+    line = triggers[position].line
+    @set_off(line.rule, line.text, origin.event, origin.chain)
   }
 }
 

@@ -152,8 +152,8 @@ fn waiting_lines(played: Home, device: Str) -> List<Text> {
 
   for position, trigger in played.timers.triggers {
     timer = played.timers.running[position] else continue
-    if sets_device(played.rule_set.rules[trigger.rule].steps, device) {
-      line = describe(:triggered(trigger.rule, trigger.text), played.rule_set)
+    if sets_device(played.rule_set.rules[trigger.line.rule].steps, device) {
+      line = describe(:triggered(trigger.line.rule, trigger.line.text), played.rule_set)
       lines.push("WAITING {format_time(timer.origin.event.at)} {line}")
     }
   }

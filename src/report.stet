@@ -51,7 +51,7 @@ pub fn warnings(recorded: History, current: RuleSet, draft: RuleSet) -> List<Tex
   sensors = current.sensors.union(draft.sensors)
   devices = Set.of(current.devices.keys() + draft.devices.keys())
   surveyed =
-    Survey(recorded.readings, sensors.union(devices), current.test_lines + draft.test_lines)
+    Survey(recorded.readings, sensors.union(devices), current.test_lines() + draft.test_lines())
   unread = sensors.keys().filter(name => not surveyed.has_readings(name)).sorted()
   ignored = devices.keys().filter(name => surveyed.has_readings(name)).sorted()
 
@@ -64,7 +64,7 @@ pub fn warnings(recorded: History, current: RuleSet, draft: RuleSet) -> List<Tex
 }
 
 fn test_warnings(side: Side, rule_set: RuleSet, surveyed: Survey) -> List<Text> {
-  proved require every line in rule_set.test_lines { surveyed.can_judge(line) }
+  proved require every line in rule_set.test_lines() { surveyed.can_judge(line) }
 
   surveyed.unpassed_lines(rule_set).map(line => {
     "WARN no value passes {side.name} rule {rule_set.rules[line.rule].name}: {line.text.value}"

@@ -14,7 +14,6 @@ const max_lines = 2_000
 // `has_trigger` is about the last rule of `parsed`.
 type Parser {
   parsed: RuleSet = RuleSet {},
-  names_read: Set<Text> = Set(),
   has_trigger: Bool = false,
   has_zone: Bool = false,
   line_count: Int = 0,
@@ -26,8 +25,16 @@ pub fn parse(text: Str) -> RuleSet {
   var parser = Parser {}
   words.for_each_line(text, line => parser.add_line(line))
   parser.check_last_rule()
-  parser.parsed.sensors = parser.names_read.difference(Set.of(parser.parsed.devices.keys()))
+  parser.parsed.sensors = sensors_of(parser.parsed)
   parser.parsed
+}
+
+// A device may be declared below a rule that reads it, so this has to wait for the last line.
+fn sensors_of(parsed: RuleSet) -> Set<Text> {
+  claim every name in result { not parsed.devices.has(name) }
+
+  names_read = Set.of(parsed.triggers.keys() + parsed.test_lines().map(line => line.name))
+  names_read.difference(Set.of(parsed.devices.keys()))
 }
 
 fn Parser.add_line(edit self, line: [Str]) {
@@ -98,8 +105,7 @@ fn Parser.begin_trigger(edit self) -> RuleId {
 }
 
 fn Parser.add_trigger(edit self, line: [Str], name: Str, take test: Test?) {
-  trigger = Trigger { rule: @begin_trigger(), test, text: quote(line) }
-  @note_read(name, trigger.test, trigger.text)
+  trigger = Trigger { rule: @begin_trigger(), test, place: @line_count, text: quote(line) }
   @parsed.triggers.get_or_insert(parse_subject(name), []).push(trigger)
 }
 
@@ -108,16 +114,15 @@ fn Parser.add_timed_trigger(edit self, line: [Str], name: Str, test: [Str], leng
     fail invalid("for can only follow a test, such as lux < 30")
   }
 
-  trigger = TimedTrigger {
+  tested = TestLine {
     rule: @begin_trigger(),
     name: parse_subject(name),
     test: parse_test(test),
-    length: parse_delay(length),
+    place: @line_count,
     text: quote(line),
   }
 
-  @note_read(name, trigger.test, trigger.text)
-  @parsed.timed_triggers.push(trigger)
+  @parsed.timed_triggers.push(TimedTrigger { line: tested, length: parse_delay(length) })
 }
 
 // A trigger that's out of place is refused for that, even if its time or interval is wrong too. So
@@ -135,16 +140,8 @@ fn Parser.add_alarm(
 
 fn Parser.add_step(edit self, line: [Str], take action: Action) {
   if not @has_trigger { fail invalid("a step goes in a rule, after its triggers") }
-  text = quote(line)
-  if action is :check(name, test) { @note_read(name, test, text) }
-  @parsed.rules[@parsed.rules.size - 1].steps.push(Step { action, text })
-}
-
-// Notes that a line of the last rule watches or tests a sensor or a device.
-fn Parser.note_read(edit self, name: Str, asked: Test?, text: Frozen<Text>) {
-  @names_read.add(name)
-  test = asked else return
-  @parsed.test_lines.push(TestLine { rule: RuleId(@parsed.rules.size - 1), name, test, text })
+  step = Step { action, place: @line_count, text: quote(line) }
+  @parsed.rules[@parsed.rules.size - 1].steps.push(step)
 }
 
 fn quote(line: [Str]) -> Frozen<Text> { Frozen.of(line.join(" ")) }

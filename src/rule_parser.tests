@@ -160,7 +160,7 @@ test "any test can end with for and a length" {
     ("when mode is not for 5m", "mode", Test.equals(:word("not")), 5m),
   )
   parsed = parse("device a 0\nrule r\n{line}\nset a 1")
-  expect parsed.timed_triggers.map(timed => (timed.name, timed.test, timed.length))
+  expect parsed.timed_triggers.map(timed => (timed.line.name, timed.line.test, timed.length))
     == [(name, wanted, length)]
   expect parsed.sensors.keys() == [name] and parsed.triggers.is_empty()
 }

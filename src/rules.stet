@@ -37,19 +37,23 @@ pub type Action =
   | wait(Delay)
   | set(device: Text, value: Value)
 
-// Here and below, `text` is the user's own line, for explanations.
-pub data Step { action: Action, text: Frozen<Text> }
+// Here and below, `text` is the user's own line, for explanations, and `place` is that line's
+// position among those of its set.
+pub data Step { action: Action, place: Int, text: Frozen<Text> }
 
 // Starts a rule when a sensor or a device begins to meet `test`, or with no test, when it changes.
-pub data Trigger { rule: RuleId, test: Test?, text: Frozen<Text> }
+pub data Trigger { rule: RuleId, test: Test?, place: Int, text: Frozen<Text> }
 
 pub fn Trigger.fires(self, before: Value?, after: Value) -> Bool {
   test = @test else return before != after
   test.is_met_by(after) and not test.is_met_by(before)
 }
 
-// Starts a rule once the sensor or device `name` has gone on meeting `test` for `length`.
-pub data TimedTrigger { rule: RuleId, name: Text, test: Test, length: Delay, text: Frozen<Text> }
+// A `when` or an `if` that tests the sensor or device `name`.
+pub data TestLine { rule: RuleId, name: Text, test: Test, place: Int, text: Frozen<Text> }
+
+// Starts a rule once its line's test has gone on holding for `length`.
+pub data TimedTrigger { line: TestLine, length: Delay }
 
 // Starts a rule at the same time every day, or at every interval.
 pub data Alarm { rule: RuleId, schedule: Schedule, text: Frozen<Text> }
@@ -60,9 +64,6 @@ pub fn Alarm.next_ring(self, zone: Zone, after: Moment) -> Moment? {
   @schedule.next(zone, after)
 }
 
-// A `when` or an `if` that tests the sensor or device `name`.
-pub data TestLine { rule: RuleId, name: Text, test: Test, text: Frozen<Text> }
-
 pub data Rule { name: Text, steps: List<Step> = [] }
 
 pub data RuleSet {
@@ -72,8 +73,27 @@ pub data RuleSet {
   triggers: Map<Text, List<Trigger>> = Map(),  // by the sensor or device that they watch
   timed_triggers: List<TimedTrigger> = [],     // in the order that they're written
   alarms: List<Alarm> = [],
-  test_lines: List<TestLine> = [],  // in the order that they're written
   zone: Zone = Zone.new_utc(),
+}
+
+// Returns the lines that have a test, in the order that they're written.
+pub fn RuleSet.test_lines(self) -> List<TestLine> {
+  var lines = @timed_triggers.map(timed => timed.line)
+  for name, triggers in @triggers {
+    for Trigger { rule, test, place, text } in triggers {
+      lines.push(TestLine { rule, name, test: test else continue, place, text })
+    }
+  }
+
+  for index, rule in @rules {
+    for Step { action, place, text } in rule.steps {
+      :check(name, test) = action else continue
+      lines.push(TestLine { rule: RuleId(index), name, test, place, text })
+    }
+  }
+
+  lines.sort_by_int(line => line.place)
+  lines
 }
 
 // Returns the names in the order that the rules are written.

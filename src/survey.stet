@@ -139,10 +139,10 @@ pub fn Survey.has_readings(self, name: Str) -> Bool { @spreads[name].first is no
 
 // A sensor with no readings has a warning of its own, so its lines are left out.
 pub fn Survey.unpassed_lines(self, rule_set: RuleSet) -> List<TestLine> {
-  proved require every line in rule_set.test_lines { @can_judge(line) }
-  claim result == rule_set.test_lines.filter(line => is_unpassed(line, rule_set, @readings))
+  proved require every line in rule_set.test_lines() { @can_judge(line) }
+  claim result == rule_set.test_lines().filter(line => is_unpassed(line, rule_set, @readings))
 
-  rule_set.test_lines.filter(line => @rules_out(line, rule_set))
+  rule_set.test_lines().filter(line => @rules_out(line, rule_set))
 }
 
 fn Survey.rules_out(self, line: TestLine, rule_set: RuleSet) -> Bool {

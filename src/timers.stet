@@ -19,10 +19,10 @@ pub type Timers {
 }
   claim @running.size == @triggers.size
   claim every name, positions in @by_name, position in positions {
-    position < @triggers.size and @triggers[position].name == name
+    position < @triggers.size and @triggers[position].line.name == name
   }
   claim every position in 0..@triggers.size {
-    @by_name.get(@triggers[position].name) is some(positions) and positions.has(position)
+    @by_name.get(@triggers[position].line.name) is some(positions) and positions.has(position)
   }
   claim is_earliest(@next_due, @running)
   // A timer ends exactly its length after the change that started it.
@@ -42,7 +42,7 @@ pub fn Timers.new(triggers: [TimedTrigger]) -> Timers {
   claim identical(result.triggers.value, triggers) and result.running.all(timer => timer is none)
 
   var by_name = Map<Text, List<Size>>()
-  for position, trigger in triggers { by_name.get_or_insert(trigger.name, []).push(position) }
+  for position, trigger in triggers { by_name.get_or_insert(trigger.line.name, []).push(position) }
   Timers {
     triggers: Frozen.of(copy triggers),
     by_name: Frozen.of(by_name),
@@ -63,10 +63,10 @@ pub spec fn Timers.has_observed(
   event: Frozen<Event>,
 ) -> Bool {
   identical(@triggers, earlier.triggers) and every position in 0..@triggers.size {
-    (trigger, timer) = (@triggers[position], @running[position])
-    if trigger.name != name or (trigger.test.is_met_by(before) and trigger.test.is_met_by(after)) {
+    (line, timer) = (@triggers[position].line, @running[position])
+    if line.name != name or (line.test.is_met_by(before) and line.test.is_met_by(after)) {
       identical(timer, earlier.running[position])
-    } else if trigger.test.is_met_by(after) {
+    } else if line.test.is_met_by(after) {
       timer is some(started) and identical(started.origin.event, event)
     } else {
       timer is none
@@ -81,9 +81,9 @@ pub fn Timers.observe(edit self, name: Str, before: Value?, after: Value, origin
   positions = @by_name.get(name) else return
   for position in positions {
     trigger = @triggers[position]
-    if not trigger.test.is_met_by(after) {
+    if not trigger.line.test.is_met_by(after) {
       @running[position] = none
-    } else if not trigger.test.is_met_by(before) {
+    } else if not trigger.line.test.is_met_by(before) {
       @running[position] = Timer { due: origin.event.at + trigger.length, origin }
     }
   }
