@@ -13,6 +13,7 @@ import ./rule_parser
 import ./rules { RuleSet }
 import ./scope { Scope }
 import ./state { database, State }
+import ./survey
 import ./totals { Totals }
 import ./words { format_time, Invalid }
 
@@ -87,7 +88,7 @@ fn rehearse(
   recorded = saved.history(asked.history)
   (current, draft) = (load_rules(saved, asked.current), load_rules(saved, asked.draft))
   scope = Scope(asked.options, recorded, current, draft)
-  warnings = cores.compute(() => report.warnings(recorded, current, draft))
+  warnings = cores.compute(() => survey.warnings(recorded, current, draft).map(report.warning_line))
     else fail Refusal(:down, "the replay didn't start")
   calls.start(tag, make_job(Comparison(recorded, current, draft), scope))
   tagged(tag, ["BEGIN {format_time(scope.from)} {format_time(scope.to)}"] + warnings)

@@ -10,6 +10,7 @@ import ./report
 import ./rule_parser
 import ./rules { RuleSet }
 import ./scope { parse_options, Scope }
+import ./survey
 import ./totals { Span, Totals }
 import ./words { parse_time }
 
@@ -49,7 +50,9 @@ fn Uploads.why(self, device: Str, at: Moment) -> List<Text> {
   loop { return asked.advance(50) else continue }
 }
 
-fn Uploads.warnings(self) -> List<Text> { report.warnings(@recorded, @current, @draft) }
+fn Uploads.warnings(self) -> List<Text> {
+  survey.warnings(@recorded, @current, @draft).map(report.warning_line)
+}
 
 const fixed_homes = 600
 

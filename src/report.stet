@@ -1,9 +1,7 @@
 // Words what a replay finds as the lines of its reply.
 import ./comparison { Finding, Side }
-import ./history { History }
 import ./periods { Period }
-import ./rules { RuleSet }
-import ./survey { Survey }
+import ./survey { Warning }
 import ./tally { Tally }
 import ./totals { Span, Totals }
 import ./words { format_length, format_time, Value }
@@ -46,27 +44,11 @@ pub fn loops_lines(totals: Totals) -> List<Text> {
   })
 }
 
-// A misspelled sensor or value would otherwise look like a draft that changes nothing.
-pub fn warnings(recorded: History, current: RuleSet, draft: RuleSet) -> List<Text> {
-  sensors = current.sensors.union(draft.sensors)
-  devices = Set.of(current.devices.keys() + draft.devices.keys())
-  surveyed =
-    Survey(recorded.readings, sensors.union(devices), current.test_lines() + draft.test_lines())
-  unread = sensors.keys().filter(name => not surveyed.has_readings(name)).sorted()
-  ignored = devices.keys().filter(name => surveyed.has_readings(name)).sorted()
-
-  unread.map(name => "WARN the history has no readings of {name}")
-    + ignored.map(
-      name => "WARN {name} is a device, so the rules that declare it ignore its readings"
-    )
-    + test_warnings(:current, current, surveyed)
-    + test_warnings(:draft, draft, surveyed)
-}
-
-fn test_warnings(side: Side, rule_set: RuleSet, surveyed: Survey) -> List<Text> {
-  proved require every line in rule_set.test_lines() { surveyed.can_judge(line) }
-
-  surveyed.unpassed_lines(rule_set).map(line => {
-    "WARN no value passes {side.name} rule {rule_set.rules[line.rule].name}: {line.text.value}"
-  })
+pub fn warning_line(warning: Warning) -> Text {
+  match warning {
+    :unread(sensor) => "WARN the history has no readings of {sensor}"
+    :ignored(device) =>
+      "WARN {device} is a device, so the rules that declare it ignore its readings"
+    :unpassed(side, rule, line) => "WARN no value passes {side.name} rule {rule}: {line.value}"
+  }
 }

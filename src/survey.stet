@@ -1,8 +1,34 @@
-// Finds the lines whose tests no value passes. A history may have a million values and a rule set
-// 2,000 tests, so this goes through the readings once, and keeps just what the tests need.
-import ./history { Reading }
+// Works out what to warn of before a replay, since a misspelled sensor or value would otherwise
+// look like a draft that changes nothing. A history may have a million values and a rule set 2,000
+// tests, so this goes through the readings once, and keeps just what the tests need.
+import ./comparison { Side }
+import ./history { History, Reading }
 import ./rules { RuleSet, Test, TestLine }
 import ./words { Number, Value }
+
+pub type Warning =
+  | unread(sensor: Text)
+  | ignored(device: Text)
+  | unpassed(side: Side, rule: Text, line: Frozen<Text>)
+
+// Returns them in the order that they're sent.
+pub fn warnings(recorded: History, current: RuleSet, draft: RuleSet) -> List<Warning> {
+  sensors = current.sensors.union(draft.sensors)
+  devices = Set.of(current.devices.keys() + draft.devices.keys())
+  (current_lines, draft_lines) = (current.test_lines(), draft.test_lines())
+  surveyed = Survey(recorded.readings, sensors.union(devices), current_lines + draft_lines)
+  unread = sensors.keys().filter(name => not surveyed.has_readings(name)).sorted()
+  ignored = devices.keys().filter(name => surveyed.has_readings(name)).sorted()
+
+  unread.map(name => Warning.unread(name))
+    + ignored.map(name => Warning.ignored(name))
+    + surveyed.unpassed_lines(current_lines, current).map(line => warn_of(line, :current, current))
+    + surveyed.unpassed_lines(draft_lines, draft).map(line => warn_of(line, :draft, draft))
+}
+
+fn warn_of(line: TestLine, side: Side, rule_set: RuleSet) -> Warning {
+  :unpassed(side, rule_set.rules[line.rule].name, line.text)
+}
 
 // What one sensor has read.
 type Spread {
@@ -59,7 +85,7 @@ fn Spread.passes(self, test: Test) -> Bool {
   }
 }
 
-pub type Survey { spreads: Map<Text, Spread>, readings: ProofOnly<List<Reading>> = proof_only([]) }
+type Survey { spreads: Map<Text, Spread>, readings: ProofOnly<List<Reading>> = proof_only([]) }
   // Each spread has all the values that its sensor has read, and no others.
   claim every reading in @readings {
     if @spreads.get(reading.sensor) is some(spread) { spread.values.has(reading.value) }
@@ -68,14 +94,14 @@ pub type Survey { spreads: Map<Text, Spread>, readings: ProofOnly<List<Reading>>
     any reading in @readings { reading.sensor == name and reading.value == value }
   }
 
-pub spec fn Survey.can_judge(self, line: TestLine) -> Bool { is_covered(@spreads, line) }
+spec fn Survey.can_judge(self, line: TestLine) -> Bool { is_covered(@spreads, line) }
 
 spec fn is_covered(spreads: Map<Text, Spread>, line: TestLine) -> Bool {
   spreads.get(line.name) is some(spread) and spread.can_judge(line.test)
 }
 
 // True if the line's sensor or device has values, and its test fails for all of them.
-pub spec fn is_unpassed(line: TestLine, rule_set: RuleSet, readings: [Reading]) -> Bool {
+spec fn is_unpassed(line: TestLine, rule_set: RuleSet, readings: [Reading]) -> Bool {
   if rule_set.devices.get(line.name) is some(starting) {
     not line.test.is_met_by(starting) and every rule in rule_set.rules, step in rule.steps {
       if step.action is :set(device, value) and device == line.name {
@@ -90,7 +116,7 @@ pub spec fn is_unpassed(line: TestLine, rule_set: RuleSet, readings: [Reading]) 
 }
 
 // Surveys the readings of `names`, and of the names that `lines` test.
-pub fn Survey.new(readings: [Reading], names: Set<Text>, lines: [TestLine]) -> Survey {
+fn Survey.new(readings: [Reading], names: Set<Text>, lines: [TestLine]) -> Survey {
   claim result.readings == readings and every line in lines { result.can_judge(line) }
 
   var surveyed = Survey { spreads: empty_spreads(names, lines) }
@@ -135,14 +161,14 @@ fn Survey.add(edit self, reading: Reading) {
   @readings = proof_only(@readings + [reading])
 }
 
-pub fn Survey.has_readings(self, name: Str) -> Bool { @spreads[name].first is not none }
+fn Survey.has_readings(self, name: Str) -> Bool { @spreads[name].first is not none }
 
 // A sensor with no readings has a warning of its own, so its lines are left out.
-pub fn Survey.unpassed_lines(self, rule_set: RuleSet) -> List<TestLine> {
-  proved require every line in rule_set.test_lines() { @can_judge(line) }
-  claim result == rule_set.test_lines().filter(line => is_unpassed(line, rule_set, @readings))
+fn Survey.unpassed_lines(self, lines: [TestLine], rule_set: RuleSet) -> List<TestLine> {
+  proved require every line in lines { @can_judge(line) }
+  claim result == lines.filter(line => is_unpassed(line, rule_set, @readings))
 
-  rule_set.test_lines().filter(line => @rules_out(line, rule_set))
+  lines.filter(line => @rules_out(line, rule_set))
 }
 
 fn Survey.rules_out(self, line: TestLine, rule_set: RuleSet) -> Bool {
