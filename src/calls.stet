@@ -44,7 +44,8 @@ fn Job.advance(edit self, edit lines: List<Text>) -> Bool {
       is_done
     }
     :why(inquiry) => {
-      lines.append(inquiry.advance(work_per_turn) else return false)
+      answer = inquiry.advance(work_per_turn) else return false
+      lines.append(report.answer_lines(answer))
       true
     }
   }

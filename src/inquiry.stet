@@ -2,14 +2,29 @@
 // plays the history again up to that moment, and no replay has to keep a trace.
 import ./event { Event }
 import ./history { History }
-import ./home { Home }
+import ./home { Home, Status }
 import ./playback { Playback }
 import ./rules { RuleId, RuleSet, Step }
 import ./stops { Stop, Stops }
-import ./words { format_time, invalid }
+import ./words { invalid }
 
 // A chain that goes in circles is shown for this many of each rule's latest runs.
 const max_runs_shown = 2
+
+// One link in a chain of causes, or a number of them that were left out as repeats.
+pub type Cause = shown(Frozen<Event>) | skipped(count: Int)
+
+pub data Answer {
+  rule_set: Frozen<RuleSet>,
+  device: Text,
+  status: Status,
+  stop: Frozen<Stop>?,  // the loop that may have cut the causes short
+  causes: List<Cause>,  // the latest first
+  waiting: List<Waiting>,
+}
+
+// A `wait` or a `when` with `for` that has been running since that moment.
+pub data Waiting { since: Moment, kind: event.Kind }
 
 pub type Inquiry { playback: Playback, device: Text, at: Moment, stops: Stops = Stops() }
   // Nothing that came after the moment in question is ever played.
@@ -37,7 +52,7 @@ pub fn Inquiry.new(
 pub fn Inquiry.next_moment(self) -> Moment { @playback.next_moment() }
 
 // Plays whole moments until it has done about `budget` work. Returns the answer once it gets there.
-pub fn Inquiry.advance(edit self, budget: Int) -> List<Text>? uses nothing {
+pub fn Inquiry.advance(edit self, budget: Int) -> Answer? uses nothing {
   // It answers only once everything up to and including that moment has been played.
   claim (result is not none) == (@playback.next_moment() > @at)
 
@@ -72,15 +87,16 @@ spec fn adds_loops(stops: Stops, earlier: Stops) -> Bool {
   (every stop in earlier.all { stops.has(stop) }) and has_every_loop and has_only_real_loops
 }
 
-fn explain(played: Home, stops: Stops, device: Str) -> List<Text> {
+fn explain(played: Home, stops: Stops, device: Str) -> Answer {
   status = played.statuses.get(device) else panic("a declared device always has a value")
-  state = "STATE {device} {status.value} since {format_time(status.event.at)}"
-  var lines: List<Text> = [state]
-  if stop_among_causes(status.event, stops) is some(stop) {
-    lines.push("STOPPED {format_time(stop.at)} {played.rule_set.names_of(stop.rules).join(" ")}")
+  Answer {
+    rule_set: played.rule_set,
+    device,
+    status,
+    stop: stop_among_causes(status.event, stops),
+    causes: causes_of(status.event),
+    waiting: waiting_for(played, device),
   }
-
-  lines + cause_lines(status.event, played.rule_set) + waiting_lines(played, device)
 }
 
 // Folding a chain hides neither its earliest cause nor any of its rules, so this looks at all of
@@ -98,8 +114,8 @@ fn stop_among_causes(last: Frozen<Event>, stops: Stops) -> Frozen<Stop>? {
 }
 
 // Goes back from an event to the reading, clock time or starting value that it comes from.
-fn cause_lines(last: Frozen<Event>, rule_set: RuleSet) -> List<Text> {
-  var lines = List<Text>(), runs = Map<RuleId, Int>(), skipped = 0
+fn causes_of(last: Frozen<Event>) -> List<Cause> {
+  var causes = List<Cause>(), runs = Map<RuleId, Int>(), skipped = 0
   var next: Frozen<Event>? = last
   while next.take() is some(link) {
     next = copy link.cause
@@ -110,55 +126,33 @@ fn cause_lines(last: Frozen<Event>, rule_set: RuleSet) -> List<Text> {
       continue
     }
 
-    if skipped > 0 {
-      lines.push("SKIPPED {skipped} earlier steps of the same rules")
-    }
-
+    if skipped > 0 { causes.push(:skipped(skipped)) }
     skipped = 0
-    lines.push("CAUSE {format_time(link.at)} {describe(link.kind, rule_set)}")
+    causes.push(:shown(link))
   }
 
-  lines
-}
-
-fn describe(kind: event.Kind, rule_set: RuleSet) -> Text {
-  match kind {
-    :initial(device, value) => "device {device}: started as {value}"
-    :reading(sensor, value) => "sensor {sensor}: read {value}"
-    :checked(rule, line, some(seen)) => {
-      "rule {rule_set.rules[rule].name}: {line.value} ({seen.value} since {format_time(seen.since)})"
-    }
-    :triggered(rule, line)
-        | :checked(rule, line, none)
-        | :waited(rule, line)
-        | :set(rule, line) => {
-      "rule {rule_set.rules[rule].name}: {line.value}"
-    }
-  }
+  causes
 }
 
 // Lists the delays and then the timers that hold back a change to the device, which is often why
 // it's still as it is.
-fn waiting_lines(played: Home, device: Str) -> List<Text> {
-  var lines = List<Text>()
+fn waiting_for(played: Home, device: Str) -> List<Waiting> {
+  var waiting = List<Waiting>()
   for run in played.waiting.runs {
-    rule = played.rule_set.rules[run.rule]
-    if sets_device(rule.steps[run.next_step..], device) {
-      lines.push(
-        "WAITING {format_time(run.latest.at)} {describe(run.latest.kind, played.rule_set)}"
-      )
+    if sets_device(played.rule_set.rules[run.rule].steps[run.next_step..], device) {
+      waiting.push(Waiting { since: run.latest.at, kind: run.latest.kind })
     }
   }
 
   for position, trigger in played.timers.triggers {
     timer = played.timers.running[position] else continue
-    if sets_device(played.rule_set.rules[trigger.line.rule].steps, device) {
-      line = describe(:triggered(trigger.line.rule, trigger.line.text), played.rule_set)
-      lines.push("WAITING {format_time(timer.origin.event.at)} {line}")
+    line = trigger.line
+    if sets_device(played.rule_set.rules[line.rule].steps, device) {
+      waiting.push(Waiting { since: timer.origin.event.at, kind: :triggered(line.rule, line.text) })
     }
   }
 
-  lines
+  waiting
 }
 
 fn sets_device(steps: [Step], device: Str) -> Bool {

@@ -8,8 +8,8 @@ import ./words { Invalid }
 fn why_lamp(rule_text: Str, readings: Str, second: Int) -> Text {
   var inquiry = Inquiry(hour_of(readings), rules_of(rule_text), "lamp", Moment.from_seconds(second))
   loop {
-    lines = inquiry.advance(1) else continue
-    return shorten_times(lines.join("\n"))
+    answer = inquiry.advance(1) else continue
+    return shorten_times(report.answer_lines(answer).join("\n"))
   }
 }
 

@@ -47,7 +47,7 @@ fn Uploads.totals(self, options: [Text], budget: Int) -> List<Text> {
 // Asks about a device of the draft.
 fn Uploads.why(self, device: Str, at: Moment) -> List<Text> {
   var asked = Inquiry(@recorded, @draft, device, parse_time(stamp(at)))
-  loop { return asked.advance(50) else continue }
+  loop { return report.answer_lines(asked.advance(50) else continue) }
 }
 
 fn Uploads.warnings(self) -> List<Text> {

@@ -1,6 +1,9 @@
 // Words what a replay finds as the lines of its reply.
 import ./comparison { Finding, Side }
+import ./event
+import ./inquiry { Answer }
 import ./periods { Period }
+import ./rules { RuleSet }
 import ./survey { Warning }
 import ./tally { Tally }
 import ./totals { Span, Totals }
@@ -50,5 +53,42 @@ pub fn warning_line(warning: Warning) -> Text {
     :ignored(device) =>
       "WARN {device} is a device, so the rules that declare it ignore its readings"
     :unpassed(side, rule, line) => "WARN no value passes {side.name} rule {rule}: {line.value}"
+  }
+}
+
+pub fn answer_lines(answer: Answer) -> List<Text> {
+  Answer { rule_set, device, status, .. } = answer
+  var lines: List<Text> = ["STATE {device} {status.value} since {format_time(status.event.at)}"]
+  if answer.stop is some(stop) {
+    lines.push("STOPPED {format_time(stop.at)} {rule_set.names_of(stop.rules).join(" ")}")
+  }
+
+  for cause in answer.causes {
+    lines.push(match cause {
+      :shown(link) => "CAUSE {format_time(link.at)} {describe(link.kind, rule_set)}"
+      :skipped(count) => "SKIPPED {count} earlier steps of the same rules"
+    })
+  }
+
+  for waiting in answer.waiting {
+    lines.push("WAITING {format_time(waiting.since)} {describe(waiting.kind, rule_set)}")
+  }
+
+  lines
+}
+
+fn describe(kind: event.Kind, rule_set: RuleSet) -> Text {
+  match kind {
+    :initial(device, value) => "device {device}: started as {value}"
+    :reading(sensor, value) => "sensor {sensor}: read {value}"
+    :checked(rule, line, some(seen)) => {
+      "rule {rule_set.rules[rule].name}: {line.value} ({seen.value} since {format_time(seen.since)})"
+    }
+    :triggered(rule, line)
+        | :checked(rule, line, none)
+        | :waited(rule, line)
+        | :set(rule, line) => {
+      "rule {rule_set.rules[rule].name}: {line.value}"
+    }
   }
 }
