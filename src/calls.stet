@@ -7,7 +7,6 @@ import ./protocol { Refusal, tagged }
 import ./replay { Replay }
 import ./report
 import ./totals { Span, Totals }
-import ./words { format_time }
 
 const max_calls = 32
 const work_per_turn = 20_000  // This takes a few milliseconds.
@@ -108,7 +107,7 @@ pub fn Calls.advance(edit self) -> Text {
   if @time_since_progress >= progress_interval {
     @time_since_progress = 0s
     for call in @running {
-      output.add(tagged(call.tag, ["AT {format_time(call.job.progress())}"]))
+      output.add(tagged(call.tag, [report.progress_line(call.job.progress())]))
     }
   }
 

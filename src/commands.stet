@@ -15,7 +15,7 @@ import ./scope { Scope }
 import ./state { database, State }
 import ./survey
 import ./totals { Totals }
-import ./words { format_time, Invalid }
+import ./words { Invalid }
 
 // Returns what to send now. A long request joins `calls`, which produces the rest of its reply.
 pub fn respond(request: Request, body: Str, edit calls: Calls) -> Text {
@@ -41,12 +41,12 @@ fn run(request: Request, body: Str, edit calls: Calls) -> Text {
       uploaded = cores.compute(() => Frozen.of(history.parse(start, end, body)))
         else fail Refusal(:down, "nothing was saved")
       save(state => state.put_history(name, uploaded))
-      tagged(tag, ["OK readings={uploaded.readings.size}"])
+      tagged(tag, [report.history_saved_line(uploaded)])
     }
     :put_rules(name) => {
       parsed = rule_parser.parse(body)
       save(state => state.put_rules(name, body))
-      tagged(tag, ["OK devices={parsed.devices.size} rules={parsed.rules.size}"])
+      tagged(tag, [report.rules_saved_line(parsed)])
     }
     :replay(asked) =>
       rehearse(tag, asked, edit calls, (comparison, scope) => :replay(Replay(comparison, scope)))
@@ -73,7 +73,10 @@ fn run(request: Request, body: Str, edit calls: Calls) -> Text {
       save(state => state.delete_rules(name))
       tagged(tag, ["OK"])
     }
-    :list => tagged(tag, database.state().listing() + ["OK"])
+    :list => {
+      saved = database.state()
+      tagged(tag, report.list_lines(saved.all_histories(), saved.rule_set_names()) + ["OK"])
+    }
   }
 }
 
@@ -91,7 +94,7 @@ fn rehearse(
   warnings = cores.compute(() => survey.warnings(recorded, current, draft).map(report.warning_line))
     else fail Refusal(:down, "the replay didn't start")
   calls.start(tag, make_job(Comparison(recorded, current, draft), scope))
-  tagged(tag, ["BEGIN {format_time(scope.from)} {format_time(scope.to)}"] + warnings)
+  tagged(tag, [report.begin_line(scope)] + warnings)
 }
 
 fn load_rules(saved: State, name: Str) -> Frozen<RuleSet> {

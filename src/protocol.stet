@@ -1,8 +1,7 @@
 // The lines that go over a connection. Each request begins with a tag of the client's choosing, and
 // so does every line of its reply.
-import ./history { History }
 import ./scope { Options, parse_options }
-import ./words { format_time, invalid, parse_name, parse_time }
+import ./words { invalid, parse_name, parse_time }
 
 // A verb with `max_body_size` is followed by that many bytes of lines at most, and then by END.
 pub table Verb | usage: Str                                 | max_body_size: Int? {
@@ -88,7 +87,3 @@ fn parse_rehearsal(arguments: [Text]) -> Rehearsal {
 }
 
 pub fn tagged(tag: Str, lines: [Text]) -> Text { lines.map(line => "{tag} {line}\n").join("") }
-
-pub fn history_line(name: Str, saved: History) -> Text {
-  "HISTORY {name} {format_time(saved.start)} {format_time(saved.end)} readings={saved.readings.size}"
-}

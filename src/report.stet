@@ -1,13 +1,51 @@
-// Words what a replay finds as the lines of its reply.
+// Words all that a reply tells, from what the other modules have worked out. Only a refusal and a
+// goodbye are worded where they arise.
 import ./comparison { Finding, Side }
 import ./event
+import ./history { History }
 import ./inquiry { Answer }
 import ./periods { Period }
 import ./rules { RuleSet }
+import ./scope { Scope }
 import ./survey { Warning }
 import ./tally { Tally }
 import ./totals { Span, Totals }
 import ./words { format_length, format_time, Value }
+
+// ## Uploads and LIST
+
+pub fn history_saved_line(saved: History) -> Text { "OK readings={saved.readings.size}" }
+
+pub fn rules_saved_line(saved: RuleSet) -> Text {
+  "OK devices={saved.devices.size} rules={saved.rules.size}"
+}
+
+pub fn list_lines(histories: [(Text, Frozen<History>)], rule_sets: [Text]) -> List<Text> {
+  histories.map(((name, saved)) => history_line(name, saved))
+    + rule_sets.map(name => "RULES {name}")
+}
+
+fn history_line(name: Str, saved: History) -> Text {
+  "HISTORY {name} {format_time(saved.start)} {format_time(saved.end)} readings={saved.readings.size}"
+}
+
+// ## REPLAY and TOTALS
+
+pub fn begin_line(scope: Scope) -> Text {
+  "BEGIN {format_time(scope.from)} {format_time(scope.to)}"
+}
+
+pub fn warning_line(warning: Warning) -> Text {
+  match warning {
+    :unread(sensor) => "WARN the history has no readings of {sensor}"
+    :ignored(device) =>
+      "WARN {device} is a device, so the rules that declare it ignore its readings"
+    :unpassed(side, rule, line) => "WARN no value passes {side.name} rule {rule}: {line.value}"
+  }
+}
+
+// A long WHY sends these too.
+pub fn progress_line(reached: Moment) -> Text { "AT {format_time(reached)}" }
 
 pub fn finding_line(finding: Finding) -> Text {
   match finding {
@@ -47,14 +85,7 @@ pub fn loops_lines(totals: Totals) -> List<Text> {
   })
 }
 
-pub fn warning_line(warning: Warning) -> Text {
-  match warning {
-    :unread(sensor) => "WARN the history has no readings of {sensor}"
-    :ignored(device) =>
-      "WARN {device} is a device, so the rules that declare it ignore its readings"
-    :unpassed(side, rule, line) => "WARN no value passes {side.name} rule {rule}: {line.value}"
-  }
-}
+// ## WHY
 
 pub fn answer_lines(answer: Answer) -> List<Text> {
   Answer { rule_set, device, status, .. } = answer

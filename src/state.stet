@@ -74,8 +74,9 @@ pub fn State.delete_rules(edit self, name: Str) {
   @rule_sets.remove(name)
 }
 
-// Returns a line for each upload.
-pub fn State.listing(self) -> List<Text> {
-  @histories.all().map(row => protocol.history_line(row.key(), row.value().value))
-    + @rule_sets.all().map(row => "RULES {row.key()}")
+// These two go in order of name.
+pub fn State.all_histories(self) -> List<(Text, Frozen<History>)> {
+  @histories.all().map(row => (row.key(), row.value()))
 }
+
+pub fn State.rule_set_names(self) -> List<Text> { @rule_sets.all().map(row => row.key()) }
