@@ -18,8 +18,8 @@ pub type Job = replay(Replay) | totals(Totals) | why(Inquiry)
 fn Job.advance(edit self, edit lines: List<Text>) -> Bool {
   // Each finding gets its line, in order, and a replay isn't over until it has no more to report.
   claim if old self is :replay(_) { Replay.advance.calls.size == 1 }
-  claim every Replay.advance(_, _, findings) returned is_done {
-    result == is_done and lines == old lines + findings.map(report.finding_line)
+  claim every Replay.advance(replay, _, findings) returned is_done {
+    result == is_done and lines == old lines + report.finding_lines(findings, replay.comparison)
   }
 
   // So does each span of a TOTALS call.
@@ -32,7 +32,7 @@ fn Job.advance(edit self, edit lines: List<Text>) -> Bool {
     :replay(replay) => {
       var findings = List<Finding>()
       is_done = replay.advance(work_per_turn, edit findings)
-      lines.append(findings.map(report.finding_line))
+      lines.append(report.finding_lines(findings, replay.comparison))
       is_done
     }
     :totals(totals) => {

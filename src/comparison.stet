@@ -14,7 +14,7 @@ pub type Side = current | draft
 // A difference `is_open` if it ends only because the history does.
 pub type Finding =
   | difference(device: Text, period: Period, is_open: Bool)
-  | endless_loop(side: Side, at: Moment, rules: List<Text>)
+  | endless_loop(side: Side, at: Moment, rules: List<RuleId>)
 
 pub type Comparison {
   end: Moment,
@@ -88,7 +88,7 @@ pub fn Comparison.advance(edit self, budget: Int, edit findings: List<Finding>) 
   claim adds_differences(findings, old findings, @timeline(), (old self).next_moment(), result)
   claim adds_in_order(findings, old findings)
 
-  // The rules of each stopped chain are named, with the right side and time, and no others are.
+  // The rules of each stopped chain are reported, with the right side and time, and no others are.
   claim @has_every_loop(findings) and @has_only_real_loops(findings, old findings)
 
   limit = @work() + budget
@@ -242,17 +242,15 @@ fn play_side(
     identical(played.home.rule_set, playback.home.rule_set)
       and played.home.now == now
       and (outcome.looping.is_empty()
-        or (findings.get(old findings.size) is some(:endless_loop(its_side, at, names))
+        or (findings.get(old findings.size) is some(:endless_loop(its_side, at, rules))
           and its_side == side
           and at == now
-          and are_names_of(names, outcome.looping, played.home.rule_set)))
+          and has_just(rules, outcome.looping)))
   }
 
   if playback.next_moment() != now { return Set() }
   Outcome { changed, looping } = playback.step()
-  if not looping.is_empty() {
-    findings.push(:endless_loop(side, now, playback.home.rule_set.names_of(looping)))
-  }
+  if not looping.is_empty() { findings.push(:endless_loop(side, now, looping.keys())) }
 
   changed
 }
@@ -313,23 +311,18 @@ spec fn is_sent_before(a: Finding, b: Finding) -> Bool {
   }
 }
 
-// True if `names` has the name of each rule in `looping`, and no other.
-spec fn are_names_of(names: [Text], looping: Set<RuleId>, rule_set: RuleSet) -> Bool {
+// True if the list has each rule in `looping`, and no other.
+spec fn has_just(rules: [RuleId], looping: Set<RuleId>) -> Bool {
   opaque
-  (every rule in looping {
-    any name in names { rule_set.rules.get(rule)?.name == name }
-  })
-    and every name in names {
-      any rule in looping { rule_set.rules.get(rule)?.name == name }
-    }
+  every rule: RuleId { rules.has(rule) == looping.has(rule) }
 }
 
-// True if the finding names the rules that were stopped in the moment just played, and their side.
+// True if the finding has the rules that were stopped in the moment just played, and their side.
 spec fn Comparison.is_loop_of(self, finding: Finding, played: Playback, outcome: Outcome) -> Bool {
-  finding is :endless_loop(side, at, names)
+  finding is :endless_loop(side, at, rules)
     and at == played.home.now
     and identical(@rules_of(side), played.home.rule_set)
-    and are_names_of(names, outcome.looping, played.home.rule_set)
+    and has_just(rules, outcome.looping)
 }
 
 spec fn Comparison.has_every_loop(self, findings: [Finding]) -> Bool {

@@ -10,8 +10,10 @@ fn compare(current: Str, draft: Str, readings: Str) -> List<Text> {
       times = "{start - Moment.epoch()}-{if is_open { "" } else { "{end - Moment.epoch()}" }}"
       "{device} {times} {pair.current}/{pair.draft}"
     }
-    :endless_loop(side, at, names) =>
+    :endless_loop(side, at, rules) => {
+      names = comparison.rules_of(side).names_of(rules)
       "{side.name} loops at {at - Moment.epoch()}: {names.join(" ")}"
+    }
   })
 }
 

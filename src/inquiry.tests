@@ -121,7 +121,7 @@ fn replayed_loops(rule_text: Str, readings: Str) -> List<Text> {
   var replay = Comparison(hour_of(readings), rules_of(""), rules_of(rule_text))
   var findings = List<Finding>()
   while not replay.advance(1_000_000, edit findings) {}
-  findings.map(report.finding_line)
+  report.finding_lines(findings, replay)
     .filter_map(line => shorten_times(try line.strip_prefix("LOOP draft ")))
 }
 

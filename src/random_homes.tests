@@ -34,7 +34,7 @@ fn Uploads.replay(self, options: [Text], budget: Int) -> List<Text> {
   var running = Replay(Comparison(@recorded, @current, @draft), @scope(options))
   var findings = List<Finding>()
   while not running.advance(budget, edit findings) {}
-  findings.map(report.finding_line)
+  report.finding_lines(findings, running.comparison)
 }
 
 fn Uploads.totals(self, options: [Text], budget: Int) -> List<Text> {

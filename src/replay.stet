@@ -4,7 +4,7 @@ import ./periods { Period }
 import ./scope { Scope }
 import ./timeline { Timeline }
 
-pub type Replay { comparison: Comparison, scope: Scope }
+pub type Replay { pub readonly comparison: Comparison, scope: Scope }
 
 pub fn Replay.new(take comparison: Comparison, take scope: Scope) -> Replay {
   Replay { comparison, scope }

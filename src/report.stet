@@ -1,11 +1,11 @@
 // Words all that a reply tells, from what the other modules have worked out. Only a refusal and a
 // goodbye are worded where they arise.
-import ./comparison { Finding, Side }
+import ./comparison { Comparison, Finding, Side }
 import ./event
 import ./history { History }
 import ./inquiry { Answer }
 import ./periods { Period }
-import ./rules { RuleSet }
+import ./rules { are_names_of, RuleSet }
 import ./scope { Scope }
 import ./survey { Warning }
 import ./tally { Tally }
@@ -47,13 +47,27 @@ pub fn warning_line(warning: Warning) -> Text {
 // A long WHY sends these too.
 pub fn progress_line(reached: Moment) -> Text { "AT {format_time(reached)}" }
 
-pub fn finding_line(finding: Finding) -> Text {
+pub fn finding_lines(findings: [Finding], comparison: Comparison) -> List<Text> {
+  findings.map(finding => finding_line(finding, comparison))
+}
+
+fn finding_line(finding: Finding, comparison: Comparison) -> Text {
+  // A loop's rules get their names from the rule set of its own side.
+  claim if finding is :endless_loop(side, _, rules) {
+    any RuleSet.names_of(_, _) returned names {
+      are_names_of(names, rules, comparison.rules_of(side))
+    }
+  }
+
   match finding {
     :difference(device, Period { start, end, pair }, is_open) => {
       values = "current={pair.current} draft={pair.draft}"
       "DIFF {device} {format_time(start)} {format_time(end)} {values}{if is_open { " ongoing" } else { "" }}"
     }
-    :endless_loop(side, at, names) => "LOOP {side.name} {format_time(at)} {names.join(" ")}"
+    :endless_loop(side, at, rules) => {
+      names = comparison.rules_of(side).names_of(rules)
+      "LOOP {side.name} {format_time(at)} {names.join(" ")}"
+    }
   }
 }
 
@@ -80,8 +94,9 @@ fn tally_lines(device: Str, tally: Tally) -> List<Text> {
 
 pub fn loops_lines(totals: Totals) -> List<Text> {
   Side.all.filter_map(side => {
-    loops = try totals.loops_of(side)
-    "LOOPS {side.name} {loops.count} {format_time(loops.first)} {loops.rules.keys().join(" ")}"
+    loops = try totals.loops.get(side)
+    names = totals.comparison.rules_of(side).names_of(loops.rules.keys())
+    "LOOPS {side.name} {loops.count} {format_time(loops.first)} {names.join(" ")}"
   })
 }
 
@@ -91,7 +106,7 @@ pub fn answer_lines(answer: Answer) -> List<Text> {
   Answer { rule_set, device, status, .. } = answer
   var lines: List<Text> = ["STATE {device} {status.value} since {format_time(status.event.at)}"]
   if answer.stop is some(stop) {
-    lines.push("STOPPED {format_time(stop.at)} {rule_set.names_of(stop.rules).join(" ")}")
+    lines.push("STOPPED {format_time(stop.at)} {rule_set.names_of(stop.rules.keys()).join(" ")}")
   }
 
   for cause in answer.causes {

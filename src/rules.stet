@@ -97,8 +97,21 @@ pub fn RuleSet.test_lines(self) -> List<TestLine> {
 }
 
 // Returns the names in the order that the rules are written.
-pub fn RuleSet.names_of(self, chosen: Set<RuleId>) -> List<Text> {
-  chosen.keys().sorted().map(rule => @rules[rule].name)
+pub fn RuleSet.names_of(self, chosen: [RuleId]) -> List<Text> {
+  claim are_names_of(result, chosen, self)
+
+  chosen.sorted().map(rule => @rules[rule].name)
+}
+
+// True if `names` has the name of each rule in `chosen`, and no other.
+pub spec fn are_names_of(names: [Text], chosen: [RuleId], rule_set: RuleSet) -> Bool {
+  opaque
+  (every rule in chosen {
+    any name in names { rule_set.rules.get(rule)?.name == name }
+  })
+    and every name in names {
+      any rule in chosen { rule_set.rules.get(rule)?.name == name }
+    }
 }
 
 // So a reading can't change a device.

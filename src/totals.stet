@@ -4,7 +4,7 @@ part proofs/totals
 import ./comparison { Comparison, Finding, Side }
 import ./measures { Measure }
 import ./periods { Pair }
-import ./rules { RuleSet }
+import ./rules { RuleId, RuleSet }
 import ./schedule
 import ./scope { Scope }
 import ./tally { Tally }
@@ -17,14 +17,14 @@ const work_per_tally = 10
 pub data Span { start: Moment, end: Moment, tallies: Map<Text, Tally> }
 
 // What one side's LOOP lines come to.
-pub data Loops { count: Int = 0, first: Moment, rules: Set<Text> = Set() }
+pub data Loops { count: Int = 0, first: Moment, rules: Set<RuleId> = Set() }
 
 // The time before the window is added up as a span too, but isn't reported.
 pub type Totals {
-  comparison: Comparison,
+  pub readonly comparison: Comparison,
   scope: Scope,
   span: Span,
-  loops: Map<Side, Loops> = Map(),
+  pub readonly loops: Map<Side, Loops> = Map(),  // of the sides that have had any
 }
   claim @comparison.start() <= @span.start <= @comparison.next_moment()
   claim @scope.to <= @comparison.timeline().end() and is_in_scope(@span, @scope)
@@ -137,10 +137,10 @@ fn Totals.play(edit self) {
   proof span_keeps_up(old self, @comparison, @span, changed)
 
   for finding in findings {
-    :endless_loop(side, at, names) = finding else continue
+    :endless_loop(side, at, rules) = finding else continue
     edit loops = @loops.get_or_insert(side, Loops { first: at })
     loops.count += 1
-    loops.rules.extend(names)
+    loops.rules.extend(rules)
   }
 }
 
@@ -174,13 +174,6 @@ fn Totals.end_span(edit self) -> Span {
 
   end = span_end(@scope, @comparison.rules_of(:current), start)
   replace(edit @span, Span { start, end, tallies })
-}
-
-// Returns none if that side has had no loops. The rules are in the order that they're written.
-pub fn Totals.loops_of(self, side: Side) -> Loops? {
-  loops = try @loops.get(side)
-  written = @comparison.rules_of(side).rules.map(rule => rule.name)
-  Loops { ..loops, rules: Set.of(written.filter(name => loops.rules.has(name))) }
 }
 
 // ## What the claims on `advance` mean
