@@ -1,6 +1,9 @@
 // Decides when rules that keep setting each other off have to be stopped.
 import ./rules { max_rules, RuleId }
 
+// The claims that say when a chain is stopped spell out README.md's numbers, instead of using these
+// constants. That's on purpose, so that changing a constant by mistake fails a proof.
+
 // A chain may go in circles for this many runs, since many a circle ends by itself.
 const free_runs = 1_000
 

@@ -16,6 +16,9 @@ pub data Status { value: Value, event: Frozen<Event> }
 pub data Outcome { changed: Set<Text> = Set(), looping: Set<RuleId> = Set() }
 
 pub type Home {
+  // A method can't loop over a part of its home while it changes the home, so those that go through
+  // the rules begin with `copy @rule_set`. That's cheap, since copying a Frozen only raises a
+  // count.
   pub readonly rule_set: Frozen<RuleSet>,
   pub readonly now: Moment,
   pub readonly statuses: Map<Text, Status> = Map(),
@@ -176,7 +179,7 @@ fn Home.ring_alarms(edit self) {
 
   claim @follows(old self)
 
-  rule_set = copy @rule_set
+  rule_set = copy @rule_set  // This is needed, and cheap. See the field.
   for index, alarm in rule_set.alarms {
     if @alarms_due[index] != @now { continue }
     @alarms_due[index] = alarm.next_ring(rule_set.zone, @now)
@@ -253,7 +256,7 @@ fn Home.start(edit self, take run: Run) {
   claim @follows(old self)
   claim adds_longer_chains(old @triggered, @triggered, old run.chain.length)
 
-  rule_set = copy @rule_set
+  rule_set = copy @rule_set  // This is needed, and cheap. See the field.
   for step in rule_set.rules[run.rule].steps {
     invariant @follows(old self)
 
@@ -269,7 +272,7 @@ fn Home.carry_on(edit self, take run: Run) {
   claim @follows(old self)
   claim adds_longer_chains(old @triggered, @triggered, old run.chain.length)
 
-  rule_set = copy @rule_set
+  rule_set = copy @rule_set  // This is needed, and cheap. See the field.
   for step in rule_set.rules[run.rule].steps[run.next_step..] {
     if not @take_step(edit run, step) { return }
   }
@@ -329,7 +332,7 @@ fn Home.change(edit self, name: Str, value: Value, cause: Frozen<Event>, so_far:
     @timers.observe(name, before, value, Frozen.of(Origin { event: cause, chain: so_far }))
   }
 
-  rule_set = copy @rule_set
+  rule_set = copy @rule_set  // This is needed, and cheap. See the field.
   triggers = rule_set.triggers.get(name) else return
   @work += triggers.size
   for trigger in triggers {

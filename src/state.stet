@@ -4,6 +4,8 @@ import server/store
 import ./history { History }
 import ./protocol { Refusal }
 
+// The claims below spell out README.md's numbers, instead of using these constants. That's on
+// purpose, so that changing a constant by mistake fails a proof.
 const max_histories = 24
 const max_rule_sets = 500
 
