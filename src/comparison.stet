@@ -96,10 +96,7 @@ pub fn Comparison.advance(edit self, budget: Int, edit findings: List<Finding>) 
     invariant @has_every_loop(findings) and @has_only_real_loops(findings, old findings)
     invariant @timeline().extends((old self).timeline())
     invariant adds_differences(findings, old findings, @timeline(), (old self).next_moment(), false)
-
-    // The order holds because all that's been found so far ended before the next moment.
     invariant adds_in_order(findings, old findings)
-    invariant adds_before(findings, old findings, @next_moment())
 
     now = @next_moment()
     if now == @end { break }
@@ -114,6 +111,8 @@ pub fn Comparison.advance(edit self, budget: Int, edit findings: List<Finding>) 
       played,
       (old self).next_moment(),
     )
+
+    // The order holds because all that's been found so far ended before this moment.
     proof orders_join(findings, found, old findings, now, @next_moment())
   }
 
@@ -138,7 +137,6 @@ fn Comparison.add_ongoing(self, edit findings: List<Finding>) {
   proof trackers_hold_ongoing(self)
   devices = @trackers.keys().sorted()
   for index, device in devices {
-    invariant keeps_loops(findings, old findings)
     invariant @adds_ongoing(findings, old findings, devices[..index])
     invariant adds_by_name(findings, old findings, @end, devices[index..])
 

@@ -95,7 +95,6 @@ proof fn nothing_is_outstanding(running: Comparison, scope: Scope) {
     }
   } by {
     prove played.pair_at(device, period.start) == period.pair
-    prove running.trackers.has(device)
     if running.trackers.get(device) is some(tracker) {
       timeline.open_difference_is_tracked(played, later, device, tracker, period)
     }
