@@ -51,6 +51,9 @@ pub fn Totals.new(take comparison: Comparison, take scope: Scope) -> Totals {
 
     if scope.has(device) {
       tallies[device] = Tally(start, comparison.trackers[device].pair)
+
+      // The prover can do without this step, but then needs a long search.
+      prove is_counted(tallies[device], device, comparison.timeline())
     }
   }
 
