@@ -1,23 +1,90 @@
 # Household Routine Rehearsals
 
-Try new rules for your lights and heating on last month, before you live with them. This TCP server
-replays a home's sensor history under draft rules, streams the periods in which a device would have
-differed from the current rules, adds up what changed, and tells you why a device was as it was at any
-moment.
+Try new rules for your lights and heating on last month, before you live with them. You upload what your
+home's sensors read, the rules that you have now, and a draft. This TCP server replays the readings under
+both, and streams the periods in which a device would have differed. It can also add up what changed, and
+tell you why a device was as it was at any moment.
+
+When things happen in a replay, and what's reported of them, is proved. That the rules do what their lines
+say is only tested. [The last section](#whats-proved-and-whats-tested) draws the line exactly.
 
 ## Try it
+
+Build the server and start it, from the top of this project:
 
     stet build
     tmp/main --port 7000 --data data
 
 It listens on 127.0.0.1 only, has no sign-in, and saves uploads in the `--data` folder. Swapping that
-folder while it runs isn't supported. From another terminal, upload a history and two rule sets, replay
-the draft, and ask about what you see:
+folder while it runs isn't supported. Run the rest in another terminal, in the same folder. Any client that
+sends lines over TCP will do, and these commands use OpenBSD's `nc`.
+
+The demo has three uploads. The first is one evening's readings, and the second is the rules in use today.
+The third is a thriftier draft, which turns the lamp off sooner, and the heating down once the lamp has been
+off for an hour.
+
+    $ cat demo/evening.txt
+    1 HISTORY evening 2026-12-01T17:00:00Z 2026-12-01T23:00:00Z
+    2026-12-01T17:00:00Z lux 12
+    2026-12-01T18:00:00Z motion on
+    2026-12-01T18:00:40Z motion off
+    2026-12-01T18:04:00Z motion on
+    2026-12-01T18:04:30Z motion off
+    END
+
+    2 RULES today
+    zone Europe/London
+    device lamp off
+    device heating 20
+
+    rule hall-on
+      when motion is on
+      if lux < 30
+      set lamp on
+
+    rule hall-off
+      when motion is off
+      wait 5m
+      if motion is off
+      set lamp off
+
+    rule night
+      when time is 22:00
+      set heating 16
+    END
+
+    3 RULES thrifty
+    device lamp off
+    device heating 20
+
+    rule hall-on
+      when motion is on
+      if lux < 30
+      set lamp on
+
+    rule hall-off
+      when motion is off
+      wait 2m  # instead of five
+      if motion is off
+      set lamp off
+
+    rule nobody-about
+      when lamp is off
+      wait 1h
+      if lamp is off
+      set heating 16
+    END
+
+Send them. Each request begins with a tag of your choosing, here 1, 2 and 3, and so does its reply.
 
     $ nc -N 127.0.0.1 7000 < demo/evening.txt
     1 OK readings=5
     2 OK devices=2 rules=3
     3 OK devices=2 rules=3
+
+Now replay the evening under both rule sets. Each `DIFF` line is a period in which a device differed. The
+draft would have left the hall dark twice while today's rules lit it, and turned the heating down almost
+three hours earlier.
 
     $ echo 'a REPLAY evening today thrifty' | nc -N 127.0.0.1 7000
     a BEGIN 2026-12-01T17:00:00Z 2026-12-01T23:00:00Z
@@ -25,6 +92,8 @@ the draft, and ask about what you see:
     a DIFF lamp 2026-12-01T18:06:30Z 2026-12-01T18:09:30Z current=on draft=off
     a DIFF heating 2026-12-01T19:06:30Z 2026-12-01T22:00:00Z current=20 draft=16
     a OK
+
+Add up what that comes to for the heating:
 
     $ echo 't TOTALS evening today thrifty device=heating' | nc -N 127.0.0.1 7000
     t BEGIN 2026-12-01T17:00:00Z 2026-12-01T23:00:00Z
@@ -35,6 +104,8 @@ the draft, and ask about what you see:
     t CHANGES heating current=1 draft=1
     t APART heating 2h53m30s
     t OK
+
+Ask why the heating was down at eight o'clock. The causes go back, latest first, to the reading that began it all.
 
     $ echo 'w WHY evening thrifty heating 2026-12-01T20:00:00Z' | nc -N 127.0.0.1 7000
     w STATE heating 16 since 2026-12-01T19:06:30Z
@@ -48,6 +119,73 @@ the draft, and ask about what you see:
     w CAUSE 2026-12-01T18:04:30Z rule hall-off: when motion is off
     w CAUSE 2026-12-01T18:04:30Z sensor motion: read off
     w OK
+
+## Writing rules
+
+A rule set declares its devices and lists its rules, with one of these on each line. Indenting is optional.
+
+| Line | Meaning |
+|-|-|
+| `zone Europe/Berlin` | The clock that the rules go by. It's UTC by default. |
+| `device lamp off` | A device that later rules may set, and its starting value. Any other name is a sensor. |
+| `rule name` | Begins a rule, which has triggers and then steps, and ends with a `set`. |
+| `when lux < 30` | A trigger, as the test becomes true. The tests are `is`, `is not`, `<`, `<=`, `>` and `>=`. |
+| `when lux < 30 for 10m` | A trigger, once the test has held for that long. The length is written as a delay is. Only a `when` with a test can have one. |
+| `when door changes`, `when time is 07:00` | Two more triggers. Any one trigger starts the rule. |
+| `when every 30m` | A clock trigger that fires at midnight UTC and at each such interval after, whatever the zone. The interval is written as a delay is, and is a whole number of minutes that divides 24 hours evenly. |
+| `if lux < 30`, `if time between 22:00 and 06:00`, `if day is sat sun` | A condition. The run ends here unless it holds. |
+| `wait 1m30s` | A delay. A new trigger starts the rule over, if the conditions that it opens with hold. |
+| `set lamp on` | An action, which can trigger other rules. |
+
+Each line with `for` has its own timer, which starts when the same line without `for` would have triggered
+the rule. A change that fails the test drops the timer, even if it's undone within the same moment, and any
+other change leaves it running. The rule checks its conditions when the timer ends. In `WHY`, the trigger's
+`CAUSE` line has the time that it fired, and is followed by the change that started its timer.
+
+Each moment resolves in the same order:
+1. All of its readings land, in order of sensor name, and then its clock triggers fire. Then so do the
+   timers that end, in the order that they're written.
+2. The rules whose delays end go on, in the order that they're written.
+3. The rules that have been triggered run, once each and in the order that they're written. Each sees
+   what the earlier ones did, so the last to set a device wins. The rules that they trigger run in
+   another such round, and so on.
+
+## Loops
+
+Rules can set each other off without end, as when one turns a lamp off whenever it goes on, and another turns
+it on whenever it goes off. The server stops such a loop and names its rules, in a `LOOP` line of `REPLAY`, a
+`LOOPS` line of `TOTALS` or a `STOPPED` line of `WHY`.
+
+### When a loop is stopped
+
+A chain of rules that set each other off gets 1,000 runs, with delays and timers or without. After those,
+each rule can run 50 more times in it. One that comes round again is stopped, and is named along with the
+rules that ran in between. From the chain's 2,000th run on, a rule is stopped after a single lap. The
+replay then goes on, with the devices as they were at the cut.
+
+### Loops that are never named
+
+A slow loop is stopped only if the history lasts long enough for its count to run out. Two rules that
+cycle a pump every hour are stopped after 23 days, but at two hours they run all month and are
+never named. To repeat something on purpose, use `when every`, since each firing begins a new chain.
+
+Nor is a loop stopped or named if something keeps starting it over. Each chain has its own count, and a
+reading or a clock trigger begins a new one, which can take the old one's place. Two rules that flash a
+lamp every five minutes are stopped on the fourth day. Add a nightly rule that sets the lamp, and they
+flash it all month with no `LOOP`, `LOOPS` or `STOPPED` line. A replay can't know whether an interrupted
+chain would have ended.
+
+To spot either kind, look in `TOTALS` for a device with far more `CHANGES` than you expect. That lamp has
+8,927. Then ask `WHY` about it, at a time when nothing else has set it for a while. A `SKIPPED` line with
+a large number means that its causes went in circles, and the `CAUSE` lines above it name the rules.
+
+### Which rules are named
+
+The rules that a `LOOP` line names aren't always just the ones to blame:
+- A rule is left out if it keeps the loop going only through another's condition, or only ever sets off
+  one that's already lined up.
+- A circle that would have ended by itself is named too, if a loop sets it off and it needs over 50
+  laps, or that loop has 20 rules or more.
 
 ## The protocol
 
@@ -76,7 +214,7 @@ the next: replays, totals and questions run side by side, on one connection or o
 | `SKIPPED n …` | The causes went in circles, and only each rule's last two runs are shown. |
 | `AT time` | How far a long call has got. It comes about once a second. |
 
-For that warning, a sensor's values are all of its readings in the history, and a device's are its starting
+For `WARN no value passes`, a sensor's values are all of its readings in the history, and a device's are its starting
 value and those of every `set` of it in that rule set. A sensor with no readings gets only its own warning.
 `changes`, and lines about the clock or the day, never get one. `WHY` sends no warnings.
 
@@ -85,7 +223,8 @@ The error codes are `invalid`, `missing`, `full`, `canceled`, and `down` if the 
 
 Times are in RFC 3339, exact to the microsecond, and replies give them in UTC. A name has ASCII
 letters, digits, `_`, `-` and `.`. A value is a name that begins with a letter, or a number with up to
-six decimals. In an upload, `#` begins a comment.
+six decimals. In an upload, `#` begins a comment. A history is refused if a reading is outside its period, or
+if a sensor has two different values at one moment.
 
 ## Totals
 
@@ -123,59 +262,6 @@ cut shapes what follows.
 A call is `invalid` if an option is unknown, malformed or repeated, if neither rule set declares one of
 its devices, or if its window is empty, backwards or reaches outside the history.
 
-## Rules
-
-| Line | Meaning |
-|-|-|
-| `zone Europe/Berlin` | The clock that the rules go by. It's UTC by default. |
-| `device lamp off` | A device that later rules may set, and its starting value. Any other name is a sensor. |
-| `rule name` | Begins a rule, which has triggers and then steps, and ends with a `set`. |
-| `when lux < 30` | A trigger, as the test becomes true. The tests are `is`, `is not`, `<`, `<=`, `>` and `>=`. |
-| `when lux < 30 for 10m` | A trigger, once the test has held for that long. The length is written as a delay is. Only a `when` with a test can have one. |
-| `when door changes`, `when time is 07:00` | Two more triggers. Any one trigger starts the rule. |
-| `when every 30m` | A clock trigger that fires at midnight UTC and at each such interval after, whatever the zone. The interval is written as a delay is, and is a whole number of minutes that divides 24 hours evenly. |
-| `if lux < 30`, `if time between 22:00 and 06:00`, `if day is sat sun` | A condition. The run ends here unless it holds. |
-| `wait 1m30s` | A delay. A new trigger starts the rule over, if the conditions that it opens with hold. |
-| `set lamp on` | An action, which can trigger other rules. |
-
-Each line with `for` has its own timer, which starts when the same line without `for` would have triggered
-the rule. A change that fails the test drops the timer, even if it's undone within the same moment, and any
-other change leaves it running. The rule checks its conditions when the timer ends. In `WHY`, the trigger's
-`CAUSE` line has the time that it fired, and is followed by the change that started its timer.
-
-Each moment resolves in the same order:
-1. All of its readings land, in order of sensor name, and then its clock triggers fire. Then so do the
-   timers that end, in the order that they're written.
-2. The rules whose delays end go on, in the order that they're written.
-3. The rules that have been triggered run, once each and in the order that they're written. Each sees
-   what the earlier ones did, so the last to set a device wins. The rules that they trigger run in
-   another such round, and so on.
-
-A chain of rules that set each other off gets 1,000 runs, with delays and timers or without. After those,
-each rule can run 50 more times in it. One that comes round again is stopped, and is named along with the
-rules that ran in between. From the chain's 2,000th run on, a rule is stopped after a single lap. The
-replay then goes on, with the devices as they were at the cut.
-
-A slow loop is stopped only if the history lasts long enough for its count to run out. Two rules that
-cycle a pump every hour are stopped after 23 days, but at two hours they run all month and are
-never named. To repeat something on purpose, use `when every`, since each firing begins a new chain.
-
-Nor is a loop stopped or named if something keeps starting it over. Each chain has its own count, and a
-reading or a clock trigger begins a new one, which can take the old one's place. Two rules that flash a
-lamp every five minutes are stopped on the fourth day. Add a nightly rule that sets the lamp, and they
-flash it all month with no `LOOP`, `LOOPS` or `STOPPED` line. A replay can't know whether an interrupted
-chain would have ended.
-
-To spot either kind, look in `TOTALS` for a device with far more `CHANGES` than you expect. That lamp has
-8,927. Then ask `WHY` about it, at a time when nothing else has set it for a while. A `SKIPPED` line with
-a large number means that its causes went in circles, and the `CAUSE` lines above it name the rules.
-
-The rules that a `LOOP` line names aren't always just the ones to blame:
-- A rule is left out if it keeps the loop going only through another's condition, or only ever sets off
-  one that's already lined up.
-- A circle that would have ended by itself is named too, if a loop sets it off and it needs over 50
-  laps, or that loop has 20 rules or more.
-
 ## Deleting a history
 
 By the time `DELETE HISTORY` says `OK`, no file in the data folder has its readings, or those of an earlier
@@ -203,6 +289,9 @@ Replacing an upload or deleting a rule set doesn't erase the old one at once, bu
 There's room for 24 histories of up to 1,000,000 readings and 56 MiB, and for 500 rule sets of up to
 200 rules, 2,000 lines and 1 MiB. A line can have 1,024 bytes, and a connection 32 running calls.
 A repeated reading counts once, however it's spelled, but the 56 MiB counts everything that's sent.
+
+The time zones are built into the program, so they can go out of date. If a country changes its clocks, rules
+in its zone go by the old ones, with no warning, until you build the server again with a newer Stet.
 
 The largest history takes about 100 MB of memory, and saving it can pause the server for a second. A call
 can't be interrupted within one moment of its history, and a loop that's contrived to be as tangled as the
@@ -239,7 +328,9 @@ The proofs cover when things happen in a replay, and what's reported of them. **
 their lines say is only tested.** That includes reading the lines, what each test means, that a reading or
 a `set` takes effect, that a triggered rule then runs, and the order of the three steps within a moment.
 
-Proved, for all histories and rules:
+### Proved
+
+These hold for all histories and rules:
 - **Histories.** Given an upload's readings, the history has all of them and no others, and is the same
   however they were ordered or repeated. They're refused only if the period is empty, one is outside it,
   a sensor has two values at once, or more of them are different than the limit allows. Reading them from
@@ -253,8 +344,9 @@ Proved, for all histories and rules:
 - **Loops.** Every moment's rounds come to an end, and no chain has more than 2,200 runs. A rule is
   stopped only if it has run 50 times since its chain's 1,000th run, or once since then if the chain has
   reached 2,000. The replay names that rule and all that the chain ran between those runs, with their
-  side and time, and no other rule. That a run is counted in the chain that set it off is only tested.
-  The rules that are named aren't always just the ones to blame, and the section on rules says when.
+  side and time, and no other rule. That a run is counted in the chain that set it off is only tested, and so
+  is the order of the names.
+  The rules that are named aren't always just the ones to blame, and the section on loops says when.
 - **Stopped loops in `WHY`.** It picks the latest loop that names a rule among the causes, and was stopped
   between the earliest cause and the moment you ask about. It picks none only if there is none. Finding
   the causes' rules and earliest time, and wording the `STOPPED` line, are only tested.
@@ -290,25 +382,21 @@ only tested. The proofs are about calls that finish, so they don't rule out a pa
 never ends. That the library's schedules give a later time for a daily trigger, or for the next day, is
 checked on every call.
 
-The rest is only tested:
-- Whole replies to `REPLAY`, `TOTALS` and `WHY` are compared, line by line, with a separate, plain model
-  on random homes and options. Those have words and decimals, times to the microsecond, changes of the
-  clocks, and different devices on each side, but at most three devices, five rules and three days.
-  Parsing and the limits have examples.
-- Days are checked against a rule for midnight, in zones that skip it, repeat it or leave out a whole day.
-- Loops of up to nine rules are built with a known answer, beside a circle that ends by itself.
-- In homes with many loops, `STOPPED` is checked against a replay's own `LOOP` lines.
-- A `for` trigger's firings are checked against the stretches in random readings, and a loop through
-  timers against its count.
-- Every interval is played for a whole day, on five dates that include both changes of the clocks.
-- Concurrent and slow clients, crashes and disk faults are simulated. After a restart or a fault,
-  uploads are replayed to see that they came back as they were.
-- Erasing is checked by looking in the files at each `OK`, after random uploads, deletions and restarts,
-  with a fault at any write, and with several clients deleting at once.
-- test/largest.py runs the largest history through the built server, before and after killing it,
-  and a month of the shortest interval.
-  test/largest_totals.py adds up the largest history, the most devices and a device with 999 values.
-  test/largest_timers.py times the largest history, and runs the most timers that a rule set can have.
-  test/largest_erasing.py deletes four of the largest histories while one is being replayed.
-  test/largest_repeats.py repeats readings up to both of a history's limits.
-  test/cut_short.py cuts requests off at every byte.
+### Only tested
+
+Everything else is only tested, in these four ways:
+- **Against a model.** Whole replies to `REPLAY`, `TOTALS` and `WHY` are compared, line by line, with those of
+  a separate, plain model, on random homes and options. The homes have words and decimals, times to the
+  microsecond, changes of the clocks, and different devices on each side, but at most three devices, five
+  rules and three days. The model is src/model.tests.
+- **Against known answers.** Examples check the parsing, the limits and the session at the top of this page.
+  Loops, timers, intervals and days are also tried on cases whose answers are worked out in another way. Those
+  include loops of up to nine rules, every interval for a whole day, and zones that skip midnight, repeat it
+  or leave out a day.
+- **With faults and races.** The real server runs on a simulated network and disk, with concurrent and slow
+  clients, crashes and failing writes. The tests then check that the uploads came back as they were, and
+  that a deleted history is in no file. Most are in src/scenes/.
+- **At full size.** The scripts in test/ run the built server on the largest histories and rule sets, kill it
+  and start it again, and cut requests off at every byte.
+
+To check it all, run `stet prove --thorough` and then `stet test --thorough --scripts`.

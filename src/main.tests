@@ -1,11 +1,11 @@
 // A scene is a test that runs the real main on a simulated network, disk and clock. This file
-// starts the server for all of them, and has those about connections. The rest are in scenes/, by
-// subject.
+// starts the server for all of them, and has those about the demo and connections. The rest are in
+// scenes/, by subject.
 import server/scenarios {
   checkpoint, kill, power_loss, send_sigterm, start, wait, write_bytes, write_bytes_until,
 }
 import ./scenes/client { ask, send }
-import ./scenes/samples { days_in_years, in_full, upload_evening, upload_years }
+import ./scenes/samples { days_in_years, evening_uploads, in_full, upload_evening, upload_years }
 
 with scenarios
 
@@ -21,6 +21,31 @@ pub fn restart(shutdown: Shutdown) {
   }
 
   start([])
+}
+
+// ## The demo
+
+const readme: Str = embed "../README.md"
+
+// True if README.md shows this command with just this output.
+fn is_shown(command: Str, output: Str) -> Bool {
+  lines = "$ {command}\n{output}".lines().map(line => if line == "" { "" } else { "    {line}" })
+  readme.contains("\n\n{lines.join("\n")}\n\n")
+}
+
+test "README.md's example runs as it's shown" {
+  with_server(() => {
+    nc = "nc -N 127.0.0.1 7000"
+    expect is_shown("cat demo/evening.txt", evening_uploads)
+    expect is_shown("{nc} < demo/evening.txt", send("client", evening_uploads))
+    for request in [
+      "a REPLAY evening today thrifty",
+      "t TOTALS evening today thrifty device=heating",
+      "w WHY evening thrifty heating 2026-12-01T20:00:00Z",
+    ] {
+      expect is_shown("echo '{request}' | {nc}", send("client", request))
+    }
+  })
 }
 
 test "the demo uploads as it is, and why goes from its heating back to a reading" {

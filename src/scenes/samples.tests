@@ -37,7 +37,7 @@ pub fn upload_years() {
 
 // ## The evening of README.md's example
 
-const evening_uploads: Str = embed "../../demo/evening.txt"
+pub const evening_uploads: Str = embed "../../demo/evening.txt"
 
 pub fn upload_evening() {
   expect send("owner", evening_uploads)
