@@ -33,7 +33,14 @@ pub fn parse(text: Str) -> RuleSet {
 fn sensors_of(parsed: RuleSet) -> Set<Text> {
   claim every name in result { not parsed.devices.has(name) }
 
-  names_read = Set.of(parsed.triggers.keys() + parsed.test_lines().map(line => line.name))
+  var names_read = Set.of(parsed.triggers.keys())
+  for timed in parsed.timed_triggers { names_read.add(timed.line.name) }
+  for rule in parsed.rules {
+    for step in rule.steps {
+      if step.action is :check(name, _) { names_read.add(name) }
+    }
+  }
+
   names_read.difference(Set.of(parsed.devices.keys()))
 }
 
