@@ -105,7 +105,8 @@ Add up what that comes to for the heating:
     t APART heating 2h53m30s
     t OK
 
-Ask why the heating was down at eight o'clock. The causes go back, latest first, to the reading that began it all.
+Ask why the heating was down at eight o'clock. The causes go back, latest first, to the reading that
+began it all.
 
     $ echo 'w WHY evening thrifty heating 2026-12-01T20:00:00Z' | nc -N 127.0.0.1 7000
     w STATE heating 16 since 2026-12-01T19:06:30Z
@@ -214,9 +215,9 @@ the next: replays, totals and questions run side by side, on one connection or o
 | `SKIPPED n …` | The causes went in circles, and only each rule's last two runs are shown. |
 | `AT time` | How far a long call has got. It comes about once a second. |
 
-For `WARN no value passes`, a sensor's values are all of its readings in the history, and a device's are its starting
-value and those of every `set` of it in that rule set. A sensor with no readings gets only its own warning.
-`changes`, and lines about the clock or the day, never get one. `WHY` sends no warnings.
+For `WARN no value passes`, a sensor's values are all of its readings in the history, and a device's are
+its starting value and those of every `set` of it in that rule set. A sensor with no readings gets only its
+own warning. `changes`, and lines about the clock or the day, never get one. `WHY` sends no warnings.
 
 The error codes are `invalid`, `missing`, `full`, `canceled`, and `down` if the server couldn't do it.
 `* ERR busy` refuses a request whose tag is in use, and `* BYE reason` ends the connection.
