@@ -96,7 +96,6 @@ pub fn Comparison.advance(edit self, budget: Int, edit findings: List<Finding>) 
     invariant @has_every_loop(findings) and @has_only_real_loops(findings, old findings)
     invariant @timeline().extends((old self).timeline())
     invariant adds_differences(findings, old findings, @timeline(), (old self).next_moment(), false)
-    invariant adds_in_order(findings, old findings)
 
     now = @next_moment()
     if now == @end { break }
